@@ -1,0 +1,96 @@
+// A signal is what the scanner does in answer to one scan.
+import json { Json }
+import ./pulse { Cue, Pulse, Track, max_length }
+
+pub const max_pulses = 30
+pub const max_name_length = 24
+
+pub type Name = Text where not it.is_blank() and it.char_count() <= max_name_length
+pub type Length = Int where 1 <= it <= max_length
+
+pub table Priority | rank: Int | label: Str {
+  low              | 1         | "Low"
+  normal           | 2         | "Normal"
+  high             | 3         | "High"
+  critical         | 4         | "Critical"
+}
+
+pub type Signal {
+  pub key id: Int,
+  pub name: Name,
+  pub priority: Priority,
+  pub readonly length: Length,
+  // These are in the order that they were added, so a pulse keeps its index when it's moved.
+  pub readonly pulses: List<Pulse>,
+}
+  claim @pulses.size <= max_pulses
+  // No pulse outlasts its signal, and a track never has two pulses on at once.
+  claim every pulse in @pulses { pulse.end <= @length }
+  // allow(slow-guard): a signal has at most 30 pulses.
+  claim every later in 0..@pulses.size {
+    every earlier in 0..later { not @pulses[earlier].overlaps(@pulses[later]) }
+  }
+
+pub Priority is Json
+pub Signal is Json
+
+// Why a change to a signal was turned down.
+pub table Misfit  | reason: Str {
+  overlap         | "That would overlap another pulse on the same track."
+  too_many_pulses | "A signal can have up to 30 pulses."
+  ends_too_early  | "A signal can't end before its last pulse does."
+}
+
+pub fn Signal.new(id: Int, name: Name, priority: Priority, length: Length) -> Signal {
+  Signal { id, name, priority, length, pulses: [] }
+}
+
+// What the track gives out at this time. It's none between pulses, and once the signal is over.
+pub fn Signal.cue_at(self, track: Track, time: Int) -> Cue? {
+  claim every pulse in @pulses {
+    if pulse.is_on(track, time) { result == pulse.cue }
+  }
+
+  claim (result is none) == (every pulse in @pulses { not pulse.is_on(track, time) })
+
+  for pulse in @pulses {
+    if pulse.is_on(track, time) { return pulse.cue }
+  }
+
+  none
+}
+
+// The signal grows if the pulse runs past its end.
+pub fn Signal.add_pulse(edit self, pulse: Pulse) {
+  claim if fails { identical(self, old self) } else { @pulses == old @pulses + [pulse] }
+
+  if @pulses.size == max_pulses { fail Misfit.too_many_pulses }
+  if @pulses.any(other => other.overlaps(pulse)) { fail Misfit.overlap }
+  @pulses.push(pulse)
+  @length = max(@length, pulse.end)
+}
+
+pub fn Signal.replace_pulse(edit self, index: Int, pulse: Pulse) {
+  require 0 <= index < @pulses.size
+  claim if fails { identical(self, old self) } else { @pulses[index] == pulse }
+
+  for at, other in @pulses {
+    if at != index and other.overlaps(pulse) { fail Misfit.overlap }
+  }
+
+  @pulses[index] = pulse
+  @length = max(@length, pulse.end)
+}
+
+pub fn Signal.remove_pulse(edit self, index: Int) {
+  require 0 <= index < @pulses.size
+
+  _ = @pulses.remove(index)
+}
+
+pub fn Signal.set_length(edit self, length: Length) {
+  claim if fails { identical(self, old self) } else { @length == length }
+
+  if @pulses.any(pulse => pulse.end > length) { fail Misfit.ends_too_early }
+  @length = length
+}
