@@ -1,4 +1,4 @@
-import ./pulse { Cue, Pulse }
+import ./pulse { Cue, Pulse, Track }
 import ./signal { Length, Priority, Signal }
 
 pub fn signal_of(
@@ -12,4 +12,30 @@ pub fn signal_of(
   }
 
   made
+}
+
+// Generated times are kept small, so that pulses often touch or line up.
+pub type SmallMs = Int where 0 <= it <= 12
+pub type Sketch = List<(Cue, SmallMs, SmallMs)>
+
+// Makes a signal from generated values, in steps of `unit` ms, without the pulses that don't fit.
+pub fn sketched(sketch: Sketch, unit: Int = 1) -> Signal {
+  var made = signal_of([], length: 10 * unit)
+  for (cue, start, extra) in sketch {
+    made.add_pulse(Pulse { cue, start: start * unit, end: (start + extra + 1) * unit }) catch _ {}
+  }
+
+  made
+}
+
+// A slow model of a track, which has what's on in each millisecond.
+pub fn painted(source: Signal, track: Track, size: Int) -> List<Cue?> {
+  var cells = List<Cue?>.filled(size, none)
+  for one in source.pulses {
+    if one.cue.track == track {
+      for time in one.start..one.end { cells[time] = one.cue }
+    }
+  }
+
+  cells
 }

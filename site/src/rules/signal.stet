@@ -94,3 +94,19 @@ pub fn Signal.set_length(edit self, length: Length) {
   if @pulses.any(pulse => pulse.end > length) { fail Misfit.ends_too_early }
   @length = length
 }
+
+// The next time at which a pulse on this track starts or ends, or `limit` if that comes first.
+pub fn Signal.next_change(self, track: Track, after: Int, limit: Int) -> Int {
+  require after < limit
+  claim after < result <= limit
+  claim every time in after..result { @cue_at(track, time) == @cue_at(track, after) }
+
+  var next = limit
+  for pulse in @pulses {
+    if pulse.cue.track != track { continue }
+    if pulse.start > after { next = min(next, pulse.start) }
+    if pulse.end > after { next = min(next, pulse.end) }
+  }
+
+  next
+}

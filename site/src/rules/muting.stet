@@ -1,0 +1,22 @@
+// Which tracks a worker can't notice.
+import ./pulse { Track }
+
+pub data Muting { light: Bool = false, tone: Bool = false, vibration: Bool = false }
+
+pub fn Muting.mutes(self, track: Track) -> Bool {
+  match track {
+    :light => @light
+    :tone => @tone
+    :vibration => @vibration
+  }
+}
+
+pub fn Muting.toggled(self, track: Track) -> Muting {
+  claim every other: Track { (result.mutes(other) != @mutes(other)) == (other == track) }
+
+  match track {
+    :light => Muting { ..self, light: not @light }
+    :tone => Muting { ..self, tone: not @tone }
+    :vibration => Muting { ..self, vibration: not @vibration }
+  }
+}
