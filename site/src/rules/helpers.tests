@@ -18,11 +18,11 @@ pub fn signal_of(
 pub type SmallMs = Int where 0 <= it <= 12
 pub type Sketch = List<(Cue, SmallMs, SmallMs)>
 
-// Makes a signal from generated values, in steps of `unit` ms, without the pulses that don't fit.
-pub fn sketched(sketch: Sketch, unit: Int = 1) -> Signal {
-  var made = signal_of([], length: 10 * unit)
+// Makes a signal from generated values, without the pulses that don't fit.
+pub fn sketched(sketch: Sketch) -> Signal {
+  var made = signal_of([], length: 10)
   for (cue, start, extra) in sketch {
-    made.add_pulse(Pulse { cue, start: start * unit, end: (start + extra + 1) * unit }) catch _ {}
+    made.add_pulse(Pulse { cue, start, end: start + extra + 1 }) catch _ {}
   }
 
   made

@@ -1,0 +1,37 @@
+import ./helpers { Sketch, painted, signal_of, sketched }
+
+test "a table has the silence before, between and after the pulses" {
+  beeps = signal_of([(:low, 101, 150), (:high, 7, 40)], length: 333, priority: :high)
+  expect csv.rows(to_csv([beeps]), ',').map(row => row.join(",")) == [
+    "signal,priority,length_ms,track,state,cue,start_ms,duration_ms",
+    "Test,high,333,light,off,,0,333",
+    "Test,high,333,tone,off,,0,7",
+    "Test,high,333,tone,on,high,7,33",
+    "Test,high,333,tone,off,,40,61",
+    "Test,high,333,tone,on,low,101,49",
+    "Test,high,333,tone,off,,150,183",
+    "Test,high,333,vibration,off,,0,333",
+  ]
+}
+
+test "playing either file gives the signal back" (sketch: Sketch, track: Track) {
+  source = sketched(sketch)
+  var from_csv = List<Cue?>(), from_json = List<Cue?>()
+  for row in csv.rows(to_csv([source]), ',') {
+    if row[3] != track.name { continue }
+    from_csv.grow_by(row[7].to_int() else panic("a duration is a number"), Cue.from_name(row[5]))
+  }
+
+  tables = json.decode<List<PulseTable>>(to_json([source]))
+  tracks = [tables[0].light, tables[0].tone, tables[0].vibration]
+  for step in tracks[Int(track)] { from_json.grow_by(step.duration_ms, step.cue) }
+  expect from_csv == painted(source, track, source.length)
+  expect from_json == from_csv
+}
+
+test "a name can't break the CSV's columns, or run as a formula" {
+  var odd = signal_of([])
+  odd.name = `=1+1, "twice"`
+  rows = csv.rows(to_csv([odd]), ',')
+  expect rows[1][0] == `'=1+1, "twice"` and rows[1].size == 8
+}
