@@ -1,0 +1,1 @@
+.signal-tabs { flex-wrap: wrap; row-gap: 0 }
