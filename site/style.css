@@ -56,3 +56,8 @@
 
 /* The moment at which a signal can be cut off, on any timeline. */
 .next-scan { border-left: 2px dashed var(--alarm); color: var(--alarm); font-weight: 600 }
+
+/* A row of fields, each with its label beside it. */
+.fields { display: flex; flex-wrap: wrap; align-items: center; gap: 8px 16px }
+.fields label { display: flex; align-items: center; gap: 8px; white-space: nowrap }
+.ms-field { width: 6.5rem; font-weight: 400 }

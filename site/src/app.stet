@@ -1,4 +1,8 @@
+import widgets/toasts
+import widgets/tooltips
+import ./state/document
 import ./views/editor { Editor }
+import ./views/toolbar { Toolbar }
 
 view Page() {
   <div class="app">
@@ -7,9 +11,17 @@ view Page() {
         <h1>"Scanner Beep and Buzz"</h1>
         <p>"Find the signals that workers could confuse when fast scanning cuts them short."</p>
       </hgroup>
+      <Toolbar/>
     </header>
     <main>
+      if document.is_unreadable {
+        <p class="alert warning" role="alert">
+          "The profile saved in this browser couldn't be read, so this is the sample."
+        </p>
+      }
       <Editor/>
     </main>
+    <toasts.ToastList/>
+    <tooltips.Tooltips/>
   </div>
 }

@@ -1,25 +1,35 @@
 // The panel in which signals are chosen and edited.
+import icons { Icon }
 import widgets/tabs
+import ../rules/signal { Signal }
 import ../state/document
 import ../state/selection
 import ./pulse_lanes { PulseLanes }
+import ./signal_fields { SignalFields }
+
+const blank_signal = Signal(0, "New signal", :normal, 300)
 
 pub view Editor() {
   <section id="editor" class="panel" aria-label="Signals">
     <header>
       <h2>"Signals"</h2><p>"What the scanner does in answer to each kind of scan."</p>
+      <button class="small" on.click={selection.add_signal(blank_signal)}>
+        <Icon name={icons.plus}/>
+        "Add a signal"
+      </button>
     </header>
     <tabs.Tabs
       id="signals"
       class="signal-tabs"
       aria-label="Signal to edit"
       items={document.current.signals.map(signal => signal.id)}
-      selected={selection.signal.id}
+      selected={selection.chosen.id}
       on.select={selection.choose_signal(value)}
     >
       view label(id) { {document.current.find(id)?.name else ""} }
     </tabs.Tabs>
     <tabs.Panel id="signals" class="stack">
+      <SignalFields key={selection.chosen.id}/>
       <PulseLanes/>
     </tabs.Panel>
   </section>

@@ -14,7 +14,7 @@ fn describe(pulse: Pulse) -> Text { "{pulse.cue.label}, {pulse.start} to {pulse.
 pub view PulseLanes() {
   <Timeline class="pulse-lanes" span={@span}>
     for track in Track.all { <TrackLane track={track}/> }
-    <Band class="after-end" start={selection.signal.length} end={@span}/>
+    <Band class="after-end" start={selection.chosen.length} end={@span}/>
     <Band class="next-scan" start={document.current.gap} end={@span}>"Next scan"</Band>
   </Timeline>
 }
@@ -22,7 +22,7 @@ pub view PulseLanes() {
 view TrackLane(track: Track) {
   <Lane id="lane-{track.name}">
     view label() { <TrackName track={track}/> }
-    for index, pulse in selection.signal.pulses key index {
+    for index, pulse in selection.chosen.pulses key index {
       if pulse.cue.track != track { continue }
       <PulseBar pulse={pulse} role="img" aria-label={describe(pulse)}/>
     }

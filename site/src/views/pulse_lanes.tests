@@ -1,4 +1,5 @@
 import test_tabs { css, open_tab, role }
+import ./steps { choose }
 
 with test_tabs
 
@@ -6,13 +7,13 @@ test "each tab shows its own signal's pulses" {
   tab = open_tab("/")
   expect tab.count(css("#editor .pulse")) == 3
     and tab.is_visible(role(:img, "high beep, 0 to 80 ms"))
-  tab.click(css("#editor [role=tab]", showing: "Wrong item"))
+  choose(tab, "Wrong item")
   expect tab.count(css("#editor .pulse")) == 5 and tab.count(css("#lane-vibration .pulse")) == 2
 }
 
 test "pulses and the next scan are drawn to scale" {
   tab = open_tab("/")
-  tab.click(css("#editor [role=tab]", showing: "Wrong item"))
+  choose(tab, "Wrong item")
   lane = tab.bounding_box(css("#lane-vibration"))
   buzz = tab.bounding_box(role(:img, "strong buzz, 220 to 400 ms"))
   cut = tab.bounding_box(css("#editor .next-scan"))

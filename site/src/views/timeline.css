@@ -34,6 +34,7 @@
   display: grid;
   place-content: center;
   container-type: size;
+  overflow: hidden;
   border-radius: 4px;
   background-color: color-mix(in srgb, var(--cue), var(--faded) var(--fade, 0%));
   box-shadow: inset 0 0 0 1px rgb(0 0 0 / 0.18);
@@ -43,7 +44,7 @@
 }
 
 @container (width < 44px) or (height < 15px) {
-  .pulse span { display: none }
+  .pulse span { color: transparent }
 }
 
 /* A beep's pitch and a buzz's strength show in its shape, and not just in its color. */

@@ -1,0 +1,17 @@
+// Small controls that several panels share.
+
+pub view IconButton(label: Str, children: view(), ...button) {
+  <button type="button" class="ghost icon" aria-label={label} data-tip={label} ...>
+    children()
+  </button>
+}
+
+pub view MsField(label: Str, ms: Int, on.set: Int) {
+  <label>
+    {label}
+    <span class="input ms-field">
+      <input inputmode="numeric" aria-label={label} value={ms} on.change={on.set(value)}/>
+      "ms"
+    </span>
+  </label>
+}

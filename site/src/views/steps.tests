@@ -1,0 +1,11 @@
+// Steps that many page tests take.
+import test_tabs { BrowserTab, css }
+
+pub fn choose(tab: BrowserTab, signal: Str) { tab.click(css("#editor [role=tab]", text: signal)) }
+
+pub fn enter(tab: BrowserTab, field: Str, text: Str) {
+  tab.type(field, text)
+  tab.press("enter")
+}
+
+pub fn signal_names(tab: BrowserTab) -> List<Text> { tab.texts(css("#editor [role=tab]")) }
