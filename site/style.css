@@ -28,6 +28,8 @@
 .cue-soft { --cue: #d6bcfa }
 .cue-strong { --cue: #b48cf7 }
 
+.swatch { display: inline-block; width: 10px; height: 10px; border-radius: 3px; background: var(--cue) }
+
 .panel {
   display: grid;
   grid-template-columns: minmax(0, 1fr);

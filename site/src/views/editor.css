@@ -1,1 +1,2 @@
 .signal-tabs { flex-wrap: wrap; row-gap: 0 }
+.pulse-fields { min-height: 38px }

@@ -4,6 +4,7 @@ import widgets/tabs
 import ../rules/signal { Signal }
 import ../state/document
 import ../state/selection
+import ./pulse_fields { PulseFields }
 import ./pulse_lanes { PulseLanes }
 import ./signal_fields { SignalFields }
 
@@ -31,6 +32,13 @@ pub view Editor() {
     <tabs.Panel id="signals" class="stack">
       <SignalFields key={selection.chosen.id}/>
       <PulseLanes/>
+      <div class="fields pulse-fields">
+        if selection.chosen_pulse is some(chosen) {
+          <PulseFields key={selection.pulse_index} chosen={chosen}/>
+        } else {
+          <p class="muted">"Click a pulse to change it."</p>
+        }
+      </div>
     </tabs.Panel>
   </section>
 }

@@ -5,3 +5,7 @@
   border-left: 1px solid var(--muted-foreground);
   background: repeating-linear-gradient(135deg, rgb(128 128 128 / 0.16) 0 1px, transparent 1px 7px);
 }
+
+.pulse-lanes:focus { outline: none }
+.add-pulse { margin-left: auto }
+.editable[aria-pressed="true"] { z-index: 1; outline: 2px solid var(--foreground); outline-offset: 1px }

@@ -1,8 +1,12 @@
 // The chosen signal's pulses, on a lane for each track.
+import icons { Icon }
+import widgets/toasts
+import ../rules/gesture { Grip, snap_ms }
 import ../rules/pulse { Pulse, Track }
 import ../rules/scale
 import ../state/document
 import ../state/selection
+import ./controls { IconButton }
 import ./timeline { Band, Lane, PulseBar, Timeline, TrackName }
 
 // All the signals share a scale, so that they can be compared by flipping between them.
@@ -11,8 +15,37 @@ live span = scale.span_for(max(@longest, document.current.gap))
 
 fn describe(pulse: Pulse) -> Text { "{pulse.cue.label}, {pulse.start} to {pulse.end} ms" }
 
+fn append_pulse(track: Track) {
+  match gesture.appended(selection.chosen, track) {
+    some(added) => selection.add_pulse(added)
+    none => toasts.show("There's no room after this track's last pulse.", kind: :warning)
+  }
+}
+
+fn nudge(grip: Grip, by_ms: Int) {
+  held = selection.chosen_pulse else return
+  selection.replace_pulse(gesture.dragged(selection.chosen, held, grip, by_ms))
+}
+
+fn press_key(event: KeyEvent, index: Int) {
+  if event.key is not "ArrowLeft" | "ArrowRight" | "Delete" | "Backspace" { return }
+  event.prevent_default()
+  selection.choose_pulse(index)
+  grip: Grip = if event.shift { :end } else { :whole }
+  match event.key {
+    "ArrowLeft" => nudge(grip, -snap_ms)
+    "ArrowRight" => nudge(grip, snap_ms)
+    else => {
+      selection.delete_pulse()
+
+      // Otherwise the next pulse would inherit the focus, and a held key would delete that too.
+      Window.focus("pulse-lanes")
+    }
+  }
+}
+
 pub view PulseLanes() {
-  <Timeline class="pulse-lanes" span={@span}>
+  <Timeline id="pulse-lanes" class="pulse-lanes" tabindex="-1" span={@span}>
     for track in Track.all { <TrackLane track={track}/> }
     <Band class="after-end" start={selection.chosen.length} end={@span}/>
     <Band class="next-scan" start={document.current.gap} end={@span}>"Next scan"</Band>
@@ -21,10 +54,29 @@ pub view PulseLanes() {
 
 view TrackLane(track: Track) {
   <Lane id="lane-{track.name}">
-    view label() { <TrackName track={track}/> }
+    view label() {
+      <TrackName track={track}/>
+      <IconButton
+        class="small add-pulse"
+        label="Add a {track.name} pulse"
+        on.click={append_pulse(track)}
+      >
+        <Icon name={icons.plus}/>
+      </IconButton>
+    }
     for index, pulse in selection.chosen.pulses key index {
       if pulse.cue.track != track { continue }
-      <PulseBar pulse={pulse} role="img" aria-label={describe(pulse)}/>
+      <PulseBar
+        pulse={pulse}
+        id="pulse-{index}"
+        class="editable"
+        role="button"
+        tabindex="0"
+        aria-label={describe(pulse)}
+        aria-pressed={selection.pulse_index == index}
+        on.focus={selection.choose_pulse(index)}
+        on.keydown={press_key(event, index)}
+      />
     }
   </Lane>
 }

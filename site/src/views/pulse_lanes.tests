@@ -1,12 +1,11 @@
-import test_tabs { css, open_tab, role }
-import ./steps { choose }
+import test_tabs { css, open_tab }
+import ./steps { choose, enter }
 
 with test_tabs
 
 test "each tab shows its own signal's pulses" {
   tab = open_tab("/")
-  expect tab.count(css("#editor .pulse")) == 3
-    and tab.is_visible(role(:img, "high beep, 0 to 80 ms"))
+  expect tab.count(css("#editor .pulse")) == 3 and tab.is_visible("high beep, 0 to 80 ms")
   choose(tab, "Wrong item")
   expect tab.count(css("#editor .pulse")) == 5 and tab.count(css("#lane-vibration .pulse")) == 2
 }
@@ -15,9 +14,53 @@ test "pulses and the next scan are drawn to scale" {
   tab = open_tab("/")
   choose(tab, "Wrong item")
   lane = tab.bounding_box(css("#lane-vibration"))
-  buzz = tab.bounding_box(role(:img, "strong buzz, 220 to 400 ms"))
+  buzz = tab.bounding_box("strong buzz, 220 to 400 ms")
   cut = tab.bounding_box(css("#editor .next-scan"))
   tick = tab.bounding_box(css("#editor .tick", text: "300"))
   edges = [buzz.x, buzz.x + buzz.width, cut.x, tick.x + tick.width / 2.0]
   expect edges.map(x => ((x - lane.x) / lane.width * 700.0).round()) == [220.0, 400.0, 200.0, 300.0]
+}
+
+test "a pulse is added, and given a cue and exact times" {
+  tab = open_tab("/")
+  tab.click("Add a vibration pulse")
+  expect tab.is_visible("strong buzz, 140 to 220 ms") and tab.value("Length") == "220"
+  tab.click(css("button", text: "soft"))
+  enter(tab, "Starts at", "123")
+  enter(tab, "Lasts", "45")
+  expect tab.is_visible("soft buzz, 123 to 168 ms")
+  tab.click("Delete pulse")
+  expect tab.count(css("#lane-vibration .pulse")) == 1
+}
+
+test "times that don't fit are turned down" {
+  tab = open_tab("/")
+  tab.click("Add a vibration pulse")
+  (field, typed, reason) = each(
+    ("Starts at", "99", "That would overlap another pulse on the same track."),
+    ("Starts at", "-1", "A pulse lasts at least 1 ms, between 0 and 3000 ms."),
+    ("Lasts", "0", "A pulse lasts at least 1 ms, between 0 and 3000 ms."),
+    ("Lasts", "9223372036854775807", "A pulse lasts at least 1 ms, between 0 and 3000 ms."),
+  )
+  enter(tab, field, typed)
+  expect tab.is_visible(reason) and tab.value("Starts at") == "140" and tab.value("Lasts") == "80"
+}
+
+test "the keys move, stretch and delete the pulse that has the focus" {
+  tab = open_tab("/")
+  choose(tab, "Wrong item")
+  tab.press_in("low beep, 0 to 160 ms", "right")
+  tab.press("shift+left")
+  expect tab.is_visible("low beep, 10 to 160 ms")
+  tab.press("delete")
+  tab.press("delete")
+  expect tab.count(css("#editor .pulse")) == 4 and tab.is_visible("low beep, 220 to 380 ms")
+}
+
+test "a time that's left half typed goes to the pulse that it was typed for" {
+  tab = open_tab("/")
+  tab.click("high beep, 0 to 80 ms")
+  tab.type("Lasts", "60")
+  tab.click("strong buzz, 0 to 100 ms")
+  expect tab.is_visible("high beep, 0 to 60 ms") and tab.value("Lasts") == "100"
 }

@@ -1,0 +1,61 @@
+// What dragging a pulse, or drawing a new one, comes to. A pulse stops where it meets a neighbor.
+import ./pulse { Cue, Pulse, Track, max_length }
+import ./signal { Signal }
+
+pub const snap_ms = 10
+const added_pulse_ms = 80
+const added_pause_ms = 40
+
+// The part of a pulse that's held.
+pub type Grip = whole | start | end
+
+pub table usual_cue(track: Track) -> Cue {
+  :light     => :green
+  :tone      => :middle
+  :vibration => :strong
+}
+
+fn snapped(time: Int) -> Int { (time + snap_ms / 2).floor_div(snap_ms) * snap_ms }
+
+// How far something that lies from `start` to `end` can reach in each direction.
+fn room_around(signal: Signal, track: Track, start: Int, end: Int) -> (Int, Int) {
+  var low = 0, high = max_length
+  for other in signal.pulses {
+    if other.cue.track != track { continue }
+    if other.end <= start { low = max(low, other.end) }
+    if other.start >= end { high = min(high, other.start) }
+  }
+
+  (low, high)
+}
+
+pub fn dragged(signal: Signal, held: Pulse, grip: Grip, by_ms: Int) -> Pulse {
+  (low, high) = room_around(signal, held.cue.track, held.start, held.end)
+  shift = snapped(by_ms)
+  shortest = min(snap_ms, held.duration())
+  match grip {
+    :start => Pulse { ..held, start: (held.start + shift).clamp(low, held.end - shortest) }
+    :end => Pulse { ..held, end: (held.end + shift).clamp(held.start + shortest, high) }
+    :whole => {
+      start = (held.start + shift).clamp(low, high - held.duration())
+      Pulse { ..held, start, end: start + held.duration() }
+    }
+  }
+}
+
+// The pulse that a stroke in either direction makes. It's none if the stroke is too short.
+pub fn drawn(signal: Signal, track: Track, from: Int, to: Int) -> Pulse? {
+  if (to - from).abs() < snap_ms { return none }
+  (low, high) = room_around(signal, track, from, from)
+  (start, end) = (snapped(min(from, to)), snapped(max(from, to)))
+  Pulse.between(usual_cue(track), max(low, start), min(high, end))
+}
+
+// A new pulse like the track's last one, to go after it. It's none if there's no room.
+pub fn appended(signal: Signal, track: Track) -> Pulse? {
+  on_track = signal.pulses.filter(other => other.cue.track == track)
+  last = on_track.max_by(other => other.end)
+    else return Pulse.between(usual_cue(track), 0, added_pulse_ms)
+  start = last.end + added_pause_ms
+  Pulse.between(last.cue, start, min(start + added_pulse_ms, max_length))
+}
