@@ -8,17 +8,32 @@ import ../rules/signal { Misfit }
 
 var history = History<Profile>.new()
 
-// Undo mustn't erase what another tab has done.
-live slot = storage.slot("profile", sample_profile, on.outside_change: @history.clear())
+// What a drag that's under way would make of the profile. The whole page shows it, but it isn't
+// saved until the drag ends, and any other change discards it.
+var draft: Profile? = none
 
-pub live current = @slot.value
+live slot = storage.slot("profile", sample_profile, on.outside_change: forget_own_changes())
+
+pub live saved = @slot.value
+pub live current = @draft else @saved
 pub live is_unreadable = @slot.is_unreadable
 pub live can_undo = @history.can_undo()
 pub live can_redo = @history.can_redo()
 
-// Makes a change as one step. If the rules turn it down, this says why and returns false.
-pub fn change(make: fn(edit Profile) fails Refusal | Misfit) -> ignorable Bool {
-  var changed = copy @slot.value
+// Neither Undo nor a drag may erase what another tab has done.
+fn forget_own_changes() {
+  @history.clear()
+  @draft = none
+}
+
+fn save(changed: Profile) {
+  @draft = none
+  @slot.set(changed)
+}
+
+// The saved profile with a change made to it. If the rules turn that down, this says why.
+fn attempt(make: fn(edit Profile) fails Refusal | Misfit) -> Profile? {
+  var changed = copy @saved
   make(edit changed) catch problem {
     reason = match problem {
       Refusal(refusal) => refusal.reason
@@ -26,23 +41,44 @@ pub fn change(make: fn(edit Profile) fails Refusal | Misfit) -> ignorable Bool {
     }
 
     toasts.show(reason, kind: :warning)
-    return false
+    return none
   }
 
-  if changed != @slot.value {
-    @history.record(@slot.value)
-    @slot.set(changed)
+  changed
+}
+
+// Makes a change as one step, or returns false if it's turned down.
+pub fn change(make: fn(edit Profile) fails Refusal | Misfit) -> ignorable Bool {
+  @draft = none
+  changed = attempt(make) else return false
+  if changed != @saved {
+    @history.record(@saved)
+    save(changed)
   }
 
   true
 }
 
+pub fn begin_draft() { @draft = @saved }
+
+// Each revision starts again from the saved profile. One that's turned down ends the draft.
+pub fn revise_draft(make: fn(edit Profile) fails Refusal | Misfit) {
+  if @draft is not none { @draft = attempt(make) }
+}
+
+pub fn keep_draft() {
+  kept = @draft.take() else return
+  change(profile => profile = kept)
+}
+
+pub fn discard_draft() { @draft = none }
+
 pub fn step_back() {
-  var earlier = copy @slot.value
-  if @history.undo(edit earlier) { @slot.set(earlier) }
+  var earlier = copy @saved
+  if @history.undo(edit earlier) { save(earlier) }
 }
 
 pub fn step_forward() {
-  var later = copy @slot.value
-  if @history.redo(edit later) { @slot.set(later) }
+  var later = copy @saved
+  if @history.redo(edit later) { save(later) }
 }

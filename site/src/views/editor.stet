@@ -36,7 +36,9 @@ pub view Editor() {
         if selection.chosen_pulse is some(chosen) {
           <PulseFields key={selection.pulse_index} chosen={chosen}/>
         } else {
-          <p class="muted">"Click a pulse to change it."</p>
+          <p class="muted">
+            "Drag along a track to draw a pulse. Drag a pulse to move it, or its ends to stretch it."
+          </p>
         }
       </div>
     </tabs.Panel>

@@ -5,12 +5,16 @@ import ../rules/gesture { Grip, snap_ms }
 import ../rules/pulse { Pulse, Track }
 import ../rules/scale
 import ../state/document
+import ../state/dragging
 import ../state/selection
 import ./controls { IconButton }
 import ./timeline { Band, Lane, PulseBar, Timeline, TrackName }
 
-// All the signals share a scale, so that they can be compared by flipping between them.
-live longest = document.current.signals.map(signal => signal.length).max() else 0
+const edge_pixels = 8.0
+
+// All the signals share a scale, so that they can be compared by flipping between them. It ignores
+// a drag's draft, so that it holds still under the pointer.
+live longest = document.saved.signals.map(signal => signal.length).max() else 0
 live span = scale.span_for(max(@longest, document.current.gap))
 
 fn describe(pulse: Pulse) -> Text { "{pulse.cue.label}, {pulse.start} to {pulse.end} ms" }
@@ -44,8 +48,32 @@ fn press_key(event: KeyEvent, index: Int) {
   }
 }
 
+fn grab_pulse(event: PointerEvent, index: Int) {
+  edge = min(edge_pixels, event.width / 3.0)
+  grip: Grip = if event.x < edge {
+    :start
+  } else if event.x > event.width - edge {
+    :end
+  } else {
+    :whole
+  }
+
+  dragging.begin(:reshape(index, grip), event)
+}
+
+fn start_stroke(event: PointerEvent, track: Track) {
+  from = (event.x / event.width * F64(@span)).to_int_clamped(0, @span)
+  dragging.begin(:draw(track, from), event)
+}
+
 pub view PulseLanes() {
-  <Timeline id="pulse-lanes" class="pulse-lanes" tabindex="-1" span={@span}>
+  <Timeline
+    id="pulse-lanes"
+    class="pulse-lanes"
+    tabindex="-1"
+    on.keydown.escape={dragging.cancel()}
+    span={@span}
+  >
     for track in Track.all { <TrackLane track={track}/> }
     <Band class="after-end" start={selection.chosen.length} end={@span}/>
     <Band class="next-scan" start={document.current.gap} end={@span}>"Next scan"</Band>
@@ -53,7 +81,14 @@ pub view PulseLanes() {
 }
 
 view TrackLane(track: Track) {
-  <Lane id="lane-{track.name}">
+  <Lane
+    id="lane-{track.name}"
+    class="drawable"
+    on.pointerdown={if event.target_is_self { start_stroke(event, track) }}
+    on.pointermove={dragging.follow(event, F64(@span) / event.width)}
+    on.pointerup={dragging.finish(event)}
+    on.pointercancel={dragging.cancel()}
+  >
     view label() {
       <TrackName track={track}/>
       <IconButton
@@ -75,6 +110,7 @@ view TrackLane(track: Track) {
         aria-label={describe(pulse)}
         aria-pressed={selection.pulse_index == index}
         on.focus={selection.choose_pulse(index)}
+        on.pointerdown={grab_pulse(event, index)}
         on.keydown={press_key(event, index)}
       />
     }

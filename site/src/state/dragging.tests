@@ -1,0 +1,77 @@
+import test_tabs { BrowserTab, css, open_tab }
+import ../views/steps { choose, enter }
+
+with test_tabs
+
+// The sample's lanes span 700 ms.
+fn x_of(tab: BrowserTab, ms: F64) -> F64 {
+  tab.bounding_box(css("#lane-vibration")).width * ms / 700.0
+}
+
+fn point(tab: BrowserTab, ms: F64) { tab.point_at(css("#lane-vibration"), x_of(tab, ms), 23.0) }
+
+fn hold(tab: BrowserTab, from: F64, to: F64) {
+  point(tab, from)
+  tab.pointer_down()
+  point(tab, (from + to) / 2.0)
+  point(tab, to)
+}
+
+test "a stroke draws a pulse, as one step" {
+  tab = open_tab("/")
+  hold(tab, 402.0, 248.0)
+  tab.pointer_up()
+  expect tab.is_visible("strong buzz, 250 to 400 ms")
+  expect tab.value("Lasts") == "150" and tab.value("Length") == "400"
+  tab.click("Undo")
+  expect tab.value("Length") == "150" and tab.is_disabled("Undo")
+}
+
+test "a pulse is moved by its middle, and stretched by its ends" {
+  tab = open_tab("/")
+  choose(tab, "Wrong item")
+  drags = [(300.0, 20.0, "100 to 280"), (278.0, 498.0, "100 to 500"), (102.0, 152.0, "150 to 500")]
+  for (from, to, times) in drags {
+    hold(tab, from, to)
+    tab.pointer_up()
+    expect tab.is_visible("strong buzz, {times} ms")
+  }
+}
+
+test "a click, or a drag that comes back, changes nothing" {
+  tab = open_tab("/")
+  hold(tab, 300.0, 300.0)
+  tab.pointer_up()
+  hold(tab, 50.0, 500.0)
+  point(tab, 50.0)
+  tab.pointer_up()
+  expect tab.value("Length") == "150" and tab.is_disabled("Undo")
+}
+
+test "Escape gives up a drag" {
+  tab = open_tab("/")
+  hold(tab, each(50.0, 200.0), 300.0)
+  expect tab.value("Length") != "150"
+  tab.press("escape")
+  point(tab, 400.0)
+  tab.pointer_up()
+  expect tab.value("Length") == "150" and tab.is_disabled("Undo")
+}
+
+test "a touch that's interrupted changes nothing" {
+  tab = open_tab("/")
+  tab.finger_down(css("#lane-vibration"), x_of(tab, 50.0), 23.0)
+  tab.finger_move(css("#lane-vibration"), x_of(tab, 250.0), 23.0)
+  expect tab.is_visible("strong buzz, 200 to 300 ms")
+  tab.cancel_touch()
+  expect tab.is_visible("strong buzz, 0 to 100 ms") and tab.is_disabled("Undo")
+}
+
+test "a change in another tab ends a drag, and is kept" {
+  (tab, other) = (open_tab("/"), open_tab("/"))
+  hold(tab, 50.0, 300.0)
+  enter(other, "Name", "Picked")
+  point(tab, 400.0)
+  tab.pointer_up()
+  expect tab.value("Name") == "Picked" and tab.is_visible("strong buzz, 0 to 100 ms")
+}
