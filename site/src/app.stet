@@ -1,6 +1,7 @@
 import widgets/toasts
 import widgets/tooltips
 import ./state/document
+import ./views/bench { Bench }
 import ./views/editor { Editor }
 import ./views/toolbar { Toolbar }
 
@@ -13,6 +14,7 @@ view Page() {
       </hgroup>
       <Toolbar/>
     </header>
+    <Bench/>
     <main>
       if document.is_unreadable {
         <p class="alert warning" role="alert">

@@ -99,3 +99,10 @@ pub fn play_burst(signals: [Signal], gap: Gap) -> List<Play> {
 pub fn playing_at(plays: [Play], time: Int) -> read Play? {
   plays.first_where(play => play.start <= time < play.end)
 }
+
+// A signal by itself, which is cut off at `limit` if it lasts that long.
+pub fn alone(played: Signal, limit: Int) -> Play {
+  Play { signal: played, start: 0, end: min(played.length, limit) }
+}
+
+pub fn last_end(plays: [Play]) -> Int { plays.map(play => play.end).max() else 0 }

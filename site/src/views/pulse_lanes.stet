@@ -8,7 +8,7 @@ import ../state/document
 import ../state/dragging
 import ../state/selection
 import ./controls { IconButton }
-import ./timeline { Band, Lane, PulseBar, Timeline, TrackName }
+import ./timeline { Band, Lane, Playhead, PulseBar, Timeline, TrackName }
 
 const edge_pixels = 8.0
 
@@ -77,6 +77,7 @@ pub view PulseLanes() {
     for track in Track.all { <TrackLane track={track}/> }
     <Band class="after-end" start={selection.chosen.length} end={@span}/>
     <Band class="next-scan" start={document.current.gap} end={@span}>"Next scan"</Band>
+    <Playhead source={:editor}/>
   </Timeline>
 }
 

@@ -4,6 +4,7 @@ import unicode
 import widgets/toasts
 import ../rules/pulse { max_length }
 import ../rules/signal { Length, Name, Priority, max_name_length }
+import ../state/player
 import ../state/selection
 import ./controls { IconButton, MsField }
 
@@ -39,6 +40,10 @@ pub view SignalFields() {
     </label>
     <MsField label="Length" ms={selection.chosen.length} on.set={set_length(value)}/>
     <div class="row end">
+      <button aria-label="Play this signal" on.click={player.play_whole(selection.chosen)}>
+        <Icon name={icons.play}/>
+        "Play"
+      </button>
       <IconButton label="Duplicate signal" on.click={selection.add_signal(selection.chosen)}>
         <Icon name={icons.copy_plus}/>
       </IconButton>

@@ -9,3 +9,9 @@ pub fn enter(tab: BrowserTab, field: Str, text: Str) {
 }
 
 pub fn signal_names(tab: BrowserTab) -> List<Text> { tab.texts(css("#editor [role=tab]")) }
+
+// What the drawn handset is doing, as in "green light, high beep".
+pub fn handset_output(tab: BrowserTab) -> Text {
+  label = tab.name_of(css(".handset"))
+  label.strip_prefix("Handset: ") else panic("the handset is labeled")
+}

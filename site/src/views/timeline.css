@@ -70,6 +70,7 @@
 }
 
 .band span { padding-inline: 6px }
+.playhead { z-index: 2; bottom: 20px; border-left: 2px solid var(--foreground) }
 
 @media (width < 640px) {
   .timeline { --gutter: 54px }

@@ -3,6 +3,7 @@
 import icons { Icon }
 import ../rules/pulse { Pulse, Track }
 import ../rules/scale
+import ../state/player { Source }
 
 pub view Timeline(span: Int, children: view(), ...div) {
   live step = scale.tick_step(span)
@@ -49,4 +50,10 @@ pub view PulseBar(pulse: Pulse, offset: Int = 0, ...div) {
 // A stretch of time that's marked across all the lanes.
 pub view Band(start: Int, end: Int, children: view(), ...div) {
   <div class="band" style.--start={start} style.--end={end} ...><span>children()</span></div>
+}
+
+pub view Playhead(source: Source) {
+  if player.source == source {
+    <Band class="playhead" start={player.now} end={player.now}/>
+  }
 }

@@ -1,0 +1,59 @@
+// What the handset is playing, and how far it has got.
+import ../rules/burst { Play }
+import ../rules/pulse { Cue, Track }
+import ../rules/signal { Signal }
+import ./document
+
+// The part of the page that asked for something to be played.
+pub type Source = editor | burst
+
+pub table Speed | slowdown: Int | label: Str {
+  full          | 1             | "1×"
+  half          | 2             | "½×"
+  quarter       | 4             | "¼×"
+}
+
+pub var source: Source? = none
+pub var plays: List<Play> = []
+pub var speed = Speed.full
+var elapsed_ms = 0.0
+
+pub live now = @elapsed_ms.floor().to_int() else panic("a burst lasts only seconds")
+pub live playing = burst.playing_at(@plays, @now)
+pub live burst_plays = burst.play_burst(document.current.scanned(), document.current.gap)
+
+pub fn output(track: Track) -> Cue? {
+  play = try @playing
+  play.signal.cue_at(track, @now - play.start)
+}
+
+pub action perform(from: Source, wanted: List<Play>) {
+  restart if running
+
+  // An edit stops the playback, which would no longer match what's drawn.
+  profile = document.current
+  (@source, @plays, @elapsed_ms) = (from, wanted, 0.0)
+  var last_frame = await Window.next_frame()
+  while @now < burst.last_end(wanted) and document.current == profile {
+    frame = await Window.next_frame()
+    @elapsed_ms += (frame - last_frame) / F64(@speed.slowdown)
+    last_frame = frame
+  }
+
+  fall_silent()
+}
+
+fn fall_silent() { (@source, @plays) = (none, []) }
+
+pub fn stop() {
+  perform.stop()
+  fall_silent()
+}
+
+pub fn play_whole(played: Signal) { perform(:editor, [burst.alone(played, played.length)]) }
+
+pub fn toggle_burst() {
+  if @source == :burst { stop() } else { perform(:burst, @burst_plays) }
+}
+
+pub fn set_speed(chosen: Speed) { @speed = chosen }
