@@ -3,6 +3,7 @@ import ../rules/burst { Play }
 import ../rules/pulse { Cue, Track }
 import ../rules/signal { Signal }
 import ./document
+import ./worker
 
 // The part of the page that asked for something to be played.
 pub type Source = editor | burst
@@ -23,6 +24,7 @@ pub live playing = burst.playing_at(@plays, @now)
 pub live burst_plays = burst.play_burst(document.current.scanned(), document.current.gap)
 
 pub fn output(track: Track) -> Cue? {
+  if worker.muted.mutes(track) { return none }
   play = try @playing
   play.signal.cue_at(track, @now - play.start)
 }

@@ -31,6 +31,12 @@
 
 .play-burst:hover:enabled { filter: brightness(1.08) }
 
+.gear { display: grid; gap: 10px; padding-block: 16px; border-block: 1px solid var(--border) }
+label { display: flex; flex-wrap: wrap; align-items: center; gap: 8px; font-weight: 500 }
+.aside { margin-left: auto; color: var(--muted-foreground); font-size: 12px; font-weight: 400 }
+.pace strong { color: var(--safety-yellow) }
+.pace input { width: 100% }
+
 @media (width < 960px) {
   .bench {
     position: static;

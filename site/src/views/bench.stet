@@ -1,6 +1,10 @@
 // The test bench, which stays in view: the handset, and the conditions that it's used in.
 import icons { Icon }
+import ../rules/burst { Gap, max_gap, min_gap }
+import ../rules/pulse { Track }
+import ../state/document
 import ../state/player { Speed }
+import ../state/worker
 import ./handset { Handset }
 
 pub view Bench() {
@@ -10,6 +14,8 @@ pub view Bench() {
     </div>
     <div class="settings">
       <Transport/>
+      <Gear/>
+      <Pace/>
     </div>
   </aside>
 }
@@ -37,4 +43,53 @@ view Transport() {
       }
     </div>
   </div>
+}
+
+table hindrance(track: Track) -> Str {
+  :light     => "Looking away"
+  :tone      => "Earplugs"
+  :vibration => "Gloves"
+}
+
+view Gear() {
+  <div class="gear" role="group" aria-label="Muted tracks">
+    for track in Track.all {
+      <label>
+        <input
+          type="checkbox"
+          role="switch"
+          aria-label={hindrance(track)}
+          checked={worker.muted.mutes(track)}
+          on.change={worker.toggle(track)}
+        />
+        <span>{hindrance(track)}</span>
+        <span class="aside">"mutes {track.name}"</span>
+      </label>
+    }
+  </div>
+}
+
+fn try_gap(ms: Int) {
+  gap = Gap.of(ms) else return
+  document.begin_draft()
+  document.revise_draft(profile => profile.gap = gap)
+}
+
+view Pace() {
+  live gap: Int = document.current.gap
+
+  <label class="pace">
+    <span>"A scan every " <strong>"{@gap} ms"</strong></span>
+    <span class="aside">"{(1000.0 / F64(@gap)).to_fixed(1)} a second"</span>
+    <input
+      type="range"
+      aria-label="Time between scans"
+      min={min_gap}
+      max={max_gap}
+      step="10"
+      value={@gap}
+      on.input={try_gap(value)}
+      on.change={document.keep_draft()}
+    />
+  </label>
 }

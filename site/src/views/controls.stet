@@ -11,7 +11,7 @@ pub view MsField(label: Str, ms: Int, on.set: Int) {
     {label}
     <span class="input ms-field">
       <input inputmode="numeric" aria-label={label} value={ms} on.change={on.set(value)}/>
-      "ms"
+      <span>"ms"</span>
     </span>
   </label>
 }

@@ -7,6 +7,7 @@ import ../rules/scale
 import ../state/document
 import ../state/dragging
 import ../state/selection
+import ../state/worker
 import ./controls { IconButton }
 import ./timeline { Band, Lane, Playhead, PulseBar, Timeline, TrackName }
 
@@ -85,6 +86,7 @@ view TrackLane(track: Track) {
   <Lane
     id="lane-{track.name}"
     class="drawable"
+    is_muted={worker.muted.mutes(track)}
     on.pointerdown={if event.target_is_self { start_stroke(event, track) }}
     on.pointermove={dragging.follow(event, F64(@span) / event.width)}
     on.pointerup={dragging.finish(event)}

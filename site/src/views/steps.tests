@@ -15,3 +15,5 @@ pub fn handset_output(tab: BrowserTab) -> Text {
   label = tab.name_of(css(".handset"))
   label.strip_prefix("Handset: ") else panic("the handset is labeled")
 }
+
+pub fn set_gap(tab: BrowserTab, ms: Int) { tab.type("Time between scans", "{ms}") }

@@ -1,0 +1,25 @@
+import test_tabs { css, open_tab, wait }
+import ./steps { handset_output, set_gap }
+
+with test_tabs
+
+test "each switch mutes its own track" {
+  tab = open_tab("/")
+  (gear, track, left) = each(
+    ("Looking away", "Light", "high beep, strong buzz"),
+    ("Earplugs", "Tone", "green light, strong buzz"),
+    ("Gloves", "Vibration", "green light, high beep"),
+  )
+  tab.click(gear)
+  tab.click("Play this signal")
+  wait(50ms)
+  expect handset_output(tab) == left
+  expect tab.texts(css("#editor .is-muted .track-name")) == [track]
+}
+
+test "the pace is shown both ways, and saved" {
+  tab = open_tab("/")
+  set_gap(tab, 400)
+  tab.reload()
+  expect tab.texts(css(".pace span")) == ["A scan every 400 ms", "2.5 a second"]
+}
