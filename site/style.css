@@ -9,13 +9,14 @@
   --safety-yellow: #f7c325;
   --ink: #14171c;
   --alarm: #c62828;
+  --caution: #9a5b00;
   --floor: #f4f5f7;
   --lane: #f2f4f7;
   --faded: #f2f4f7;
 }
 
 @media (prefers-color-scheme: dark) {
-  :root { --alarm: #ff8a80; --floor: #0f1115; --lane: #20242c; --faded: #7b818c }
+  :root { --alarm: #ff8a80; --caution: #ffc266; --floor: #0f1115; --lane: #20242c; --faded: #7b818c }
 }
 
 /* Each cue has one color, on a timeline and on the handset alike. */

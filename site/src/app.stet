@@ -2,6 +2,7 @@ import widgets/toasts
 import widgets/tooltips
 import ./state/document
 import ./views/bench { Bench }
+import ./views/burst_panel { BurstPanel }
 import ./views/editor { Editor }
 import ./views/toolbar { Toolbar }
 
@@ -22,6 +23,7 @@ view Page() {
         </p>
       }
       <Editor/>
+      <BurstPanel/>
     </main>
     <toasts.ToastList/>
     <tooltips.Tooltips/>

@@ -1,5 +1,6 @@
 // How a scanner answers a burst of scans. It gives one signal at a time. A scan cuts off the signal
 // that's playing unless that one has a higher priority, in which case the scan's own is dropped.
+import ./pulse { Pulse }
 import ./signal { Signal }
 
 pub const min_gap = 50
@@ -106,3 +107,10 @@ pub fn alone(played: Signal, limit: Int) -> Play {
 }
 
 pub fn last_end(plays: [Play]) -> Int { plays.map(play => play.end).max() else 0 }
+
+// As much of the signal's pulses as gets played. Their times still count from the signal's start.
+pub fn Play.pulses(self) -> List<Pulse> {
+  @signal.pulses.filter_map(
+    whole => Pulse.between(whole.cue, whole.start, min(whole.end, @duration()))
+  )
+}

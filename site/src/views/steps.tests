@@ -17,3 +17,16 @@ pub fn handset_output(tab: BrowserTab) -> Text {
 }
 
 pub fn set_gap(tab: BrowserTab, ms: Int) { tab.type("Time between scans", "{ms}") }
+
+// The times that the matching shapes cover on a timeline, as measured against its ruler.
+pub fn drawn_times(tab: BrowserTab, panel: Str, shapes: Str) -> List<(Int, Int)> {
+  ticks = css("{panel} .tick")
+  centers = tab.bounding_boxes(ticks).map(box => box.x + box.width / 2.0)
+  step = tab.texts(ticks)[1].to_float() else panic("a tick is a number")
+  (zero, ms_per_pixel) = (centers[0], step / (centers[1] - centers[0]))
+  tab.bounding_boxes(css("{panel} {shapes}")).map(box => {
+    (whole_ms((box.x - zero) * ms_per_pixel), whole_ms((box.x + box.width - zero) * ms_per_pixel))
+  })
+}
+
+fn whole_ms(time: F64) -> Int { time.round().to_int() else panic("a time is a number") }

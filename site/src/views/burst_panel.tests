@@ -1,0 +1,46 @@
+import test_tabs { BrowserTab, css, open_tab, role }
+import ./steps { choose, drawn_times, set_gap }
+
+with test_tabs
+
+fn fates(tab: BrowserTab) -> List<Text> { tab.texts(css(".scan .fate")) }
+fn headline(tab: BrowserTab) -> Text { tab.texts(css("#burst header p"))[0] }
+
+test "each scan says what becomes of its signal" {
+  tab = open_tab("/")
+  (whole, cut) = ("Plays in full", "Cut at 200 ms")
+  expect fates(tab) == [whole, cut, whole, cut, whole, "Dropped", whole]
+  expect headline(tab) == "7 scans: 2 cut off, 1 dropped"
+  set_gap(tab, 400)
+  expect headline(tab) == "7 scans: 0 cut off, 0 dropped"
+}
+
+test "the lanes have only what gets played" {
+  tab = open_tab("/")
+  expect drawn_times(tab, "#burst", "#burst-light .pulse")
+    == [(0, 150), (200, 320), (400, 550), (600, 800), (800, 1200), (1200, 1700)]
+  expect drawn_times(tab, "#burst", ".cue-low") == [(600, 760), (800, 960), (1020, 1180)]
+  expect drawn_times(tab, "#burst", ".scan-mark.is-cut_off") == [(200, 400), (600, 800)]
+}
+
+test "a warning whose priority is lowered gets cut off by the good scan" {
+  tab = open_tab("/")
+  choose(tab, "Wrong item")
+  tab.type("Priority", "Low")
+  expect fates(tab)[4..6] == ["Cut at 200 ms", "Plays in full"]
+}
+
+test "scans are removed, added and put in order" {
+  tab = open_tab("/")
+  for _ in 0..7 { tab.click("Remove scan 1") }
+  expect headline(tab).starts_with("Add some scans") and tab.is_disabled("Play the burst")
+  for name in ["Wrong item", "Low battery"] {
+    tab.click("Add a scan")
+    tab.click(role(:menuitem, name))
+  }
+
+  expect fates(tab) == ["Plays in full", "Dropped"]
+  tab.drag(css(".scan strong", text: "Low battery"), css(".scan-number", text: "1"))
+  expect tab.texts(css(".scan strong")) == ["Low battery", "Wrong item"]
+  expect fates(tab) == ["Cut at 200 ms", "Plays in full"]
+}
