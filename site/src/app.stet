@@ -1,10 +1,13 @@
 import widgets/toasts
 import widgets/tooltips
+import ./speaker { BrowserSpeaker, Speaker }
 import ./state/document
 import ./views/bench { Bench }
 import ./views/burst_panel { BurstPanel }
 import ./views/editor { Editor }
 import ./views/toolbar { Toolbar }
+
+with Speaker = BrowserSpeaker {}
 
 view Page() {
   <div class="app">

@@ -1,7 +1,9 @@
 // What the handset is playing, and how far it has got.
 import ../rules/burst { Play }
 import ../rules/pulse { Cue, Track }
+import ../rules/score
 import ../rules/signal { Signal }
+import ../speaker { Speaker }
 import ./document
 import ./worker
 
@@ -17,7 +19,9 @@ pub table Speed | slowdown: Int | label: Str {
 pub var source: Source? = none
 pub var plays: List<Play> = []
 pub var speed = Speed.full
+pub var has_sound = true
 var elapsed_ms = 0.0
+var performances = 0
 
 pub live now = @elapsed_ms.floor().to_int() else panic("a burst lasts only seconds")
 pub live playing = burst.playing_at(@plays, @now)
@@ -35,6 +39,7 @@ pub action perform(from: Source, wanted: List<Play>) {
   // An edit stops the playback, which would no longer match what's drawn.
   profile = document.current
   (@source, @plays, @elapsed_ms) = (from, wanted, 0.0)
+  @performances += 1
   var last_frame = await Window.next_frame()
   while @now < burst.last_end(wanted) and document.current == profile {
     frame = await Window.next_frame()
@@ -59,3 +64,16 @@ pub fn toggle_burst() {
 }
 
 pub fn set_speed(chosen: Speed) { @speed = chosen }
+
+pub fn set_sound(is_on: Bool) { @has_sound = is_on }
+
+// Notes are scheduled ahead, since frames are too coarse to time a beep by. So they're scheduled
+// afresh whenever anything that they depend on changes.
+task keep_sound_in_step {
+  run while @performances > 0
+  restart on @performances, @plays, @speed, @has_sound, worker.muted
+
+  Speaker.play(
+    if @has_sound { score.notes(@plays, worker.muted, @now, @speed.slowdown) } else { [] }
+  )
+}

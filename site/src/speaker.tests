@@ -1,0 +1,43 @@
+import test_tabs { open_tab, wait }
+import ./views/steps { choose }
+
+type QuietSpeaker {}
+
+QuietSpeaker is Speaker {
+  fn play(self, _notes: List<Note>) {}
+}
+
+fn written(notes: [Note]) -> List<Text> {
+  notes.map(note => "{note.cue.name} {note.start}-{note.end}")
+}
+
+test "the burst's sound leaves out what's muted, cut off or dropped"
+    with test_tabs, Speaker = QuietSpeaker {} {
+  tab = open_tab("/")
+  tab.click("Earplugs")
+  tab.click("Play the burst")
+  expect written(Speaker.play.calls[0].args.notes) == [
+    "strong 0-100", "soft 200-260", "soft 320-380", "strong 400-500", "strong 600-700",
+    "strong 800-900", "strong 1020-1200", "strong 1200-1300", "strong 1370-1650",
+  ]
+}
+
+test "slow motion stretches the sound, and turning it off silences it"
+    with test_tabs, Speaker = QuietSpeaker {} {
+  tab = open_tab("/")
+  tab.click("½×")
+  tab.click("Play this signal")
+  expect written(Speaker.play.calls[0].args.notes) == ["high 0-160", "strong 0-200"]
+  tab.click("Sound")
+  expect Speaker.play.calls[1].args.notes.is_empty()
+}
+
+test "gloves that go on partway leave just the beeps to come"
+    with test_tabs, Speaker = QuietSpeaker {} {
+  tab = open_tab("/")
+  choose(tab, "Wrong item")
+  tab.click("Play this signal")
+  wait(300ms)
+  tab.click("Gloves")
+  expect Speaker.play.calls[1].args.notes is [Note { cue: :low, start: 0, .. }]
+}
