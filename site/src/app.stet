@@ -5,6 +5,7 @@ import ./state/document
 import ./views/bench { Bench }
 import ./views/burst_panel { BurstPanel }
 import ./views/editor { Editor }
+import ./views/report_panel { ReportPanel }
 import ./views/toolbar { Toolbar }
 
 with Speaker = BrowserSpeaker {}
@@ -27,6 +28,7 @@ view Page() {
       }
       <Editor/>
       <BurstPanel/>
+      <ReportPanel/>
     </main>
     <toasts.ToastList/>
     <tooltips.Tooltips/>

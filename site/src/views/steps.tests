@@ -30,3 +30,8 @@ pub fn drawn_times(tab: BrowserTab, panel: Str, shapes: Str) -> List<(Int, Int)>
 }
 
 fn whole_ms(time: F64) -> Int { time.round().to_int() else panic("a time is a number") }
+
+pub fn go_by_feel(tab: BrowserTab) {
+  tab.click("Looking away")
+  tab.click("Earplugs")
+}

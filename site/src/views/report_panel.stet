@@ -1,0 +1,84 @@
+// How soon each pair of signals can be told apart.
+import fields
+import extra/data_table
+import ../rules/report { Pair, Verdict }
+import ../rules/wording
+import ../state/document
+import ../state/findings
+import ../state/worker
+
+pub data PairRow {
+  first_id: Int,
+  second_id: Int,
+  names: Text,
+  verdict: Verdict,
+  distinct_at: Int?,
+  differing_ms: Int,
+  difference: Text,
+}
+
+pub PairRow is fields.Fields
+
+fn row_for(pair: Pair) -> PairRow {
+  PairRow {
+    first_id: pair.first.id,
+    second_id: pair.second.id,
+    names: wording.names(pair),
+    verdict: pair.verdict,
+    distinct_at: pair.distinct_at,
+    differing_ms: pair.differing_ms,
+    difference: wording.first_difference(pair, worker.muted) else "none",
+  }
+}
+
+pub view ReportPanel() {
+  <section id="report" class="panel" aria-label="Pairs">
+    <header><h2>"Pairs"</h2><p>{wording.tally(findings.pairs)}</p></header>
+    for signal in findings.unnoticed {
+      <p class="alert warning">
+        "“{signal.name}” gives nothing on an unmuted track before the next scan."
+      </p>
+    }
+    <PairTable/>
+  </section>
+}
+
+view PairTable() {
+  live rows = findings.pairs.map(pair => row_for(pair))
+  live columns = [
+    data_table.column("names", "Pair", cell_class: "wrap"),
+    data_table.column("verdict", "Verdict", cell_class: "card-top"),
+    data_table.column("distinct_at", "Distinct after"),
+    data_table.column("differing_ms", "Differs for"),
+    data_table.column("difference", "First difference", cell_class: "wrap"),
+  ]
+  live table = data_table.table(@rows, row => "{row.first_id}-{row.second_id}", @columns)
+
+  <data_table.Table
+    table={@table}
+    label="Pairs of signals"
+    empty="Add a second signal to compare with."
+  >
+    view cell(row, field) {
+      match field {
+        "names" => "{row.names}"
+        "verdict" => <VerdictBadge verdict={row.verdict}/>
+        "distinct_at" => if row.distinct_at is some(time) { "{time} ms" } else { "never" }
+        "differing_ms" => "{row.differing_ms} of {document.current.gap} ms"
+        else => "{row.difference}"
+      }
+    }
+  </data_table.Table>
+  if @rows.size > 10 { <data_table.Footer table={@table}/> }
+}
+
+pub view VerdictBadge(verdict: Verdict) {
+  <span
+    class="badge"
+    class.danger={verdict.is_confusable}
+    class.warning={verdict == :close}
+    class.success={verdict == :clear}
+  >
+    {verdict.label}
+  </span>
+}

@@ -1,0 +1,63 @@
+import test_tabs { BrowserTab, css, open_tab }
+import ./steps { choose, go_by_feel, set_gap }
+
+with test_tabs
+
+fn rows(tab: BrowserTab) -> List<Text> { tab.texts(css("#report tbody tr")) }
+fn tally(tab: BrowserTab) -> Text { tab.texts(css("#report > header p"))[0] }
+
+test "by feel alone, the warning is cut short into a good scan" {
+  tab = open_tab("/")
+  expect tally(tab) == "10 pairs: 0 confusable, 0 close calls, 10 clear"
+  go_by_feel(tab)
+  expect tally(tab) == "10 pairs: 1 confusable, 2 close calls, 7 clear"
+  expect rows(tab) == [
+    "Good scan / Wrong item Cut too soon 220 ms 0 of 200 ms no buzz / strong buzz",
+    "Good scan / Order complete Close call 170 ms 30 of 200 ms no buzz / strong buzz",
+    "Wrong item / Order complete Close call 170 ms 30 of 200 ms no buzz / strong buzz",
+    "Already scanned / Low battery Clear 60 ms 80 of 200 ms no buzz / soft buzz",
+    "Good scan / Already scanned Clear 0 ms 160 of 200 ms strong buzz / soft buzz",
+    "Wrong item / Already scanned Clear 0 ms 160 of 200 ms strong buzz / soft buzz",
+    "Already scanned / Order complete Clear 0 ms 180 of 200 ms soft buzz / strong buzz",
+    "Good scan / Low battery Clear 0 ms 200 of 200 ms strong buzz / soft buzz",
+    "Wrong item / Low battery Clear 0 ms 200 of 200 ms strong buzz / soft buzz",
+    "Order complete / Low battery Clear 0 ms 200 of 200 ms strong buzz / soft buzz",
+  ]
+}
+
+test "slower scanning, or a different first buzz, clears that pair" {
+  tab = open_tab("/")
+  go_by_feel(tab)
+  set_gap(tab, 300)
+  expect rows(tab).has("Good scan / Wrong item Clear 220 ms 80 of 300 ms no buzz / strong buzz")
+  tab.click("Undo")
+  choose(tab, "Wrong item")
+  tab.focus("strong buzz, 0 to 100 ms")
+  tab.click(css("button", text: "soft"))
+  expect rows(tab).has("Good scan / Wrong item Clear 0 ms 100 of 200 ms strong buzz / soft buzz")
+}
+
+test "a duplicate is identical, whatever its priority" {
+  tab = open_tab("/")
+  tab.click("Duplicate signal")
+  tab.type("Priority", "Critical")
+  expect rows(tab)[0] == "Good scan / Good scan 2 Identical never 0 of 200 ms none"
+  expect tally(tab) == "15 pairs: 1 confusable, 0 close calls, 14 clear"
+}
+
+test "a signal that's wholly muted is pointed out" {
+  tab = open_tab("/")
+  tab.click("Add a signal")
+  tab.click("Add a tone pulse")
+  expect tab.count(css("#report .alert")) == 0
+  tab.click("Earplugs")
+  expect tab.texts(css("#report .alert"))
+    == ["“New signal” gives nothing on an unmuted track before the next scan."]
+}
+
+test "one signal has no pairs" {
+  tab = open_tab("/")
+  for _ in 0..5 { tab.click("Delete signal") }
+  expect tab.is_visible("A profile needs at least one signal.")
+  expect tab.is_visible("Add a second signal to compare with.")
+}
