@@ -36,7 +36,7 @@ fn steady_span(a: Signal, b: Signal, muting: Muting, start: Int, limit: Int) -> 
   (Span { start, end }, Track.all.any(track => differ_on(track, a, b, muting, start)))
 }
 
-// All the times at which the two differ on an unmuted track, in order. Spans may touch.
+// All the times at which the two differ on an unmuted track, in order.
 pub fn differences(a: Signal, b: Signal, muting: Muting) -> List<Span> {
   claim every span in result {
     every time in span.start..span.end { not match_at(a, b, muting, time) }
@@ -47,15 +47,20 @@ pub fn differences(a: Signal, b: Signal, muting: Muting) -> List<Span> {
   }
 
   claim every later in 0..result.size {
-    every earlier in 0..later { result[earlier].end <= result[later].start }
+    every earlier in 0..later { result[earlier].end < result[later].start }
   }
 
   limit = max(a.length, b.length)
   var spans = List<Span>(), start = 0
   while start < limit {
     (span, differs) = steady_span(a, b, muting, start, limit)
-    if differs { spans.push(span) }
     start = span.end
+    if not differs { continue }
+    if spans.last()?.end == span.start {
+      spans[spans.size - 1].end = span.end
+    } else {
+      spans.push(span)
+    }
   }
 
   spans

@@ -28,6 +28,7 @@ pub data Pair {
   verdict: Verdict,
 }
 
+pub fn Pair.ids(self) -> (Int, Int) { (@first.id, @second.id) }
 pub fn Pair.has(self, id: Int) -> Bool { @first.id == id or @second.id == id }
 
 fn time_before(spans: [Span], limit: Gap) -> Int {

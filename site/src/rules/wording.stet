@@ -2,7 +2,7 @@
 import ./compare { differ_on }
 import ./muting { Muting }
 import ./pulse { Track }
-import ./report { Pair }
+import ./report { Pair, noticeable_ms }
 import ./signal { Signal }
 
 table absence(track: Track) -> Str {
@@ -29,4 +29,15 @@ pub fn tally(pairs: [Pair]) -> Text {
   close = pairs.count(pair => pair.verdict == :close).with_noun("close call", "close calls")
   clear = pairs.count(pair => pair.verdict == :clear)
   "{pairs.size.with_noun("pair", "pairs")}: {confusable} confusable, {close}, {clear} clear"
+}
+
+pub fn explanation(pair: Pair, gap: Int) -> Text {
+  time = pair.distinct_at else return "They match on every unmuted track, however long they play."
+  match pair.verdict {
+    :identical | :cut_short => "They match for {time} ms, and the next scan can come at {gap} ms. "
+      + "Make them differ sooner."
+    :close => "They part at {time} ms, but differ for only {pair.differing_ms} ms before the next "
+      + "scan. Under {noticeable_ms} ms is easy to miss."
+    :clear => "They part at {time} ms, and differ for {pair.differing_ms} ms before the next scan."
+  }
 }

@@ -8,3 +8,13 @@ pub live pairs = report.all_pairs(document.current.signals, worker.muted, docume
 pub live unnoticed = document.current.signals.filter(signal => {
   report.goes_unnoticed(signal, worker.muted, document.current.gap)
 })
+
+var compared_ids: (Int, Int)? = none
+
+// The pair that's drawn side by side. Until one is chosen, it's the worst.
+pub live compared = match @pairs.first_where(pair => pair.ids() == @compared_ids) {
+  some(pair) => some(pair)
+  none => @pairs.first()
+}
+
+pub fn compare(ids: (Int, Int)) { @compared_ids = ids }

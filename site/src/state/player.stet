@@ -8,7 +8,7 @@ import ./document
 import ./worker
 
 // The part of the page that asked for something to be played.
-pub type Source = editor | burst
+pub type Source = editor | burst | comparison
 
 pub table Speed | slowdown: Int | label: Str {
   full          | 1             | "1×"

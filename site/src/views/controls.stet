@@ -1,4 +1,5 @@
 // Small controls that several panels share.
+import ../rules/report { Verdict }
 
 pub view IconButton(label: Str, children: view(), ...button) {
   <button type="button" class="ghost icon" aria-label={label} data-tip={label} ...>
@@ -14,4 +15,15 @@ pub view MsField(label: Str, ms: Int, on.set: Int) {
       <span>"ms"</span>
     </span>
   </label>
+}
+
+pub view VerdictBadge(verdict: Verdict) {
+  <span
+    class="badge"
+    class.danger={verdict.is_confusable}
+    class.warning={verdict == :close}
+    class.success={verdict == :clear}
+  >
+    {verdict.label}
+  </span>
 }

@@ -6,6 +6,8 @@ import ../rules/wording
 import ../state/document
 import ../state/findings
 import ../state/worker
+import ./comparison { Comparison }
+import ./controls { VerdictBadge }
 
 pub data PairRow {
   first_id: Int,
@@ -39,6 +41,7 @@ pub view ReportPanel() {
         "“{signal.name}” gives nothing on an unmuted track before the next scan."
       </p>
     }
+    if findings.compared is some(pair) { <Comparison pair={pair}/> }
     <PairTable/>
   </section>
 }
@@ -56,12 +59,13 @@ view PairTable() {
 
   <data_table.Table
     table={@table}
+    class="pairs"
     label="Pairs of signals"
     empty="Add a second signal to compare with."
   >
     view cell(row, field) {
       match field {
-        "names" => "{row.names}"
+        "names" => <PairName row={row}/>
         "verdict" => <VerdictBadge verdict={row.verdict}/>
         "distinct_at" => if row.distinct_at is some(time) { "{time} ms" } else { "never" }
         "differing_ms" => "{row.differing_ms} of {document.current.gap} ms"
@@ -72,13 +76,19 @@ view PairTable() {
   if @rows.size > 10 { <data_table.Footer table={@table}/> }
 }
 
-pub view VerdictBadge(verdict: Verdict) {
-  <span
-    class="badge"
-    class.danger={verdict.is_confusable}
-    class.warning={verdict == :close}
-    class.success={verdict == :clear}
+view PairName(row: PairRow) {
+  live ids = (row.first_id, row.second_id)
+
+  fn show_side_by_side() {
+    findings.compare(@ids)
+    Window.scroll_into_view("comparison")
+  }
+
+  <button
+    class="link pair-name"
+    aria-current={findings.compared?.ids() == @ids}
+    on.click={show_side_by_side()}
   >
-    {verdict.label}
-  </span>
+    {row.names}
+  </button>
 }
