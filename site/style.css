@@ -10,13 +10,21 @@
   --ink: #14171c;
   --alarm: #c62828;
   --caution: #9a5b00;
+  --safe: #17753f;
   --floor: #f4f5f7;
   --lane: #f2f4f7;
   --faded: #f2f4f7;
 }
 
 @media (prefers-color-scheme: dark) {
-  :root { --alarm: #ff8a80; --caution: #ffc266; --floor: #0f1115; --lane: #20242c; --faded: #7b818c }
+  :root {
+    --alarm: #ff8a80;
+    --caution: #ffc266;
+    --safe: #6fdc9b;
+    --floor: #0f1115;
+    --lane: #20242c;
+    --faded: #7b818c;
+  }
 }
 
 /* Each cue has one color, on a timeline and on the handset alike. */
@@ -32,6 +40,8 @@
 .swatch { display: inline-block; width: 10px; height: 10px; border-radius: 3px; background: var(--cue) }
 
 .panel {
+  --background: var(--card);
+
   display: grid;
   grid-template-columns: minmax(0, 1fr);
   gap: 14px;

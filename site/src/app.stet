@@ -5,6 +5,7 @@ import ./state/document
 import ./views/bench { Bench }
 import ./views/burst_panel { BurstPanel }
 import ./views/editor { Editor }
+import ./views/overview { Overview }
 import ./views/report_panel { ReportPanel }
 import ./views/toolbar { Toolbar }
 
@@ -26,6 +27,7 @@ view Page() {
           "The profile saved in this browser couldn't be read, so this is the sample."
         </p>
       }
+      <Overview/>
       <Editor/>
       <BurstPanel/>
       <ReportPanel/>

@@ -20,3 +20,14 @@ pub fn Muting.toggled(self, track: Track) -> Muting {
     :vibration => Muting { ..self, vibration: not @vibration }
   }
 }
+
+// Every muting that leaves a worker something to go by, from the mildest to the harshest.
+pub const conditions = [
+  Muting {},
+  Muting { light: true },
+  Muting { tone: true },
+  Muting { vibration: true },
+  Muting { tone: true, vibration: true },
+  Muting { light: true, vibration: true },
+  Muting { light: true, tone: true },
+]

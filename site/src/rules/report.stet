@@ -106,3 +106,17 @@ pub proof fn no_burst_hides_a_pair(scans: [Signal], other: Signal, muting: Mutin
 pub fn goes_unnoticed(signal: Signal, muting: Muting, gap: Gap) -> Bool {
   signal.pulses.all(pulse => muting.mutes(pulse.cue.track) or pulse.start >= gap)
 }
+
+// How the signals fare with some of the tracks muted.
+pub data Outlook { muting: Muting, confusable: Int, close: Int, unnoticed: Int, worst: Pair? }
+
+pub fn outlook(signals: [Signal], muting: Muting, gap: Gap) -> Outlook {
+  pairs = all_pairs(signals, muting, gap)
+  Outlook {
+    muting,
+    confusable: pairs.count(pair => pair.verdict.is_confusable),
+    close: pairs.count(pair => pair.verdict == :close),
+    unnoticed: signals.count(signal => goes_unnoticed(signal, muting, gap)),
+    worst: pairs.first(),
+  }
+}

@@ -41,9 +41,7 @@ fn order_complete() -> Signal {
 }
 
 fn low_battery() -> Signal {
-  with_pulses("Low battery", :low, 600, [
-    (:amber, 0, 120), (:amber, 400, 520), (:low, 0, 60), (:soft, 0, 550),
-  ])
+  with_pulses("Low battery", :low, 600, [(:amber, 0, 550), (:low, 0, 60), (:soft, 0, 550)])
 }
 
 fn with_pulses(

@@ -2,7 +2,7 @@
 import ./compare { differ_on }
 import ./muting { Muting }
 import ./pulse { Track }
-import ./report { Pair, noticeable_ms }
+import ./report { Outlook, Pair, noticeable_ms }
 import ./signal { Signal }
 
 table absence(track: Track) -> Str {
@@ -40,4 +40,39 @@ pub fn explanation(pair: Pair, gap: Int) -> Text {
       + "scan. Under {noticeable_ms} ms is easy to miss."
     :clear => "They part at {time} ms, and differ for {pair.differing_ms} ms before the next scan."
   }
+}
+
+table senses(no_light: Bool, no_tone: Bool, no_vibration: Bool) -> Str {
+  false | false | false => "All senses"
+  true  | false | false => "Ear and feel"
+  false | true  | false => "Eye and feel"
+  false | false | true  => "Eye and ear"
+  false | true  | true  => "Eye alone"
+  true  | false | true  => "Ear alone"
+  true  | true  | false => "Feel alone"
+  true  | true  | true  => "No senses"
+}
+
+pub fn senses_left(muted: Muting) -> Text { senses(muted.light, muted.tone, muted.vibration) }
+
+// The worst thing in an outlook, in a word or two.
+pub fn in_brief(outlook: Outlook) -> Text {
+  if outlook.confusable > 0 { return "{outlook.confusable} confusable" }
+  if outlook.unnoticed > 0 { return "{outlook.unnoticed} unnoticed" }
+  if outlook.close > 0 { outlook.close.with_noun("close call", "close calls") } else { "Clear" }
+}
+
+// The sentence that heads the page, if an outlook has a confusable pair.
+pub fn warning(outlook: Outlook) -> Text? {
+  worst = try outlook.worst
+  if outlook.confusable == 0 { return none }
+  condition = if Track.all.all(track => outlook.muting.mutes(track)) {
+    "With every track muted"
+  } else {
+    "By {senses_left(outlook.muting).lower_ascii()}"
+  }
+
+  others = outlook.confusable - 1
+  more = if others > 0 { " So could {others.with_noun("other pair", "other pairs")}." } else { "" }
+  "{condition}, “{worst.first.name}” and “{worst.second.name}” could be confused.{more}"
 }

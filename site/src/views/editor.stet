@@ -3,6 +3,7 @@ import icons { Icon }
 import widgets/tabs
 import ../rules/signal { Signal }
 import ../state/document
+import ../state/findings
 import ../state/selection
 import ./pulse_fields { PulseFields }
 import ./pulse_lanes { PulseLanes }
@@ -27,7 +28,14 @@ pub view Editor() {
       selected={selection.chosen.id}
       on.select={selection.choose_signal(value)}
     >
-      view label(id) { {document.current.find(id)?.name else ""} }
+      view label(id) {
+        {document.current.find(id)?.name else ""}
+        if findings.has_lookalike(id) {
+          <span class="lookalike" role="img" aria-label="Could be confused">
+            <Icon name={icons.triangle_alert}/>
+          </span>
+        }
+      }
     </tabs.Tabs>
     <tabs.Panel id="signals" class="stack">
       <SignalFields key={selection.chosen.id}/>

@@ -1,0 +1,38 @@
+.overview { --mood: var(--safe); display: grid; gap: 8px }
+.is-doubtful { --mood: var(--caution) }
+.is-alarming { --mood: var(--alarm) }
+
+.headline {
+  display: flex;
+  align-items: center;
+  gap: 10px;
+  min-height: 48px;
+  padding: 8px 12px 8px 16px;
+  border: 1px solid color-mix(in srgb, var(--mood) 35%, var(--card));
+  border-radius: 10px;
+  background: color-mix(in srgb, var(--mood) 9%, var(--card));
+  color: var(--mood);
+}
+
+.headline p { flex: 1; margin: 0; color: var(--foreground); font-size: 15px; font-weight: 600 }
+.headline button { flex: none; background: var(--mood); color: var(--card) }
+
+.conditions { display: flex; flex-wrap: wrap; gap: 8px }
+
+.condition {
+  flex: 1 1 108px;
+  display: grid;
+  justify-content: start;
+  gap: 1px;
+  padding: 8px 12px;
+  border: 1px solid var(--border);
+  border-radius: 10px;
+  background: var(--card);
+  font-size: 13px;
+  text-align: start;
+  white-space: nowrap;
+}
+
+.condition strong { color: var(--mood) }
+.condition:hover { border-color: var(--muted-foreground) }
+.condition[aria-pressed="true"] { border-color: var(--foreground); box-shadow: 0 0 0 1px var(--foreground) }

@@ -1,0 +1,44 @@
+// The verdict at a glance, for each mix of senses that a worker may be left with.
+import icons { Icon }
+import ../rules/wording
+import ../state/document
+import ../state/findings
+import ../state/worker
+
+fn show_worst_pair() {
+  outlook = findings.most_pressing else return
+  worker.mute(outlook.muting)
+  if outlook.worst is some(pair) { findings.compare(pair.ids()) }
+  Window.scroll_to("report")
+}
+
+pub view Overview() {
+  <section id="overview" class="overview" aria-label="Overview">
+    <div class="headline" class.is-alarming={findings.most_pressing is not none}>
+      if findings.most_pressing is some(outlook) and wording.warning(outlook) is some(sentence) {
+        <Icon name={icons.triangle_alert}/>
+        <p role="status">{sentence}</p>
+        <button class="small" on.click={show_worst_pair()}>"See why"</button>
+      } else {
+        <Icon name={icons.circle_check}/>
+        <p role="status">
+          "Every pair differs within {document.current.gap} ms, by any one sense."
+        </p>
+      }
+    </div>
+    <div class="conditions" role="group" aria-label="What the worker can go by">
+      for index, outlook in findings.outlooks key index {
+        <button
+          class="plain condition"
+          class.is-doubtful={outlook.close + outlook.unnoticed > 0}
+          class.is-alarming={outlook.confusable > 0}
+          aria-pressed={outlook.muting == worker.muted}
+          on.click={worker.mute(outlook.muting)}
+        >
+          <span>{wording.senses_left(outlook.muting)}</span>
+          <strong>{wording.in_brief(outlook)}</strong>
+        </button>
+      }
+    </div>
+  </section>
+}

@@ -1,0 +1,49 @@
+import test_tabs { BrowserTab, css, open_tab }
+import ./steps { go_by_feel, set_gap }
+
+with test_tabs
+
+fn headline(tab: BrowserTab) -> Text { tab.texts(css(".headline p"))[0] }
+
+test "the first screen warns of the pair, and See why goes to it" {
+  tab = open_tab("/")
+  expect headline(tab) == "By feel alone, “Good scan” and “Wrong item” could be confused."
+  tab.click("Order complete / Low battery")
+  tab.click("See why")
+  expect tab.texts(css("#comparison h3, #comparison .badge"))
+    == ["Good scan / Wrong item", "Cut too soon"]
+  expect tab.texts(css("[role=tab]:has(.lookalike)")) == ["Good scan", "Wrong item"]
+}
+
+test "each condition mutes the senses that it doesn't name" {
+  tab = open_tab("/")
+  for name in tab.texts(css(".condition span"))[1..] {
+    tab.click(css(".condition", showing: name))
+    for (sense, gear) in [("eye", "Looking away"), ("ear", "Earplugs"), ("feel", "Gloves")] {
+      expect tab.is_checked(gear) != name.lower_ascii().contains(sense)
+    }
+  }
+}
+
+test "the conditions follow the pace" {
+  tab = open_tab("/")
+  for (gap, by_feel) in [(200, "1 confusable"), (230, "1 close call"), (270, "Clear")] {
+    set_gap(tab, gap)
+    expect tab.texts(css(".condition strong")) == List<Text>.filled(6, "Clear") + [by_feel]
+  }
+
+  expect headline(tab) == "Every pair differs within 270 ms, by any one sense."
+  tab.click("Add a signal")
+  expect tab.texts(css(".condition strong"))[0] == "1 unnoticed"
+}
+
+test "the headline is about the present muting, if that has a confusable pair" {
+  tab = open_tab("/")
+  set_gap(tab, 100)
+  expect headline(tab) == "By eye and feel, “Good scan” and “Order complete” could be confused."
+  go_by_feel(tab)
+  expect headline(tab).starts_with("By feel alone") and headline(tab).ends_with("2 other pairs.")
+  tab.click("Gloves")
+  expect headline(tab).starts_with("With every track muted")
+    and headline(tab).ends_with("9 other pairs.")
+}
