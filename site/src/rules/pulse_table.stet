@@ -1,5 +1,6 @@
 // The on and off times that a scanner is configured with, and the files that carry them.
 import csv
+import fields
 import json { Json }
 import ./pulse { Cue, Track }
 import ./signal { Priority, Signal }
@@ -18,6 +19,7 @@ pub data PulseTable {
   vibration: List<Step>,
 }
 
+pub Step is fields.Fields
 pub PulseTable is Json
 
 pub fn steps_of(signal: Signal, track: Track) -> List<Step> {

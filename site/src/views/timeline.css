@@ -75,5 +75,5 @@
 @media (width < 640px) {
   .timeline { --gutter: 54px }
   .tick:nth-child(odd) { display: none }
-  .track-name { position: absolute; clip-path: inset(50%) }
+  .lane .track-name { position: absolute; clip-path: inset(50%) }
 }

@@ -1,0 +1,83 @@
+// The pulse tables, to read and to download.
+import browser
+import icons { Icon }
+import extra/data_table
+import widgets/dialog
+import widgets/tabs
+import ../rules/pulse { Track }
+import ../rules/pulse_table { State, Step }
+import ../rules/signal { Signal }
+import ../state/document
+import ../state/selection
+import ./timeline { TrackName }
+
+fn download_csv() {
+  // Without this mark at its start, Excel garbles any accents in the names.
+  text = "\u{feff}{pulse_table.to_csv(document.current.signals)}"
+  Files.download(File([text], "pulse-tables.csv"))
+}
+
+fn download_json() {
+  Files.download(File([pulse_table.to_json(document.current.signals)], "pulse-tables.json"))
+}
+
+pub view ExportDialog(on.close) {
+  <dialog.Dialog class="export" aria-label="Pulse tables" on.close={on.close()}>
+    <h2>"Pulse tables"</h2>
+    <p class="muted">"A download has every signal in full, whatever is muted."</p>
+    <tabs.Tabs
+      id="exported"
+      class="signal-tabs"
+      aria-label="Signal to show"
+      items={document.current.signals.map(it => it.id)}
+      selected={selection.chosen.id}
+      on.select={selection.choose_signal(value)}
+    >
+      view label(id) { {document.current.find(id)?.name else ""} }
+    </tabs.Tabs>
+    <tabs.Panel id="exported" class="tracks">
+      for track in Track.all { <TrackTable signal={selection.chosen} track={track}/> }
+    </tabs.Panel>
+    <footer>
+      <button class="ghost" on.click={on.close()}>"Close"</button>
+      <button on.click={download_json()}><Icon name={icons.download}/>"Download JSON"</button>
+      <button class="primary" on.click={download_csv()}>
+        <Icon name={icons.download}/>"Download CSV"
+      </button>
+    </footer>
+  </dialog.Dialog>
+}
+
+fn time_spent(steps: [Step], state: State) -> Int {
+  steps.filter(step => step.state == state).sum(step => step.duration_ms)
+}
+
+view TrackTable(signal: Signal, track: Track) {
+  live steps = pulse_table.steps_of(signal, track)
+  live columns = [
+    data_table.column("cue", "Output", sortable: false),
+    data_table.column("start_ms", "From", sortable: false),
+    data_table.column("duration_ms", "For (ms)", sortable: false),
+  ]
+  live table = data_table.table(@steps, step => "{step.start_ms}", @columns, is_paged: false)
+
+  <section id="table-{track.name}" class="track-table">
+    <h3><TrackName track={track}/></h3>
+    <data_table.Table table={@table} label="{track.label} steps" cards={false} class="steps">
+      view cell(step, field) {
+        if field != "cue" {
+          {@table.cell_text(step, field)}
+        } else if step.cue is some(cue) {
+          <span class="swatch cue-{cue.name}"></span>
+          " {cue.name}"
+        } else {
+          <span class="muted">"off"</span>
+        }
+      }
+    </data_table.Table>
+    <p class="sum">
+      "{time_spent(@steps, :on)} on + {time_spent(@steps, :off)} off = "
+      <strong>"{signal.length} ms"</strong>
+    </p>
+  </section>
+}

@@ -1,0 +1,37 @@
+import csv
+import json
+import test_tabs { css, open_tab }
+import ./steps { choose, enter, go_by_feel }
+
+with test_tabs
+
+test "each track's table shows its steps and their sum" {
+  tab = open_tab("/")
+  tab.click("Export")
+  tab.click(css("dialog [role=tab]", text: "Wrong item"))
+  expect tab.texts(css("#table-tone tbody tr:has(.swatch, .muted)"))
+    == ["low 0 160", "off 160 60", "low 220 160", "off 380 20"]
+  expect tab.texts(css(".sum"))
+    == ["400 on + 0 off = 400 ms", "320 on + 80 off = 400 ms", "280 on + 120 off = 400 ms"]
+}
+
+test "both downloads have every track at its full length, even if it's muted" {
+  tab = open_tab("/")
+  go_by_feel(tab)
+  choose(tab, "Wrong item")
+  enter(tab, "Length", "437")
+  tab.click("Export")
+  tab.click("Download CSV")
+  tab.click("Download JSON")
+  files = tab.downloads()
+  expect files.map(file => file.name) == ["pulse-tables.csv", "pulse-tables.json"]
+  rows = csv.rows(files[0].text(), ',')
+  tables = json.decode<List<pulse_table.PulseTable>>(files[1].text())
+  expect tables.map(table => table.length_ms) == [150, 437, 350, 500, 600]
+  for table in tables {
+    for track in Track.all {
+      steps = rows.filter(row => row[0] == table.signal and row[3] == track.name)
+      expect steps.filter_map(row => row[7].to_int()).sum() == table.length_ms
+    }
+  }
+}
