@@ -1,6 +1,8 @@
 // What can be done to the profile as a whole.
 import icons { Icon }
+import uploads
 import ../state/document
+import ../state/profile_files
 import ./controls { IconButton }
 import ./export_dialog { ExportDialog }
 
@@ -14,6 +16,18 @@ pub view Toolbar() {
     <IconButton label="Redo" disabled={not document.can_redo} on.click={document.step_forward()}>
       <Icon name={icons.redo_2}/>
     </IconButton>
+    <IconButton label="Restore the sample" on.click={profile_files.restore_sample()}>
+      <Icon name={icons.list_restart}/>
+    </IconButton>
+    <uploads.FileButton
+      class="ghost"
+      accept=".json"
+      multiple={false}
+      on.files={for file in value { profile_files.open(file) }}
+    >
+      "Open"
+    </uploads.FileButton>
+    <button class="ghost" on.click={profile_files.save()}>"Save"</button>
     <button class="primary" on.click={@is_exporting = true}>
       <Icon name={icons.table_2}/>"Export"
     </button>
