@@ -8,7 +8,7 @@ import ./document
 import ./worker
 
 // The part of the page that asked for something to be played.
-pub type Source = editor | burst | comparison
+pub type Source = editor | burst | comparison | blind_test
 
 pub table Speed | slowdown: Int | label: Str {
   full          | 1             | "1×"
@@ -40,8 +40,11 @@ pub action perform(from: Source, wanted: List<Play>) {
   profile = document.current
   (@source, @plays, @elapsed_ms) = (from, wanted, 0.0)
   @performances += 1
+
+  // A blind test always takes the same time, so that its length gives nothing away.
+  end = if from == :blind_test { profile.gap } else { burst.last_end(wanted) }
   var last_frame = await Window.next_frame()
-  while @now < burst.last_end(wanted) and document.current == profile {
+  while @now < end and document.current == profile {
     frame = await Window.next_frame()
     @elapsed_ms += (frame - last_frame) / F64(@speed.slowdown)
     last_frame = frame

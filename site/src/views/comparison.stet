@@ -11,6 +11,7 @@ import ../state/document
 import ../state/player
 import ../state/selection
 import ../state/worker
+import ./blind_test { BlindTest }
 import ./controls { IconButton, VerdictBadge }
 import ./timeline { Band, Lane, Playhead, PulseBar, Timeline, TrackName }
 
@@ -34,6 +35,7 @@ pub view Comparison(pair: Pair) {
       <Band class="next-scan lost" start={@gap} end={@span}>"Next scan"</Band>
       <Playhead source={:comparison}/>
     </Timeline>
+    <BlindTest pair={pair}/>
   </div>
 }
 

@@ -72,7 +72,9 @@ view Screen() {
   <rect x="75" y="113" width="110" height="92" rx="6" fill="#0c1418" stroke="#454c58"/>
   <foreignObject x="78" y="116" width="104" height="86">
     <div class="screen">
-      if player.playing is some(play) {
+      if player.source == :blind_test {
+        <strong>"?"</strong>
+      } else if player.playing is some(play) {
         <strong>{play.signal.name}</strong>
         <span>"{play.signal.priority.label} priority"</span>
       } else {
