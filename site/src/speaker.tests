@@ -1,18 +1,13 @@
 import test_tabs { open_tab, wait }
-import ./views/steps { choose }
+import ./views/steps { QuietSpeaker, choose }
 
-type QuietSpeaker {}
-
-QuietSpeaker is Speaker {
-  fn play(self, _notes: List<Note>) {}
-}
+with test_tabs, Speaker = QuietSpeaker {}
 
 fn written(notes: [Note]) -> List<Text> {
   notes.map(note => "{note.cue.name} {note.start}-{note.end}")
 }
 
-test "the burst's sound leaves out what's muted, cut off or dropped"
-    with test_tabs, Speaker = QuietSpeaker {} {
+test "the burst's sound leaves out what's muted, cut off or dropped" {
   tab = open_tab("/")
   tab.click("Earplugs")
   tab.click("Play the burst")
@@ -22,8 +17,7 @@ test "the burst's sound leaves out what's muted, cut off or dropped"
   ]
 }
 
-test "slow motion stretches the sound, and turning it off silences it"
-    with test_tabs, Speaker = QuietSpeaker {} {
+test "slow motion stretches the sound, and turning it off silences it" {
   tab = open_tab("/")
   tab.click("½×")
   tab.click("Play this signal")
@@ -32,8 +26,7 @@ test "slow motion stretches the sound, and turning it off silences it"
   expect Speaker.play.calls[1].args.notes.is_empty()
 }
 
-test "gloves that go on partway leave just the beeps to come"
-    with test_tabs, Speaker = QuietSpeaker {} {
+test "gloves that go on partway leave just the beeps to come" {
   tab = open_tab("/")
   choose(tab, "Wrong item")
   tab.click("Play this signal")

@@ -1,7 +1,8 @@
 import test_tabs { BrowserTab, css, open_tab, wait }
-import ./steps { handset_output }
+import ../speaker { Speaker }
+import ./steps { QuietSpeaker, handset_output }
 
-with test_tabs
+with test_tabs, Speaker = QuietSpeaker {}
 
 fn status(tab: BrowserTab) -> Text { tab.texts(css(".blind-test p"))[0] }
 

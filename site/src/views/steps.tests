@@ -1,5 +1,13 @@
 // Steps that many page tests take.
 import test_tabs { BrowserTab, css }
+import ../rules/score { Note }
+import ../speaker { Speaker }
+
+pub data QuietSpeaker {}
+
+pub QuietSpeaker is Speaker {
+  fn play(self, _notes: List<Note>) {}
+}
 
 pub fn choose(tab: BrowserTab, signal: Str) { tab.click(css("#editor [role=tab]", text: signal)) }
 
