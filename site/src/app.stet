@@ -1,6 +1,7 @@
 import widgets/toasts
 import widgets/tooltips
 import ./speaker { BrowserSpeaker, Speaker }
+import ./state/commands
 import ./state/document
 import ./views/bench { Bench }
 import ./views/burst_panel { BurstPanel }
@@ -12,7 +13,7 @@ import ./views/toolbar { Toolbar }
 with Speaker = BrowserSpeaker {}
 
 view Page() {
-  <div class="app">
+  <div class="app" on.keydown={commands.press(event)}>
     <header class="masthead">
       <hgroup>
         <h1>"Scanner Beep and Buzz"</h1>

@@ -1,10 +1,12 @@
 // What can be done to the profile as a whole.
 import icons { Icon }
 import uploads
+import ../state/commands
 import ../state/document
 import ../state/profile_files
 import ./controls { IconButton }
 import ./export_dialog { ExportDialog }
+import ./help { Help }
 
 pub view Toolbar() {
   var is_exporting = false
@@ -19,6 +21,9 @@ pub view Toolbar() {
     <IconButton label="Restore the sample" on.click={profile_files.restore_sample()}>
       <Icon name={icons.list_restart}/>
     </IconButton>
+    <IconButton label="Help" on.click={commands.set_help(true)}>
+      <Icon name={icons.info}/>
+    </IconButton>
     <uploads.FileButton
       class="ghost"
       accept=".json"
@@ -32,5 +37,6 @@ pub view Toolbar() {
       <Icon name={icons.table_2}/>"Export"
     </button>
   </div>
+  if commands.shows_help { <Help on.close={commands.set_help(false)}/> }
   if @is_exporting { <ExportDialog on.close={@is_exporting = false}/> }
 }

@@ -1,0 +1,35 @@
+// What the report's words mean, and the keys.
+import widgets/dialog
+import widgets/shortcuts
+import ../rules/report { Verdict, noticeable_ms }
+import ../state/commands
+import ./controls { VerdictBadge }
+
+fn meaning(verdict: Verdict) -> Text {
+  match verdict {
+    :identical => "They never differ on an unmuted track."
+    :cut_short => "They differ, but the next scan can come first."
+    :close => "They differ before the next scan, but for under {noticeable_ms} ms."
+    :clear => "They differ for {noticeable_ms} ms or more before the next scan."
+  }
+}
+
+pub view Help(on.close) {
+  <dialog.Dialog class="help" aria-label="Help" on.close={on.close()}>
+    <h2>"How pairs are judged"</h2>
+    <p>
+      "Any signal can be cut off by the next scan, since that may call for the same signal again. "
+      "So every pair has to differ before then, whether or not it's in your burst."
+    </p>
+    <dl class="verdicts">
+      for verdict in Verdict.all {
+        <dt><VerdictBadge verdict={verdict}/></dt>
+        <dd>{meaning(verdict)}</dd>
+      }
+    </dl>
+    <h3>"Keys"</h3>
+    <p>"On a pulse, ← and → move it, or stretch it with Shift. Delete removes it."</p>
+    <shortcuts.Sheet commands={commands.all}/>
+    <footer><button on.click={on.close()}>"Close"</button></footer>
+  </dialog.Dialog>
+}
