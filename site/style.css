@@ -40,8 +40,6 @@
 .swatch { display: inline-block; width: 10px; height: 10px; border-radius: 3px; background: var(--cue) }
 
 .panel {
-  --background: var(--card);
-
   display: grid;
   grid-template-columns: minmax(0, 1fr);
   gap: 14px;
@@ -57,18 +55,16 @@
   flex-wrap: wrap;
   align-items: center;
   gap: 8px 12px;
+  margin: 0;
 }
 
-.panel > header > h2 { margin: 0; font-size: 1.15rem }
+.panel > header > h2 { flex: none; margin: 0; font-size: 1.15rem }
 .panel > header > p { flex: 1 1 14rem; color: var(--muted-foreground) }
 .panel p { margin: 0 }
 
 @media (width < 640px) {
   .panel { padding: 14px 12px }
 }
-
-/* The moment at which a signal can be cut off, on any timeline. */
-.next-scan { border-left: 2px dashed var(--alarm); color: var(--alarm); font-weight: 600 }
 
 /* A row of fields, each with its label beside it. */
 .fields { display: flex; flex-wrap: wrap; align-items: center; gap: 8px 16px }

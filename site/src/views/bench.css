@@ -46,7 +46,6 @@ label { display: flex; flex-wrap: wrap; align-items: center; gap: 8px; font-weig
     background: var(--ink);
   }
 
-  /* The bench may be scrolled away, so the handset comes to whichever panel is playing. */
   .holder.floats {
     position: fixed;
     z-index: 10;

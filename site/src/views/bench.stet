@@ -8,9 +8,19 @@ import ../state/worker
 import ./handset { Handset }
 
 pub view Bench() {
+  // On a narrow screen the handset floats over the panel that's playing, and lingers afterward.
+  var is_floating = false
+
+  task follow_playback {
+    restart on player.source
+
+    if player.source is none { await sleep(1.5s) }
+    @is_floating = player.source is not none | some(:burst)
+  }
+
   <aside class="bench dark" aria-label="Test bench">
     <div class="stand">
-      <div class="holder" class.floats={player.source is not none | some(:burst)}><Handset/></div>
+      <div class="holder" class.floats={@is_floating}><Handset/></div>
     </div>
     <div class="settings">
       <Transport/>
@@ -20,13 +30,18 @@ pub view Bench() {
   </aside>
 }
 
+fn toggle_burst() {
+  player.toggle_burst()
+
+  // Only a wide screen has room for the burst's timeline beside the handset.
+  if player.source == :burst and Window.matches_media("(min-width: 960px)") {
+    Window.scroll_into_view("burst")
+  }
+}
+
 view Transport() {
   <div class="transport">
-    <button
-      class="play-burst"
-      disabled={player.burst_plays.is_empty()}
-      on.click={player.toggle_burst()}
-    >
+    <button class="play-burst" disabled={player.burst_plays.is_empty()} on.click={toggle_burst()}>
       if player.source == :burst {
         <Icon name={icons.square}/>
         "Stop"

@@ -38,7 +38,7 @@ fn fate(play: Play) -> Text {
 }
 
 pub view BurstPanel() {
-  <section id="burst" class="panel" aria-label="Burst">
+  <section id="burst" class="card panel" aria-label="Burst">
     <header><h2>"Burst"</h2><p>{summary(player.burst_plays)}</p><AddScan/></header>
     if not @cards.is_empty() {
       <BurstLanes/>

@@ -1,4 +1,6 @@
 .comparison {
+  --lane-height: 34px;
+
   display: grid;
   grid-template-columns: minmax(0, 1fr);
   gap: 8px;

@@ -12,7 +12,7 @@ import ./signal_fields { SignalFields }
 const blank_signal = Signal(0, "New signal", :normal, 300)
 
 pub view Editor() {
-  <section id="editor" class="panel" aria-label="Signals">
+  <section id="editor" class="card panel" aria-label="Signals">
     <header>
       <h2>"Signals"</h2><p>"What the scanner does in answer to each kind of scan."</p>
       <button class="small" on.click={selection.add_signal(blank_signal)}>

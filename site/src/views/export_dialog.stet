@@ -55,9 +55,9 @@ fn time_spent(steps: [Step], state: State) -> Int {
 view TrackTable(signal: Signal, track: Track) {
   live steps = pulse_table.steps_of(signal, track)
   live columns = [
-    data_table.column("cue", "Output", sortable: false),
-    data_table.column("start_ms", "From", sortable: false),
-    data_table.column("duration_ms", "For (ms)", sortable: false),
+    data_table.column("cue", "Output", sortable: false, width: 96),
+    data_table.column("start_ms", "From", sortable: false, width: 72),
+    data_table.column("duration_ms", "For (ms)", sortable: false, width: 88),
   ]
   live table = data_table.table(@steps, step => "{step.start_ms}", @columns, is_paged: false)
 

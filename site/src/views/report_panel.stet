@@ -34,7 +34,7 @@ fn row_for(pair: Pair) -> PairRow {
 }
 
 pub view ReportPanel() {
-  <section id="report" class="panel" aria-label="Pairs">
+  <section id="report" class="card panel" aria-label="Pairs">
     <header><h2>"Pairs"</h2><p>{wording.tally(findings.pairs)}</p></header>
     for signal in findings.unnoticed {
       <p class="alert warning">

@@ -72,6 +72,10 @@
 .band span { padding-inline: 6px }
 .playhead { z-index: 2; bottom: 20px; border-left: 2px solid var(--foreground) }
 
+/* The moment at which a signal can be cut off. */
+.next-scan { bottom: 19px; border-left: 2px dashed var(--alarm); color: var(--alarm) }
+.next-scan span { translate: -50% 100%; font-weight: 600 }
+
 @media (width < 640px) {
   .timeline { --gutter: 54px }
   .tick:nth-child(odd) { display: none }

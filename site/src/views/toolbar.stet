@@ -11,7 +11,7 @@ import ./help { Help }
 pub view Toolbar() {
   var is_exporting = false
 
-  <div class="row">
+  <div class="toolbar">
     <IconButton label="Undo" disabled={not document.can_undo} on.click={document.step_back()}>
       <Icon name={icons.undo_2}/>
     </IconButton>

@@ -1,0 +1,58 @@
+import json
+import test_tabs { css, open_blank_tab, open_tab, wait }
+import ./rules/profile { Profile, max_scans, max_signals }
+import ./rules/pulse { Cue, Pulse, max_length }
+import ./rules/signal { Signal, max_pulses }
+
+with test_tabs
+
+fn busy_signal(number: Int) -> Signal {
+  var made = Signal(1, "Wrong warehouse aisle {number}", :normal, max_length)
+  for index in 0..max_pulses {
+    start = index * 100 + number
+    made.add_pulse(Pulse { cue: Cue.all[(index + number) % 8], start, end: start + 70 })
+  }
+
+  made
+}
+
+fn largest_profile() -> Profile {
+  var made = Profile(busy_signal(0), 1500)
+  for number in 1..max_signals { _ = made.add_signal(busy_signal(number)) }
+  for index in 0..max_scans { made.add_scan(index % max_signals + 1) }
+  made
+}
+
+test "the largest profile has all of its pairs reported, and fits the screen" {
+  set_time_limit(120s)
+  tab = open_blank_tab()
+  tab.store(:local, "profile", json.encode(largest_profile()))
+  tab.resize(each(375, 1000), 800)
+  tab.visit("/")
+  expect tab.has_text(css("#report > header"), "66 pairs")
+  var listed = Set.of(tab.texts(css(".pair-name")))
+  for _ in 0..2 {
+    tab.click("Next page")
+    for name in tab.texts(css(".pair-name")) { listed.add(name) }
+  }
+
+  expect listed.size == 66
+  expect not tab.overflows_horizontally(css("html"))
+  tab.click("Export")
+  expect not tab.overflows_horizontally(css("dialog, dialog .steps"))
+}
+
+test "on a phone, the handset comes into view while a signal plays" {
+  tab = open_tab("/")
+  tab.resize(375, 700)
+  tab.click("Play this signal")
+  wait(1s)
+  expect tab.bounding_box(css(".handset")).y > 0.0
+  wait(1s)
+  expect tab.bounding_box(css(".handset")).y < 0.0
+}
+
+test "random use doesn't break the page" {
+  set_time_limit(120s)
+  open_tab("/").run_random_steps(60)
+}
