@@ -30,6 +30,7 @@ fn steady_span(a: Signal, b: Signal, muting: Muting, start: Int, limit: Int) -> 
 
   var end = limit
   for track in Track.all {
+    if muting.mutes(track) { continue }
     end = b.next_change(track, start, a.next_change(track, start, end))
   }
 
