@@ -11,6 +11,8 @@ data Drag { aim: Aim, original: Signal, pointer: Int, from_x: F64 }
 
 var drag: Drag? = none
 
+pub live is_under_way = @drag is not none
+
 pub fn begin(aim: Aim, event: PointerEvent) {
   if event.button != 0 { return }
   document.begin_draft()

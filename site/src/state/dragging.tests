@@ -75,3 +75,21 @@ test "a change in another tab ends a drag, and is kept" {
   tab.pointer_up()
   expect tab.value("Name") == "Picked" and tab.is_visible("strong buzz, 0 to 100 ms")
 }
+
+test "a press under a high beep moves it, and doesn't draw over it" {
+  tab = open_tab("/")
+  tab.point_at(css("#lane-tone"), x_of(tab, 40.0), 40.0)
+  tab.pointer_down()
+  tab.point_at(css("#lane-tone"), x_of(tab, 90.0), 40.0)
+  tab.pointer_up()
+  expect tab.is_visible("high beep, 50 to 130 ms")
+}
+
+test "the keys work on a pulse that has just been drawn, but not while it's held" {
+  tab = open_tab("/")
+  hold(tab, 200.0, 300.0)
+  tab.press("delete")
+  tab.pointer_up()
+  tab.press("right")
+  expect tab.is_visible("strong buzz, 210 to 310 ms")
+}

@@ -32,10 +32,11 @@ fn nudge(grip: Grip, by_ms: Int) {
   selection.replace_pulse(gesture.dragged(selection.chosen, held, grip, by_ms))
 }
 
-fn press_key(event: KeyEvent, index: Int) {
+fn press_key(event: KeyEvent) {
+  if event.key == "Escape" { dragging.cancel() }
+  if selection.chosen_pulse is none or dragging.is_under_way or event.alt or event.meta { return }
   if event.key is not "ArrowLeft" | "ArrowRight" | "Delete" | "Backspace" { return }
   event.prevent_default()
-  selection.choose_pulse(index)
   grip: Grip = if event.shift { :end } else { :whole }
   match event.key {
     "ArrowLeft" => nudge(grip, -snap_ms)
@@ -43,7 +44,7 @@ fn press_key(event: KeyEvent, index: Int) {
     else => {
       selection.delete_pulse()
 
-      // Otherwise the next pulse would inherit the focus, and a held key would delete that too.
+      // Otherwise the next pulse would inherit the focus without being chosen.
       Window.focus("pulse-lanes")
     }
   }
@@ -62,9 +63,14 @@ fn grab_pulse(event: PointerEvent, index: Int) {
   dragging.begin(:reshape(index, grip), event)
 }
 
-fn start_stroke(event: PointerEvent, track: Track) {
+fn press_lane(event: PointerEvent, track: Track) {
   from = (event.x / event.width * F64(@span)).to_int_clamped(0, @span)
-  dragging.begin(:draw(track, from), event)
+
+  // A beep is drawn at its pitch, so a press may be within its time and still miss its bar.
+  match selection.chosen.pulses.find_where(pulse => pulse.is_on(track, from)) {
+    some(index) => dragging.begin(:reshape(index, :whole), event)
+    none => dragging.begin(:draw(track, from), event)
+  }
 }
 
 pub view PulseLanes() {
@@ -72,7 +78,7 @@ pub view PulseLanes() {
     id="pulse-lanes"
     class="pulse-lanes"
     tabindex="-1"
-    on.keydown.escape={dragging.cancel()}
+    on.keydown={press_key(event)}
     span={@span}
   >
     for track in Track.all { <TrackLane track={track}/> }
@@ -87,7 +93,7 @@ view TrackLane(track: Track) {
     id="lane-{track.name}"
     class="drawable"
     is_muted={worker.muted.mutes(track)}
-    on.pointerdown={if event.target_is_self { start_stroke(event, track) }}
+    on.pointerdown={if event.target_is_self { press_lane(event, track) }}
     on.pointermove={dragging.follow(event, F64(@span) / event.width)}
     on.pointerup={dragging.finish(event)}
     on.pointercancel={dragging.cancel()}
@@ -114,7 +120,6 @@ view TrackLane(track: Track) {
         aria-pressed={selection.pulse_index == index}
         on.focus={selection.choose_pulse(index)}
         on.pointerdown={grab_pulse(event, index)}
-        on.keydown={press_key(event, index)}
       />
     }
   </Lane>
