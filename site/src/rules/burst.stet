@@ -17,6 +17,9 @@ pub type Outcome = whole | cut_off | dropped
 pub fn Play.duration(self) -> Int { @end - @start }
 
 pub fn Play.outcome(self) -> Outcome {
+  claim (result == :dropped) == (@end == @start)
+  claim (result == :whole) == (@end >= @start + @signal.length)
+
   if @duration() == 0 { :dropped } else if @duration() < @signal.length { :cut_off } else { :whole }
 }
 

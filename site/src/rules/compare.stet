@@ -37,6 +37,12 @@ fn steady_span(a: Signal, b: Signal, muting: Muting, start: Int, limit: Int) -> 
   (Span { start, end }, Track.all.any(track => differ_on(track, a, b, muting, start)))
 }
 
+spec fn are_in_order(spans: [Span]) -> Bool {
+  every later in 0..spans.size {
+    every earlier in 0..later { spans[earlier].end < spans[later].start }
+  }
+}
+
 // All the times at which the two differ on an unmuted track, in order.
 pub fn differences(a: Signal, b: Signal, muting: Muting) -> List<Span> {
   claim every span in result {
@@ -47,13 +53,14 @@ pub fn differences(a: Signal, b: Signal, muting: Muting) -> List<Span> {
     match_at(a, b, muting, time) or (any span in result { span.start <= time < span.end })
   }
 
-  claim every later in 0..result.size {
-    every earlier in 0..later { result[earlier].end < result[later].start }
-  }
+  claim are_in_order(result)
 
   limit = max(a.length, b.length)
   var spans = List<Span>(), start = 0
   while start < limit {
+    invariant are_in_order(spans)
+    invariant every found in spans { found.end <= start }
+
     (span, differs) = steady_span(a, b, muting, start, limit)
     start = span.end
     if not differs { continue }

@@ -38,6 +38,7 @@ fn time_before(spans: [Span], limit: Gap) -> Int {
 pub fn judge(first: Signal, second: Signal, muting: Muting, gap: Gap) -> Pair {
   claim result.first == first and result.second == second
   claim result.verdict.is_confusable == match_until(first, second, muting, gap)
+  claim (result.verdict == :identical) == (result.distinct_at is none)
   claim match result.distinct_at {
     some(time) =>
       match_until(first, second, muting, time) and not match_at(first, second, muting, time)
