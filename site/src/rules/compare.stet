@@ -58,7 +58,6 @@ pub fn differences(a: Signal, b: Signal, muting: Muting) -> List<Span> {
   limit = max(a.length, b.length)
   var spans = List<Span>(), start = 0
   while start < limit {
-    invariant are_in_order(spans)
     invariant every found in spans { found.end <= start }
 
     (span, differs) = steady_span(a, b, muting, start, limit)

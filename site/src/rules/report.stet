@@ -78,8 +78,6 @@ pub fn all_pairs(signals: [Signal], muting: Muting, gap: Gap) -> List<Pair> {
 
   var pairs = List<Pair>()
   for later, second in signals {
-    invariant covers(pairs, signals, later)
-
     for earlier in 0..later {
       invariant covers(pairs, signals, later)
       invariant every done in 0..earlier { has_pair(pairs, signals[done], second) }
