@@ -34,3 +34,12 @@ test "gloves that go on partway leave just the beeps to come" {
   tab.click("Gloves")
   expect Speaker.play.calls[1].args.notes is [Note { cue: :low, start: 0, .. }]
 }
+
+test "a second press sounds the signal again, and Stop silences a burst" {
+  tab = open_tab("/")
+  for button in ["Play this signal", "Play this signal", "Play the burst", "Stop"] {
+    tab.click(button)
+  }
+
+  expect Speaker.play.calls.map(call => call.args.notes.size) == [2, 2, 18, 0]
+}

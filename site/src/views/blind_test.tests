@@ -1,6 +1,6 @@
 import test_tabs { BrowserTab, css, open_tab, wait }
 import ../speaker { Speaker }
-import ./steps { QuietSpeaker, handset_output }
+import ./steps { QuietSpeaker, go_by_feel, handset_output }
 
 with test_tabs, Speaker = QuietSpeaker {}
 
@@ -37,4 +37,17 @@ test "a change of conditions drops the score and the open question" {
   }
 
   expect status(tab) == "Can you tell them apart yourself?"
+}
+
+test "a confusable pair really does feel the same, whichever is played" {
+  tab = open_tab("/")
+  go_by_feel(tab)
+  for _ in 0..8 {
+    tab.click("Play one at random")
+    tab.click("It was Good scan")
+  }
+
+  expect not status(tab).ends_with("8 of 8.") and not status(tab).ends_with("0 of 8.")
+  first = Speaker.play.calls[0].args.notes
+  expect first.size == 1 and Speaker.play.calls.all(call => call.args.notes == first)
 }

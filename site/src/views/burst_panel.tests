@@ -1,4 +1,4 @@
-import test_tabs { BrowserTab, css, open_tab, role }
+import test_tabs { BrowserTab, css, open_tab, role, wait }
 import ./steps { choose, drawn_times, set_gap }
 
 with test_tabs
@@ -43,4 +43,14 @@ test "scans are removed, added and put in order" {
   tab.drag(css(".scan strong", text: "Low battery"), css(".scan-number", text: "1"))
   expect tab.texts(css(".scan strong")) == ["Low battery", "Wrong item"]
   expect fates(tab) == ["Cut at 200 ms", "Plays in full"]
+}
+
+test "the playhead and the lit card follow the playback" {
+  tab = open_tab("/")
+  tab.click("Play the burst")
+  wait(900ms)
+  expect tab.texts(css(".is-playing .scan-number")) == ["5"]
+
+  // Playback starts at the first frame, and is drawn as of the latest, so it's up to two behind.
+  expect 866 <= drawn_times(tab, "#burst", ".playhead")[0].0 <= 900
 }

@@ -28,6 +28,7 @@ test "both downloads have every track at its full length, even if it's muted" {
   rows = csv.rows(files[0].text(), ',')
   tables = json.decode<List<pulse_table.PulseTable>>(files[1].text())
   expect tables.map(table => table.length_ms) == [150, 437, 350, 500, 600]
+  expect tables.map(table => table.priority) == [:normal, :high, :normal, :normal, :low]
   for table in tables {
     for track in Track.all {
       steps = rows.filter(row => row[0] == table.signal and row[3] == track.name)

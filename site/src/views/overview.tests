@@ -8,6 +8,7 @@ fn headline(tab: BrowserTab) -> Text { tab.texts(css(".headline p"))[0] }
 test "the first screen warns of the pair, and See why goes to it" {
   tab = open_tab("/")
   expect headline(tab) == "By feel alone, “Good scan” and “Wrong item” could be confused."
+  expect tab.texts(css(".condition.is-alarming span")) == ["Feel alone"]
   tab.click("Order complete / Low battery")
   tab.click("See why")
   expect tab.texts(css("#comparison h3, #comparison .badge"))
@@ -19,6 +20,7 @@ test "each condition mutes the senses that it doesn't name" {
   tab = open_tab("/")
   for name in tab.texts(css(".condition span"))[1..] {
     tab.click(css(".condition", showing: name))
+    expect tab.texts(css(".condition[aria-pressed=true] span")) == [name]
     for (sense, gear) in [("eye", "Looking away"), ("ear", "Earplugs"), ("feel", "Gloves")] {
       expect tab.is_checked(gear) != name.lower_ascii().contains(sense)
     }

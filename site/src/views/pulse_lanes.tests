@@ -1,5 +1,5 @@
 import test_tabs { css, open_tab }
-import ./steps { choose, enter }
+import ./steps { choose, drawn_times, enter }
 
 with test_tabs
 
@@ -19,6 +19,7 @@ test "pulses and the next scan are drawn to scale" {
   tick = tab.bounding_box(css("#editor .tick", text: "300"))
   edges = [buzz.x, buzz.x + buzz.width, cut.x, tick.x + tick.width / 2.0]
   expect edges.map(x => ((x - lane.x) / lane.width * 700.0).round()) == [220.0, 400.0, 200.0, 300.0]
+  expect drawn_times(tab, "#editor", ".after-end") == [(400, 700)]
 }
 
 test "a pulse is added, and given a cue and exact times" {

@@ -11,6 +11,8 @@ test "by feel alone, the warning is cut short into a good scan" {
   expect tally(tab) == "10 pairs: 0 confusable, 0 close calls, 10 clear"
   go_by_feel(tab)
   expect tally(tab) == "10 pairs: 1 confusable, 2 close calls, 7 clear"
+  expect tab.texts(css("#report tbody .badge.danger")) == ["Cut too soon"]
+  expect tab.count(css("#report tbody .badge.success")) == 7
   expect rows(tab) == [
     "Good scan / Wrong item Cut too soon 220 ms 0 of 200 ms no buzz / strong buzz",
     "Good scan / Order complete Close call 170 ms 30 of 200 ms no buzz / strong buzz",
