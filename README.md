@@ -59,7 +59,8 @@ signals the same name, or leave a scan without its signal.
 
 These are only tested:
 
-- the order of the four priorities, and which track each color, pitch and strength is on
+- the definitions that the claims share with the code: the order of the priorities, which track a
+  pulse is on, when it's on, and when two overlap
 - writing the steps as CSV, and the names, priorities and tracks that both files put them under
 - "Differs for", close calls, unnoticed signals, and the report's order and counts
 - all that the page does with the rules: what it passes them, what it draws, dragging, Undo, saving,
