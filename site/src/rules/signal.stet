@@ -60,9 +60,18 @@ pub fn Signal.cue_at(self, track: Track, time: Int) -> Cue? {
   none
 }
 
+// An edit to a signal's pulses or length leaves the rest of it alone.
+spec fn is_same_signal(after: Signal, before: Signal) -> Bool {
+  after.id == before.id and after.name == before.name and after.priority == before.priority
+}
+
 // The signal grows if the pulse runs past its end.
 pub fn Signal.add_pulse(edit self, pulse: Pulse) {
+  spec fits = every other in old @pulses { not other.overlaps(pulse) }
+  claim succeeds == (fits and old @pulses.size < max_pulses)
   claim if fails { identical(self, old self) } else { @pulses == old @pulses + [pulse] }
+  claim if succeeds { @length == max(old @length, pulse.end) }
+  claim is_same_signal(self, old self)
 
   if @pulses.size == max_pulses { fail Misfit.too_many_pulses }
   if @pulses.any(other => other.overlaps(pulse)) { fail Misfit.overlap }
@@ -72,7 +81,11 @@ pub fn Signal.add_pulse(edit self, pulse: Pulse) {
 
 pub fn Signal.replace_pulse(edit self, index: Int, pulse: Pulse) {
   require 0 <= index < @pulses.size
-  claim if fails { identical(self, old self) } else { @pulses[index] == pulse }
+  claim succeeds == (every at, other in old @pulses { at == index or not other.overlaps(pulse) })
+  claim if fails { identical(self, old self) }
+  claim if succeeds { @pulses == (old @pulses).with_item_at(index, pulse) }
+  claim if succeeds { @length == max(old @length, pulse.end) }
+  claim is_same_signal(self, old self)
 
   for at, other in @pulses {
     if at != index and other.overlaps(pulse) { fail Misfit.overlap }
@@ -84,12 +97,16 @@ pub fn Signal.replace_pulse(edit self, index: Int, pulse: Pulse) {
 
 pub fn Signal.remove_pulse(edit self, index: Int) {
   require 0 <= index < @pulses.size
+  claim @pulses == (old @pulses).without(index)
+  claim @length == old @length and is_same_signal(self, old self)
 
   _ = @pulses.remove(index)
 }
 
 pub fn Signal.set_length(edit self, length: Length) {
+  claim succeeds == (every pulse in old @pulses { pulse.end <= length })
   claim if fails { identical(self, old self) } else { @length == length }
+  claim @pulses == old @pulses and is_same_signal(self, old self)
 
   if @pulses.any(pulse => pulse.end > length) { fail Misfit.ends_too_early }
   @length = length

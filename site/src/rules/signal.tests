@@ -24,6 +24,12 @@ test "a signal grows to hold its pulses, and can't shrink past them" {
   expect beep.length == 79
 }
 
+test "a signal keeps its length when its last pulse goes" {
+  var beep = signal_of([(:high, 20, 80)], length: 300)
+  beep.remove_pulse(0)
+  expect beep == signal_of([], length: 300)
+}
+
 test "a signal holds 30 pulses" {
   var trill = signal_of(List.filled_by(30, i => (Cue.high, i * 2, i * 2 + 1)))
   expect trill.add_pulse(Pulse { cue: :red, start: 0, end: 1 }) fails Misfit.too_many_pulses
