@@ -53,17 +53,33 @@ pub fn Profile.new(first: Signal, gap: Gap) -> Profile {
   Profile { signals: [first], scans: [], gap }
 }
 
+spec fn Profile.has_signal(self, id: Int) -> Bool {
+  any signal in @signals { signal.id == id }
+}
+
 pub fn Profile.find(self, id: Int) -> read Signal? {
+  claim (result is none) == (every signal in @signals { signal.id != id })
+  claim every signal in @signals {
+    if signal.id == id { result == signal }
+  }
+
   @signals.first_where(signal => signal.id == id)
 }
 
 // The signal that each scan calls for.
 pub fn Profile.scanned(self) -> List<Signal> {
+  claim never panics
+  claim result.size == @scans.size
+  claim every i, scan in @scans { result[i].id == scan.signal_id and @signals.has(result[i]) }
+
   @scans.map(scan => @find(scan.signal_id) else panic("every scan has a signal"))
 }
 
 // `wanted` if that's free, and otherwise as much of it as fits before a number.
 fn Profile.unused_name(self, wanted: Name) -> Name {
+  claim every signal in @signals { signal.name != result }
+  claim result == wanted or (any signal in @signals { signal.name == wanted })
+
   var stem = ""
   for letter in wanted.chars {
     if stem.char_count() < max_name_length - " 12".size { stem.push_char(letter) }
@@ -78,8 +94,24 @@ fn Profile.unused_name(self, wanted: Name) -> Name {
   name
 }
 
+spec fn plays_alike(a: Signal, b: Signal) -> Bool {
+  a.priority == b.priority and a.length == b.length and a.pulses == b.pulses
+}
+
 // Adds a copy of `model` that has an id and a name of its own, and returns the id.
 pub fn Profile.add_signal(edit self, model: Signal) -> Int {
+  claim succeeds == (old @signals.size < max_signals)
+  claim if fails { identical(self, old self) }
+  claim if succeeds {
+    @signals.last() is some(last)
+      and @signals == old @signals + [last]
+      and last.id == result
+      and plays_alike(last, model)
+      and (last.name == model.name or (any other in old @signals { other.name == model.name }))
+  }
+
+  claim @scans == old @scans and @gap == old @gap
+
   if @signals.size == max_signals { fail Refusal.too_many_signals }
   var added = model
   added.id = unused_id(@signals.map(signal => signal.id))
@@ -90,6 +122,18 @@ pub fn Profile.add_signal(edit self, model: Signal) -> Int {
 
 // Puts `changed` in place of the signal that has its id.
 pub fn Profile.update_signal(edit self, changed: Signal) {
+  spec is_name_free = every other in old @signals {
+    other.id == changed.id or other.name != changed.name
+  }
+
+  claim succeeds == (old @has_signal(changed.id) and is_name_free)
+  claim if fails { identical(self, old self) }
+  claim if succeeds {
+    @signals == (old @signals).map(signal => if signal.id == changed.id { changed } else { signal })
+  }
+
+  claim @scans == old @scans and @gap == old @gap
+
   index = @signals.find_where(signal => signal.id == changed.id) else fail Refusal.no_such_signal
   for at, other in @signals {
     if at != index and other.name == changed.name { fail Refusal.name_taken }
@@ -100,6 +144,12 @@ pub fn Profile.update_signal(edit self, changed: Signal) {
 
 // The scans that call for the signal go with it.
 pub fn Profile.remove_signal(edit self, id: Int) {
+  claim succeeds == (old @has_signal(id) and old @signals.size > 1)
+  claim if fails { identical(self, old self) }
+  claim if succeeds { @signals == (old @signals).filter(signal => signal.id != id) }
+  claim if succeeds { @scans == (old @scans).filter(scan => scan.signal_id != id) }
+  claim @gap == old @gap
+
   index = @signals.find_where(signal => signal.id == id) else fail Refusal.no_such_signal
   if @signals.size == 1 { fail Refusal.last_signal }
   _ = @signals.remove(index)
@@ -107,17 +157,43 @@ pub fn Profile.remove_signal(edit self, id: Int) {
 }
 
 pub fn Profile.add_scan(edit self, signal_id: Int) {
+  claim succeeds == (old @has_signal(signal_id) and old @scans.size < max_scans)
+  claim if fails { identical(self, old self) }
+  claim if succeeds {
+    @scans.last() is some(last) and @scans == old @scans + [last] and last.signal_id == signal_id
+  }
+
+  claim @signals == old @signals and @gap == old @gap
+
   if @find(signal_id) is none { fail Refusal.no_such_signal }
   if @scans.size == max_scans { fail Refusal.too_many_scans }
   @scans.push(Scan { id: unused_id(@scans.map(scan => scan.id)), signal_id })
 }
 
-pub fn Profile.remove_scan(edit self, id: Int) { @scans.retain(scan => scan.id != id) }
+pub fn Profile.remove_scan(edit self, id: Int) {
+  claim @scans == (old @scans).filter(scan => scan.id != id)
+  claim @signals == old @signals and @gap == old @gap
+
+  @scans.retain(scan => scan.id != id)
+}
 
 // Puts a scan just before another, or at the end if that's none.
 pub fn Profile.move_scan(edit self, id: Int, before: Int?) {
+  claim is_permutation(@scans, old @scans)
+  claim @scans.filter(scan => scan.id != id) == (old @scans).filter(scan => scan.id != id)
+  spec has_place = any scan in old @scans { scan.id == before and scan.id != id }
+  claim every at, scan in @scans {
+    if scan.id == id {
+      @scans.get(at + 1)?.id == if has_place { before } else { none }
+    }
+  }
+
+  claim @signals == old @signals and @gap == old @gap
+
   from = @scans.find_where(scan => scan.id == id) else return
   moved = @scans.remove(from)
+  prove @scans == (old @scans).filter(scan => scan.id != id)
   to = @scans.find_where(scan => scan.id == before) else @scans.size
   @scans.insert(to, moved)
+  prove @scans.filter(scan => scan.id != id) == @scans.without(to)
 }
