@@ -31,3 +31,9 @@ pub const conditions = [
   Muting { light: true, vibration: true },
   Muting { light: true, tone: true },
 ]
+
+claim conditions.size == 7
+
+claim every muting: Muting {
+  conditions.has(muting) == not (muting.light and muting.tone and muting.vibration)
+}

@@ -24,6 +24,11 @@ pub table Cue | track: Track | label: Str {
   strong      | :vibration   | "strong buzz"
 }
 
+claim every cue: Cue {
+  (cue.track == :light) == (cue is :green | :amber | :red)
+    and (cue.track == :vibration) == (cue is :soft | :strong)
+}
+
 // A pulse is on from `start` up to, but not including, `end`.
 pub data Pulse { cue: Cue, start: Ms, end: Ms } where start < end
 
@@ -33,6 +38,9 @@ pub Pulse is Json
 
 // Returns none if these times don't make a pulse.
 pub fn Pulse.between(cue: Cue, start: Int, end: Int) -> Pulse? {
+  claim (result is none) == (start < 0 or end <= start or end > max_length)
+  claim if result is some(made) { made.cue == cue and made.start == start and made.end == end }
+
   if 0 <= start < end <= max_length { Pulse { cue, start, end } } else { none }
 }
 
@@ -43,5 +51,7 @@ pub fn Pulse.is_on(self, track: Track, time: Int) -> Bool {
 }
 
 pub fn Pulse.overlaps(self, other: Pulse) -> Bool {
+  claim result == (any time in @start..@end { other.is_on(@cue.track, time) })
+
   @cue.track == other.cue.track and @start < other.end and other.start < @end
 }

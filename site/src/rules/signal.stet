@@ -15,6 +15,8 @@ pub table Priority | rank: Int | label: Str {
   critical         | 4         | "Critical"
 }
 
+claim Priority.low.rank < Priority.normal.rank < Priority.high.rank < Priority.critical.rank
+
 pub type Signal {
   pub key id: Int,
   pub name: Name,
@@ -52,6 +54,13 @@ pub fn Signal.cue_at(self, track: Track, time: Int) -> Cue? {
   }
 
   claim (result is none) == (every pulse in @pulses { not pulse.is_on(track, time) })
+
+  // This doesn't use `is_on`, so that a slip there can't hide.
+  claim every cue: Cue {
+    (result == cue)
+      == (cue.track == track
+        and (any pulse in @pulses { pulse.cue == cue and pulse.start <= time < pulse.end }))
+  }
 
   for pulse in @pulses {
     if pulse.is_on(track, time) { return pulse.cue }
