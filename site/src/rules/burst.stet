@@ -101,18 +101,66 @@ pub fn play_burst(signals: [Signal], gap: Gap) -> List<Play> {
 }
 
 pub fn playing_at(plays: [Play], time: Int) -> read Play? {
+  claim match result {
+    some(play) => plays.has(play) and play.start <= time < play.end
+    none => every play in plays { time < play.start or time >= play.end }
+  }
+
   plays.first_where(play => play.start <= time < play.end)
+}
+
+// A signal has the handset from its first millisecond, even if it has just cut another off.
+pub proof fn each_play_has_the_handset(signals: [Signal], gap: Gap, time: Int) {
+  spec plays = play_burst(signals, gap)
+  claim every play in plays {
+    if play.start <= time < play.end { playing_at(plays, time) == play }
+  }
+}
+
+// The harm to rule out: from one millisecond to the next, the handset leaves a signal unfinished,
+// and falls silent or goes to one of a lower priority.
+pub proof fn handset_never_steps_down(signals: [Signal], gap: Gap, time: Size) {
+  spec plays = play_burst(signals, gap)
+  claim if playing_at(plays, time) is some(play) and time + 1 < play.start + play.signal.length {
+    playing_at(plays, time + 1) is some(next)
+      and next.signal.priority.rank >= play.signal.priority.rank
+  }
 }
 
 // A signal by itself, which is cut off at `limit` if it lasts that long.
 pub fn alone(played: Signal, limit: Int) -> Play {
+  claim result.signal == played and result.start == 0
+  claim result.end == if limit < played.length { limit } else { played.length }
+
   Play { signal: played, start: 0, end: min(played.length, limit) }
 }
 
-pub fn last_end(plays: [Play]) -> Int { plays.map(play => play.end).max() else 0 }
+pub fn last_end(plays: [Play]) -> Int {
+  claim every play in plays { play.end <= result }
+  claim if plays.is_empty() {
+    result == 0
+  } else {
+    any play in plays { play.end == result }
+  }
+
+  plays.map(play => play.end).max() else 0
+}
 
 // As much of the signal's pulses as gets played. Their times still count from the signal's start.
 pub fn Play.pulses(self) -> List<Pulse> {
+  claim every given in result {
+    given.end <= @end - @start
+      and (every time in given.start..given.end {
+        @signal.cue_at(given.cue.track, time) == given.cue
+      })
+  }
+
+  claim every whole in @signal.pulses {
+    every time in whole.start..min(whole.end, @end - @start) {
+      any given in result { given.cue == whole.cue and given.start <= time < given.end }
+    }
+  }
+
   @signal.pulses.filter_map(
     whole => Pulse.between(whole.cue, whole.start, min(whole.end, @duration()))
   )

@@ -29,4 +29,10 @@ test "each priority outranks the one before it" {
   expect times(scans, 100) == [(0, 200), (100, 100)]
 }
 
+test "the new signal is playing at the very moment that it cuts in" {
+  plays = play_burst([signal_of([], length: 300), signal_of([], length: 50)], 100)
+  starts = [-1, 0, 99, 100, 149, 150].map(time => playing_at(plays, time)?.start)
+  expect starts == [none, 0, 0, 100, 100, none]
+}
+
 expect times([], 100) == []

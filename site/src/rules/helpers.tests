@@ -19,10 +19,10 @@ pub type SmallMs = Int where 0 <= it <= 12
 pub type Sketch = List<(Cue, SmallMs, SmallMs)>
 
 // Makes a signal from generated values, without the pulses that don't fit.
-pub fn sketched(sketch: Sketch) -> Signal {
-  var made = signal_of([], length: 10)
+pub fn sketched(sketch: Sketch, unit_ms: Int = 1, priority: Priority = :normal) -> Signal {
+  var made = signal_of([], length: 10 * unit_ms, priority: priority)
   for (cue, start, extra) in sketch {
-    made.add_pulse(Pulse { cue, start, end: start + extra + 1 }) catch _ {}
+    made.add_pulse(Pulse { cue, start: start * unit_ms, end: (start + extra + 1) * unit_ms }) catch _ {}
   }
 
   made
