@@ -37,7 +37,7 @@ fn steady_span(a: Signal, b: Signal, muting: Muting, start: Int, limit: Int) -> 
   (Span { start, end }, Track.all.any(track => differ_on(track, a, b, muting, start)))
 }
 
-spec fn are_in_order(spans: [Span]) -> Bool {
+pub spec fn are_in_order(spans: [Span]) -> Bool {
   every later in 0..spans.size {
     every earlier in 0..later { spans[earlier].end < spans[later].start }
   }

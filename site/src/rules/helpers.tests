@@ -22,7 +22,11 @@ pub type Sketch = List<(Cue, SmallMs, SmallMs)>
 pub fn sketched(sketch: Sketch, unit_ms: Int = 1, priority: Priority = :normal) -> Signal {
   var made = signal_of([], length: 10 * unit_ms, priority: priority)
   for (cue, start, extra) in sketch {
-    made.add_pulse(Pulse { cue, start: start * unit_ms, end: (start + extra + 1) * unit_ms }) catch _ {}
+    made.add_pulse(Pulse {
+      cue,
+      start: start * unit_ms,
+      end: (start + extra + 1) * unit_ms,
+    }) catch _ {}
   }
 
   made

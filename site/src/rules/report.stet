@@ -3,7 +3,7 @@
 // Any signal can be cut off by the very next scan, since that may call for the same signal again.
 // So each pair is judged on its first `gap` milliseconds, whatever order the scans come in.
 import ./burst { Gap, play_burst }
-import ./compare { Span, differences, match_at, match_until }
+import ./compare { Span, are_in_order, differences, match_at, match_until }
 import ./muting { Muting }
 import ./signal { Signal }
 
@@ -31,19 +31,64 @@ pub data Pair {
 pub fn Pair.ids(self) -> (Int, Int) { (@first.id, @second.id) }
 pub fn Pair.has(self, id: Int) -> Bool { @first.id == id or @second.id == id }
 
+// For how many milliseconds the two differ before `end`.
+pub spec fn time_apart(a: Signal, b: Signal, muting: Muting, end: Int) -> Int {
+  range_list(0, end).count(time => not match_at(a, b, muting, time))
+}
+
+// Whether all that a pair says of its two signals is true.
+pub spec fn is_true_to_signals(pair: Pair, muting: Muting, gap: Gap) -> Bool {
+  (a, b) = (pair.first, pair.second)
+  is_first_difference = match pair.distinct_at {
+    some(time) => match_until(a, b, muting, time) and not match_at(a, b, muting, time)
+    none => every time: Int { match_at(a, b, muting, time) }
+  }
+
+  is_first_difference
+    and pair.differing_ms == time_apart(a, b, muting, gap)
+    and pair.verdict.is_confusable == match_until(a, b, muting, gap)
+    and (pair.verdict == :identical) == (pair.distinct_at is none)
+    and (pair.verdict == :close) == (0 < pair.differing_ms < noticeable_ms)
+    and (pair.verdict == :clear) == (pair.differing_ms >= noticeable_ms)
+}
+
+spec fn is_within(spans: [Span], time: Int) -> Bool {
+  any span in spans { span.start <= time < span.end }
+}
+
+spec fn clipped_total(spans: [Span], limit: Int) -> Int {
+  spans.sum(span => min(span.end, limit) - min(span.start, limit))
+}
+
+// Spans that are in order don't overlap, so no millisecond is counted twice.
+proof fn counts_once(spans: [Span], time: Int) {
+  require are_in_order(spans)
+  claim clipped_total(spans, time + 1) == clipped_total(spans, time) + Int(is_within(spans, time))
+
+  if spans.size > 0 { counts_once(spans[..spans.size - 1], time) }
+}
+
+proof fn counts_each(spans: [Span], limit: Int) {
+  require are_in_order(spans), limit >= 0
+  claim clipped_total(spans, limit) == range_list(0, limit).count(time => is_within(spans, time))
+
+  if limit > 0 {
+    counts_each(spans, limit - 1)
+    counts_once(spans, limit - 1)
+  }
+}
+
 fn time_before(spans: [Span], limit: Gap) -> Int {
+  proved require are_in_order(spans)
+  claim result == range_list(0, limit).count(time => is_within(spans, time))
+
+  proof counts_each(spans, limit)
   spans.sum(span => min(span.end, limit) - min(span.start, limit))
 }
 
 pub fn judge(first: Signal, second: Signal, muting: Muting, gap: Gap) -> Pair {
   claim result.first == first and result.second == second
-  claim result.verdict.is_confusable == match_until(first, second, muting, gap)
-  claim (result.verdict == :identical) == (result.distinct_at is none)
-  claim match result.distinct_at {
-    some(time) =>
-      match_until(first, second, muting, time) and not match_at(first, second, muting, time)
-    none => every time: Int { match_at(first, second, muting, time) }
-  }
+  claim is_true_to_signals(result, muting, gap)
 
   spans = differences(first, second, muting)
   distinct_at = spans.first()?.start
@@ -72,8 +117,10 @@ spec fn covers(pairs: [Pair], signals: [Signal], count: Int) -> Bool {
 // Every pair of the signals, with the worst first.
 pub fn all_pairs(signals: [Signal], muting: Muting, gap: Gap) -> List<Pair> {
   claim covers(result, signals, signals.size)
-  claim every pair in result {
-    pair.verdict.is_confusable == match_until(pair.first, pair.second, muting, gap)
+  claim result.size * 2 == signals.size * (signals.size - 1)
+  claim every pair in result { is_true_to_signals(pair, muting, gap) }
+  claim every later in 0..result.size {
+    every earlier in 0..later { Int(result[earlier].verdict) <= Int(result[later].verdict) }
   }
 
   var pairs = List<Pair>()
