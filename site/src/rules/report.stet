@@ -107,6 +107,14 @@ spec fn has_pair(pairs: [Pair], first: Signal, second: Signal) -> Bool {
   any pair in pairs { pair.first == first and pair.second == second }
 }
 
+spec fn is_among(pair: Pair, signals: [Signal]) -> Bool {
+  any later in 0..signals.size {
+    any earlier in 0..later {
+      pair.first == signals[earlier] and pair.second == signals[later]
+    }
+  }
+}
+
 // Whether `pairs` has every pair among the first `count` signals.
 spec fn covers(pairs: [Pair], signals: [Signal], count: Int) -> Bool {
   every later in 0..min(count, signals.size) {
@@ -114,11 +122,30 @@ spec fn covers(pairs: [Pair], signals: [Signal], count: Int) -> Bool {
   }
 }
 
+// How many of the pairs among these signals pass the test.
+spec fn count_pairs(signals: [Signal], passes: fn(Signal, Signal) -> Bool) -> Int {
+  range_list(0, signals.size)
+    .sum(later => signals[..later].count(first => passes(first, signals[later])))
+}
+
+spec fn confusable_count(signals: [Signal], muting: Muting, gap: Gap) -> Int {
+  count_pairs(signals, (a, b) => match_until(a, b, muting, gap))
+}
+
+spec fn close_count(signals: [Signal], muting: Muting, gap: Gap) -> Int {
+  count_pairs(signals, (a, b) => 0 < time_apart(a, b, muting, gap) < noticeable_ms)
+}
+
 // Every pair of the signals, with the worst first.
 pub fn all_pairs(signals: [Signal], muting: Muting, gap: Gap) -> List<Pair> {
   claim covers(result, signals, signals.size)
   claim result.size * 2 == signals.size * (signals.size - 1)
-  claim every pair in result { is_true_to_signals(pair, muting, gap) }
+  claim every pair in result {
+    is_among(pair, signals) and is_true_to_signals(pair, muting, gap)
+  }
+
+  claim result.count(pair => pair.verdict.is_confusable) == confusable_count(signals, muting, gap)
+  claim result.count(pair => pair.verdict == :close) == close_count(signals, muting, gap)
   claim every later in 0..result.size {
     every earlier in 0..later { Int(result[earlier].verdict) <= Int(result[later].verdict) }
   }
@@ -148,8 +175,19 @@ pub proof fn no_burst_hides_a_pair(scans: [Signal], other: Signal, muting: Mutin
   }
 }
 
+spec fn gives_nothing(signal: Signal, muting: Muting, gap: Gap) -> Bool {
+  every time in 0..gap {
+    (muting.light or signal.cue_at(:light, time) is none)
+      and (muting.tone or signal.cue_at(:tone, time) is none)
+      and (muting.vibration or signal.cue_at(:vibration, time) is none)
+  }
+}
+
 // Whether the next scan can come before the signal has given anything on an unmuted track.
 pub fn goes_unnoticed(signal: Signal, muting: Muting, gap: Gap) -> Bool {
+  claim result == gives_nothing(signal, muting, gap)
+
+  prove every pulse in signal.pulses { signal.cue_at(pulse.cue.track, pulse.start) is not none }
   signal.pulses.all(pulse => muting.mutes(pulse.cue.track) or pulse.start >= gap)
 }
 
@@ -157,6 +195,17 @@ pub fn goes_unnoticed(signal: Signal, muting: Muting, gap: Gap) -> Bool {
 pub data Outlook { muting: Muting, confusable: Int, close: Int, unnoticed: Int, worst: Pair? }
 
 pub fn outlook(signals: [Signal], muting: Muting, gap: Gap) -> Outlook {
+  claim result.muting == muting
+  claim result.confusable == confusable_count(signals, muting, gap)
+  claim result.close == close_count(signals, muting, gap)
+  claim result.unnoticed == signals.count(signal => gives_nothing(signal, muting, gap))
+  claim (result.worst is none) == (signals.size < 2)
+  claim if result.worst is some(pair) {
+    is_among(pair, signals)
+      and is_true_to_signals(pair, muting, gap)
+      and pair.verdict.is_confusable == (result.confusable > 0)
+  }
+
   pairs = all_pairs(signals, muting, gap)
   Outlook {
     muting,
