@@ -4,7 +4,7 @@
 // So each pair is judged on its first `gap` milliseconds, whatever order the scans come in.
 import ./burst { Gap, play_burst }
 import ./compare { Span, are_in_order, differences, match_at, match_until }
-import ./muting { Muting }
+import ./muting { Muting, conditions }
 import ./signal { Signal }
 
 // A rule of thumb: a difference that lasts less than this is easy to miss.
@@ -206,6 +206,13 @@ pub fn outlook(signals: [Signal], muting: Muting, gap: Gap) -> Outlook {
       and pair.verdict.is_confusable == (result.confusable > 0)
   }
 
+  // The harm to rule out: two signals match, and nothing is counted.
+  claim every later in 0..signals.size {
+    every earlier in 0..later {
+      if match_until(signals[earlier], signals[later], muting, gap) { result.confusable > 0 }
+    }
+  }
+
   pairs = all_pairs(signals, muting, gap)
   Outlook {
     muting,
@@ -214,4 +221,24 @@ pub fn outlook(signals: [Signal], muting: Muting, gap: Gap) -> Outlook {
     unnoticed: signals.count(signal => goes_unnoticed(signal, muting, gap)),
     worst: pairs.first(),
   }
+}
+
+// An outlook for each mix of senses.
+pub fn outlooks(signals: [Signal], gap: Gap) -> List<Outlook> {
+  claim result.size == conditions.size
+  claim every i, muting in conditions { result[i] == outlook(signals, muting, gap) }
+
+  conditions.map(muting => outlook(signals, muting, gap))
+}
+
+// A pair that's confusable with the present muting comes first, and then one with any other.
+pub fn most_pressing(present: Outlook, others: [Outlook]) -> Outlook? {
+  claim if present.confusable > 0 { result == present }
+  claim match result {
+    some(chosen) => chosen.confusable > 0 and (chosen == present or others.has(chosen))
+    none => every other in others { other.confusable <= 0 }
+  }
+
+  if present.confusable > 0 { return present }
+  others.first_where(other => other.confusable > 0)
 }

@@ -1,5 +1,6 @@
 // The report's findings, in words.
-import ./compare { differ_on }
+import ./burst { Gap }
+import ./compare { differ_on, match_until }
 import ./muting { Muting }
 import ./pulse { Track }
 import ./report { Outlook, Pair, noticeable_ms }
@@ -57,6 +58,10 @@ pub fn senses_left(muted: Muting) -> Text { senses(muted.light, muted.tone, mute
 
 // The worst thing in an outlook, in a word or two.
 pub fn in_brief(outlook: Outlook) -> Text {
+  claim if outlook.confusable > 0 { result == "{outlook.confusable} confusable" }
+  claim (result == "Clear")
+    == (outlook.confusable <= 0 and outlook.unnoticed <= 0 and outlook.close <= 0)
+
   if outlook.confusable > 0 { return "{outlook.confusable} confusable" }
   if outlook.unnoticed > 0 { return "{outlook.unnoticed} unnoticed" }
   if outlook.close > 0 { outlook.close.with_noun("close call", "close calls") } else { "Clear" }
@@ -64,6 +69,11 @@ pub fn in_brief(outlook: Outlook) -> Text {
 
 // The sentence that heads the page, if an outlook has a confusable pair.
 pub fn warning(outlook: Outlook) -> Text? {
+  claim (result is none) == (outlook.confusable == 0 or outlook.worst is none)
+  claim if result is some(sentence) and outlook.worst is some(pair) {
+    sentence.contains("“{pair.first.name}” and “{pair.second.name}” could be confused.")
+  }
+
   worst = try outlook.worst
   if outlook.confusable == 0 { return none }
   condition = if Track.all.all(track => outlook.muting.mutes(track)) {
@@ -75,4 +85,28 @@ pub fn warning(outlook: Outlook) -> Text? {
   others = outlook.confusable - 1
   more = if others > 0 { " So could {others.with_noun("other pair", "other pairs")}." } else { "" }
   "{condition}, “{worst.first.name}” and “{worst.second.name}” could be confused.{more}"
+}
+
+// The harm to rule out: two signals match until the next scan for a worker with some `muting`, and
+// the top of the page says that all is well. `present` is the muting that's switched on.
+pub proof fn a_match_heads_the_page(
+  signals: [Signal],
+  earlier: Int,
+  later: Int,
+  muting: Muting,
+  present: Muting,
+  gap: Gap,
+) {
+  require 0 <= earlier < later < signals.size
+  require match_until(signals[earlier], signals[later], muting, gap)
+  require muting == present or not (muting.light and muting.tone and muting.vibration)
+
+  spec tiles = report.outlooks(signals, gap)
+  claim report.most_pressing(report.outlook(signals, present, gap), tiles) is some(pressing)
+    and warning(pressing) is not none
+  claim every tile in tiles {
+    if tile.muting == muting {
+      tile.confusable > 0 and in_brief(tile) == "{tile.confusable} confusable"
+    }
+  }
 }

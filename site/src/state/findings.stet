@@ -1,6 +1,5 @@
 // The report on the open profile, which follows every edit.
-import ../rules/muting { Muting, conditions }
-import ../rules/report { Outlook }
+import ../rules/report
 import ./document
 import ./worker
 
@@ -20,19 +19,9 @@ pub live compared = match @pairs.first_where(pair => pair.ids() == @compared_ids
 
 pub fn compare(ids: (Int, Int)) { @compared_ids = ids }
 
-fn outlook_with(muted: Muting) -> Outlook {
-  report.outlook(document.current.signals, muted, document.current.gap)
-}
-
-live present = outlook_with(worker.muted)
-pub live outlooks = conditions.map(muted => outlook_with(muted))
-
-// A pair that's confusable with the present muting comes first, and then one with any other.
-pub live most_pressing = if @present.confusable > 0 {
-  some(@present)
-} else {
-  @outlooks.first_where(outlook => outlook.confusable > 0)
-}
+live present = report.outlook(document.current.signals, worker.muted, document.current.gap)
+pub live outlooks = report.outlooks(document.current.signals, document.current.gap)
+pub live most_pressing = report.most_pressing(@present, @outlooks)
 
 pub fn has_lookalike(id: Int) -> Bool {
   @pairs.any(pair => pair.verdict.is_confusable and pair.has(id))
