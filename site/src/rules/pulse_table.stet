@@ -58,8 +58,16 @@ spec fn adds_up(table: PulseTable, length: Int) -> Bool {
     and table.vibration.sum(step => step.duration_ms) == length
 }
 
+spec fn describes(table: PulseTable, signal: Signal) -> Bool {
+  table.signal == signal.name
+    and table.priority == signal.priority
+    and table.light == steps_of(signal, :light)
+    and table.tone == steps_of(signal, :tone)
+    and table.vibration == steps_of(signal, :vibration)
+}
+
 fn table_of(signal: Signal) -> PulseTable {
-  claim adds_up(result, signal.length)
+  claim adds_up(result, signal.length) and describes(result, signal)
 
   PulseTable {
     signal: signal.name,
@@ -74,7 +82,9 @@ fn table_of(signal: Signal) -> PulseTable {
 pub fn to_json(signals: [Signal]) -> Text {
   claim json.try_decode<List<PulseTable>>(result) is some(tables)
     and tables.size == signals.size
-    and (every i in 0..signals.size { adds_up(tables[i], signals[i].length) })
+    and (every i in 0..signals.size {
+      adds_up(tables[i], signals[i].length) and describes(tables[i], signals[i])
+    })
 
   json.encode(signals.map(table_of))
 }
@@ -83,19 +93,89 @@ const csv_header: List<Text> = [
   "signal", "priority", "length_ms", "track", "state", "cue", "start_ms", "duration_ms",
 ]
 
+// Whether a reader of `text` finds these rows, once it takes off the marks that stop formulas.
+spec fn reads_back(text: Str, rows: [List<Text>]) -> Bool {
+  found = csv.rows(text, ',') catch _ { return false }
+  found.size == rows.size
+    and (every i, row in rows {
+      found[i].size == row.size
+        and (every j, cell in row { csv.unescape_formula(found[i][j]) == cell })
+    })
+}
+
+proof fn written_rows_read_back(text: Text, rows: [List<Text>]) {
+  require csv.is_written_table(text, rows, ',', true), csv.has_valid_row_sizes(rows)
+  claim reads_back(text, rows)
+
+  csv.written_table_reads_back(text, rows, ',', true)
+  spec found = csv.rows(text, ',') catch _ { [] }
+  prove found.size == rows.size and (every i, row in rows { found[i].size == row.size })
+  prove every i, row in rows {
+    every j, cell in row { csv.reads_back_as(found[i][j], cell, true) }
+  }
+}
+
 pub fn to_csv(signals: [Signal]) -> Text {
+  claim reads_back(result, csv_rows(signals))
+
+  rows = csv_rows(signals)
   var sheet = csv.Writer.for_people(',')
-  sheet.write_row(csv_header)
-  for signal in signals {
-    for track in Track.all {
-      for step in steps_of(signal, track) { sheet.write_row(csv_row(signal, track, step)) }
-    }
+  for at, row in rows {
+    invariant csv.is_written_table(sheet.pending_text(), rows[..at], ',', true)
+
+    spec before = sheet.pending_text()
+    sheet.write_row(row)
+    proof csv.written_table_grows(sheet.pending_text(), before, rows, at, sheet)
   }
 
-  sheet.take_text()
+  text = sheet.take_text()
+  proof written_rows_read_back(text, rows)
+  text
+}
+
+spec fn signal_rows(signal: Signal) -> List<List<Text>> {
+  track_rows(signal, :light) + track_rows(signal, :tone) + track_rows(signal, :vibration)
+}
+
+fn csv_rows(signals: [Signal]) -> List<List<Text>> {
+  claim every row in result { row.size == 8 }
+  claim result == [csv_header] + signals.flat_map(signal => signal_rows(signal))
+
+  var rows: List<List<Text>> = [csv_header]
+  for signal in signals {
+    for track in Track.all { rows.append(track_rows(signal, track)) }
+  }
+
+  rows
+}
+
+fn track_rows(signal: Signal, track: Track) -> List<List<Text>> {
+  spec steps = steps_of(signal, track)
+  claim result.size == steps.size
+  claim every i, step in steps { is_row_of(result[i], signal, track, step) }
+
+  // The times still add up once they're text.
+  claim result.sum(row => (row.get(7) else "").to_int() else 0) == signal.length
+
+  steps_of(signal, track).map(step => csv_row(signal, track, step))
+}
+
+// Whether each cell says what its column's heading promises.
+spec fn is_row_of(row: [Text], signal: Signal, track: Track, step: Step) -> Bool {
+  row.size == 8
+    and row[0] == signal.name
+    and Priority.from_name(row[1]) == signal.priority
+    and row[2].to_int() == signal.length
+    and Track.from_name(row[3]) == track
+    and State.from_name(row[4]) == step.state
+    and Cue.from_name(row[5]) == step.cue
+    and row[6].to_int() == step.start_ms
+    and row[7].to_int() == step.duration_ms
 }
 
 fn csv_row(signal: Signal, track: Track, step: Step) -> List<Text> {
+  claim is_row_of(result, signal, track, step)
+
   [
     signal.name, signal.priority.name, "{signal.length}", track.name,
     step.state.name, step.cue?.name else "", "{step.start_ms}", "{step.duration_ms}",

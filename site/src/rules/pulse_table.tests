@@ -14,6 +14,11 @@ test "a table has the silence before, between and after the pulses" {
   ]
 }
 
+test "pulses that touch are two steps" {
+  halves = signal_of([(:soft, 30, 100), (:soft, 0, 30)])
+  expect steps_of(halves, :vibration).map(step => step.duration_ms) == [30, 70]
+}
+
 test "playing either file gives the signal back" (sketch: Sketch, track: Track) {
   source = sketched(sketch)
   var from_csv = List<Cue?>(), from_json = List<Cue?>()
@@ -27,6 +32,23 @@ test "playing either file gives the signal back" (sketch: Sketch, track: Track) 
   for step in tracks[Int(track)] { from_json.grow_by(step.duration_ms, step.cue) }
   expect from_csv == painted(source, track, source.length)
   expect from_json == from_csv
+}
+
+test "both files spell out each priority" {
+  signals = Priority.all.map(priority => signal_of([], priority: priority))
+  rows = csv.rows(to_csv(signals), ',')[1..].map(row => row[1])
+  for at, word in ["low", "normal", "high", "critical"] {
+    expect rows[at * 3..at * 3 + 3] == [word, word, word]
+    expect to_json([signals[at]]).starts_with(`[{"signal":"Test","priority":"` + word + `"`)
+  }
+}
+
+test "the JSON has the names that a scanner is set up from" {
+  expect to_json([signal_of([(:red, 0, 5)])])
+    == `[{"signal":"Test","priority":"normal",`
+      + `"length_ms":5,"light":[{"state":"on","cue":"red","start_ms":0,"duration_ms":5}],`
+      + `"tone":[{"state":"off","start_ms":0,"duration_ms":5}],`
+      + `"vibration":[{"state":"off","start_ms":0,"duration_ms":5}]}]`
 }
 
 test "a name can't break the CSV's columns, or run as a formula" {
