@@ -1,3 +1,5 @@
+import ./burst { Gap }
+import ./profile { Profile }
 import ./pulse { Cue, Pulse, Track }
 import ./signal { Length, Priority, Signal }
 
@@ -29,6 +31,18 @@ pub fn sketched(sketch: Sketch, unit_ms: Int = 1, priority: Priority = :normal) 
     }) catch _ {}
   }
 
+  made
+}
+
+pub type Sketches = List<(Sketch, Priority)> where 1 <= it.size <= 6
+
+// Its signals are named S1, S2 and so on, and last 100 to 250 ms.
+pub fn sketched_profile(sketches: Sketches, gap: Gap) -> Profile {
+  var signals =
+    sketches.map(((sketch, priority)) => sketched(sketch, unit_ms: 10, priority: priority))
+  for index in 0..signals.size { signals[index].name = "S{index + 1}" }
+  var made = Profile(signals[0], gap)
+  for other in signals[1..] { _ = made.add_signal(other) }
   made
 }
 

@@ -1,5 +1,8 @@
 // Steps that many page tests take.
-import test_tabs { BrowserTab, css }
+import json
+import test_tabs { BrowserTab, css, open_blank_tab }
+import ../rules/muting { Muting }
+import ../rules/profile { Profile }
 import ../rules/score { Note }
 import ../speaker { Speaker }
 
@@ -7,6 +10,16 @@ pub data QuietSpeaker {}
 
 pub QuietSpeaker is Speaker {
   fn play(self, _notes: List<Note>) {}
+}
+
+pub fn open_with(saved: Profile, muted: Muting = Muting {}) -> BrowserTab {
+  tab = open_blank_tab()
+  tab.store(:local, "profile", json.encode(saved))
+  tab.visit("/")
+  if muted.light { tab.click("Looking away") }
+  if muted.tone { tab.click("Earplugs") }
+  if muted.vibration { tab.click("Gloves") }
+  tab
 }
 
 pub fn choose(tab: BrowserTab, signal: Str) { tab.click(css("#editor [role=tab]", text: signal)) }

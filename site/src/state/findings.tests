@@ -1,0 +1,194 @@
+// All that the page reports, against a plain model that looks at every millisecond. The model is
+// written from README.md, and mustn't call the report's own code.
+import test_tabs { BrowserTab, css }
+import ../rules/helpers { Sketch, Sketches, SmallMs, painted, sketched_profile }
+import ../rules/muting { Muting }
+import ../rules/profile { Profile }
+import ../rules/pulse { Cue, Track }
+import ../rules/signal { Priority, Signal }
+import ../views/steps { open_with }
+
+with test_tabs
+
+// No sketched signal lasts longer, and no gap here is longer.
+const horizon = 250
+
+const tiles: List<(Text, Muting)> = [
+  ("All senses", Muting {}),
+  ("Ear and feel", Muting { light: true }),
+  ("Eye and feel", Muting { tone: true }),
+  ("Eye and ear", Muting { vibration: true }),
+  ("Eye alone", Muting { tone: true, vibration: true }),
+  ("Ear alone", Muting { light: true, vibration: true }),
+  ("Feel alone", Muting { light: true, tone: true }),
+]
+
+data PlainPair { first: Text, second: Text, distinct_at: Int?, differing_ms: Int }
+
+// What's on in each millisecond, for each unmuted track.
+fn noticed(source: Signal, muted: Muting) -> List<List<Cue?>> {
+  tracks = [
+    (Track.light, muted.light),
+    (Track.tone, muted.tone),
+    (Track.vibration, muted.vibration),
+  ]
+  tracks
+    .filter(((_, is_muted)) => not is_muted)
+    .map(((track, _)) => painted(source, track, horizon))
+}
+
+fn plain_pairs(saved: Profile, muted: Muting) -> List<PlainPair> {
+  cells = saved.signals.map(source => noticed(source, muted))
+  var found = List<PlainPair>()
+  for i, a in cells {
+    for j, b in cells {
+      if j <= i { continue }
+      var differs = List.filled(horizon, false)
+      for track in 0..a.size {
+        for time in 0..horizon {
+          if a[track][time] != b[track][time] { differs[time] = true }
+        }
+      }
+
+      found.push(PlainPair {
+        first: saved.signals[i].name,
+        second: saved.signals[j].name,
+        distinct_at: differs.find(true),
+        differing_ms: differs[..saved.gap].count(it => it),
+      })
+    }
+  }
+
+  found
+}
+
+fn plain_confusable(saved: Profile, muted: Muting) -> List<PlainPair> {
+  plain_pairs(saved, muted).filter(pair => pair.differing_ms == 0)
+}
+
+fn plain_unnoticed(saved: Profile, muted: Muting) -> List<Signal> {
+  saved.signals.filter(source => {
+    noticed(source, muted).all(track => track[..saved.gap].all(cue => cue is none))
+  })
+}
+
+fn plain_verdict(pair: PlainPair) -> Text {
+  if pair.distinct_at is none { return "Identical" }
+  match pair.differing_ms {
+    0 => "Cut too soon"
+    1..=49 => "Close call"
+    else => "Clear"
+  }
+}
+
+fn close_calls(found: [PlainPair]) -> Text {
+  found.count(pair => plain_verdict(pair) == "Close call").with_noun("close call", "close calls")
+}
+
+fn expect_table(tab: BrowserTab, saved: Profile, muted: Muting) {
+  found = plain_pairs(saved, muted)
+  rows = tab.texts(css("#report tbody tr:has(.pair-name)"))
+  expect rows.size == found.size
+  for pair in found {
+    after = pair.distinct_at.map(time => "{time} ms") else "never"
+    figures = "{plain_verdict(pair)} {after} {pair.differing_ms} of {saved.gap} ms"
+    expect rows.any(row => row.starts_with("{pair.first} / {pair.second} {figures}"))
+  }
+
+  worst_first = ["Identical", "Cut too soon", "Close call", "Clear"].flat_map(
+    label => found.map(plain_verdict).filter(verdict => verdict == label)
+  )
+  expect tab.texts(css("#report tbody .badge")) == worst_first
+
+  confusable = found.count(pair => pair.differing_ms == 0)
+  clear = found.count(pair => plain_verdict(pair) == "Clear")
+  expect tab.count(css("#report tbody .badge.danger")) == confusable
+  counts = "{confusable} confusable, {close_calls(found)}, {clear} clear"
+  expect tab.texts(css("#report > header p"))
+    == ["{found.size.with_noun("pair", "pairs")}: {counts}"]
+}
+
+fn expect_marks(tab: BrowserTab, saved: Profile, muted: Muting) {
+  confusable = plain_confusable(saved, muted)
+  names = saved.signals.map(source => "{source.name}")
+  expect tab.texts(css("[role=tab]:has(.lookalike)"))
+    == names.filter(name => confusable.any(pair => pair.first == name or pair.second == name))
+  expect tab.texts(css("#report .alert")) == plain_unnoticed(saved, muted).map(source => {
+    "“{source.name}” gives nothing on an unmuted track before the next scan."
+  })
+}
+
+fn plain_tile(saved: Profile, muted: Muting) -> Text {
+  found = plain_pairs(saved, muted)
+  counts = [
+    "{found.count(pair => pair.differing_ms == 0)} confusable",
+    "{plain_unnoticed(saved, muted).size} unnoticed",
+    close_calls(found),
+  ]
+  counts.first_where(count => not count.starts_with("0 ")) else "Clear"
+}
+
+fn expect_tiles(tab: BrowserTab, saved: Profile) {
+  briefs = tiles.map(((_, muted)) => plain_tile(saved, muted))
+  expect tab.texts(css(".condition span")) == tiles.map(((senses, _)) => senses)
+  expect tab.texts(css(".condition strong")) == briefs
+  expect tab.texts(css(".condition.is-alarming strong"))
+    == briefs.filter(brief => brief.ends_with("confusable"))
+  expect tab.texts(css(".condition.is-alarming strong, .condition.is-doubtful strong"))
+    == briefs.filter(brief => brief != "Clear")
+}
+
+fn expect_headline(tab: BrowserTab, saved: Profile, muted: Muting) {
+  headline = tab.texts(css(".headline p"))
+  candidates = [muted] + tiles.map(((_, other)) => other)
+  pressing = candidates.first_where(it => not plain_confusable(saved, it).is_empty()) else {
+    expect headline == ["Every pair differs within {saved.gap} ms, by any one sense."]
+    expect tab.count(css(".headline.is-alarming")) == 0
+    return
+  }
+
+  // The headline may name any confusable pair, so long as See why goes to the same one.
+  expect tab.count(css(".headline.is-alarming")) == 1
+  tab.click("See why")
+  confusable = plain_confusable(saved, pressing)
+  shown = tab.texts(css("#comparison h3"))[0]
+  named = confusable.first_where(pair => "{pair.first} / {pair.second}" == shown)
+    else panic("See why shows a confusable pair")
+  condition = match tiles.first_where(((_, other)) => other == pressing) {
+    some((senses, _)) => "By {senses.lower_ascii()}"
+    none => "With every track muted"
+  }
+
+  others = confusable.size - 1
+  more = if others > 0 { " So could {others.with_noun("other pair", "other pairs")}." } else { "" }
+  expect headline == ["{condition}, “{named.first}” and “{named.second}” could be confused.{more}"]
+  expect tab.count(css("#comparison .badge.danger")) == 1
+}
+
+fn expect_report(saved: Profile, muted: Muting) {
+  tab = open_with(saved, muted: muted)
+  expect_table(tab, saved, muted)
+  expect_marks(tab, saved, muted)
+  expect_tiles(tab, saved)
+  expect_headline(tab, saved, muted)
+}
+
+test "the page reports what the model finds" (sketches: Sketches, tens: SmallMs, muted: Muting) {
+  set_time_limit(120s)
+  expect_report(sketched_profile(sketches, 50 + tens * 10), muted)
+}
+
+test "a pair is reported whatever its two priorities are" {
+  set_time_limit(120s)
+  one_buzz: Sketch = [(:green, 0, 9), (:high, 0, 9), (:strong, 0, 4)]
+  two_buzzes: Sketch = [(:red, 0, 9), (:strong, 0, 4), (:strong, 10, 4)]
+  saved = sketched_profile(
+    [(one_buzz, Priority.all[each(0..4)]), (two_buzzes, Priority.all[each(0..4)])],
+    100,
+  )
+
+  // These were worked out by hand, to check the model too.
+  expect tiles.map(((_, muted)) => plain_tile(saved, muted))
+    == List<Text>.filled(5, "Clear") + ["1 unnoticed", "1 confusable"]
+  expect_report(saved, Muting { light: true, tone: true })
+}
