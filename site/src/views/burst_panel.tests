@@ -1,5 +1,7 @@
 import test_tabs { BrowserTab, css, open_tab, role, wait }
-import ./steps { choose, drawn_times, set_gap }
+import ../rules/helpers { Sketches, SmallMs, sketched_profile }
+import ../rules/signal { Priority, Signal }
+import ./steps { choose, drawn_times, open_with, set_gap }
 
 with test_tabs
 
@@ -13,6 +15,41 @@ test "each scan says what becomes of its signal" {
   expect headline(tab) == "7 scans: 2 cut off, 1 dropped"
   set_gap(tab, 400)
   expect headline(tab) == "7 scans: 0 cut off, 0 dropped"
+}
+
+// A plain model of a scanner, which goes a millisecond at a time.
+fn plain_fates(scanned: [Signal], gap: Int) -> List<Text> {
+  if scanned.is_empty() { return [] }
+  order: List<Priority> = [:low, :normal, :high, :critical]
+  ranks = scanned.map(it => order.find(it.priority) else panic("each priority is listed"))
+  var played = List.filled(scanned.size, 0), current = 0
+  for time in 0..scanned.size * gap + 3000 {
+    scan = time / gap
+    if time % gap == 0 and scan < scanned.size {
+      is_busy = played[current] < scanned[current].length
+      if not is_busy or ranks[scan] >= ranks[current] { current = scan }
+    }
+
+    if played[current] < scanned[current].length { played[current] += 1 }
+  }
+
+  List.filled_by(scanned.size, i => match played[i] {
+    0 => "Dropped"
+    ms if ms == scanned[i].length => "Plays in full"
+    ms => "Cut at {ms} ms"
+  })
+}
+
+type Picks = List<SmallMs> where it.size <= 16
+
+test "any burst fares as the model says" (sketches: Sketches, picks: Picks, tens: SmallMs) {
+  set_time_limit(120s)
+  var saved = sketched_profile(sketches, 50 + tens * 10)
+  scanned = picks.map(pick => saved.signals[pick % saved.signals.size])
+  for called in scanned { saved.add_scan(called.id) }
+  tab = open_with(saved)
+  expect tab.texts(css(".scan strong")) == scanned.map(called => "{called.name}")
+  expect fates(tab) == plain_fates(scanned, saved.gap)
 }
 
 test "the lanes have only what gets played" {

@@ -1,7 +1,9 @@
 import csv
 import json
 import test_tabs { css, open_tab }
-import ./steps { choose, enter, go_by_feel }
+import ../rules/helpers { Sketches, sketched_profile }
+import ../rules/muting { Muting }
+import ./steps { choose, enter, go_by_feel, open_with }
 
 with test_tabs
 
@@ -35,4 +37,19 @@ test "both downloads have every track at its full length, even if it's muted" {
       expect steps.filter_map(row => row[7].to_int()).sum() == table.length_ms
     }
   }
+}
+
+test "the downloads are the proved texts, with signals of every priority and a silent one" {
+  sketches: Sketches = [
+    ([(:red, 0, 9), (:strong, 2, 3)], :critical),
+    ([], :low),
+    ([(:high, 1, 2)], :high),
+    ([(:soft, 0, 4)], :normal),
+  ]
+  saved = sketched_profile(sketches, 50)
+  tab = open_with(saved, muted: Muting { vibration: true })
+  for button in ["Export", "Download CSV", "Download JSON"] { tab.click(button) }
+  files = tab.downloads()
+  expect files[0].body == "\u{feff}{pulse_table.to_csv(saved.signals)}".bytes
+  expect files[1].text() == pulse_table.to_json(saved.signals)
 }
