@@ -19,6 +19,14 @@ fn snapped(time: Int) -> Int { (time + snap_ms / 2).floor_div(snap_ms) * snap_ms
 
 // How far something that lies from `start` to `end` can reach in each direction.
 fn room_around(signal: Signal, track: Track, start: Int, end: Int) -> (Int, Int) {
+  claim 0 <= result.0 <= max(start, 0) and min(end, max_length) <= result.1 <= max_length
+  claim every other in signal.pulses {
+    if other.cue.track == track {
+      (other.end > start or other.end <= result.0)
+        and (other.start < end or other.start >= result.1)
+    }
+  }
+
   var low = 0, high = max_length
   for other in signal.pulses {
     if other.cue.track != track { continue }
@@ -30,6 +38,21 @@ fn room_around(signal: Signal, track: Track, start: Int, end: Int) -> (Int, Int)
 }
 
 pub fn dragged(signal: Signal, held: Pulse, grip: Grip, by_ms: Int) -> Pulse {
+  claim result.cue == held.cue
+  claim match grip {
+    :start => result.end == held.end
+    :end => result.start == held.start
+    :whole => result.end - result.start == held.end - held.start
+  }
+
+  // It never runs into a neighbor, or jumps over one.
+  claim every other in signal.pulses {
+    if other.cue.track == held.cue.track {
+      (other.end > held.start or other.end <= result.start)
+        and (other.start < held.end or other.start >= result.end)
+    }
+  }
+
   (low, high) = room_around(signal, held.cue.track, held.start, held.end)
   shift = snapped(by_ms)
   shortest = min(snap_ms, held.duration())
@@ -43,8 +66,14 @@ pub fn dragged(signal: Signal, held: Pulse, grip: Grip, by_ms: Int) -> Pulse {
   }
 }
 
+spec fn fits(made: Pulse, signal: Signal, track: Track) -> Bool {
+  made.cue.track == track and (every other in signal.pulses { not other.overlaps(made) })
+}
+
 // The pulse that a stroke in either direction makes. It's none if the stroke is too short.
 pub fn drawn(signal: Signal, track: Track, from: Int, to: Int) -> Pulse? {
+  claim if result is some(made) and signal.cue_at(track, from) is none { fits(made, signal, track) }
+
   if (to - from).abs() < snap_ms { return none }
   (low, high) = room_around(signal, track, from, from)
   (start, end) = (snapped(min(from, to)), snapped(max(from, to)))
@@ -53,6 +82,8 @@ pub fn drawn(signal: Signal, track: Track, from: Int, to: Int) -> Pulse? {
 
 // A new pulse like the track's last one, to go after it. It's none if there's no room.
 pub fn appended(signal: Signal, track: Track) -> Pulse? {
+  claim if result is some(made) { fits(made, signal, track) }
+
   on_track = signal.pulses.filter(other => other.cue.track == track)
   last = on_track.max_by(other => other.end)
     else return Pulse.between(usual_cue(track), 0, added_pulse_ms)

@@ -1,0 +1,95 @@
+// What each control does to the saved profile, and what it leaves alone. Each case gives the one
+// piece of the saved text that should change.
+import json
+import test_tabs { BrowserTab, css, open_tab, role }
+import ../views/steps { choose, enter, set_gap }
+
+with test_tabs
+
+type Edit =
+  | rename
+  | prioritize
+  | lengthen
+  | add_pulse
+  | recolor
+  | shorten_pulse
+  | delete_pulse
+  | slow_down
+  | add_scan
+  | remove_scan
+
+// Makes an edit while "Wrong item" is chosen, and returns the old and the new piece of text.
+fn make_edit(tab: BrowserTab, wanted: Edit) -> (Text, Text) {
+  match wanted {
+    :rename => {
+      enter(tab, "Name", "Wrong bin")
+      ("Wrong item", "Wrong bin")
+    }
+    :prioritize => {
+      tab.type("Priority", "Critical")
+      (`"priority":"high"`, `"priority":"critical"`)
+    }
+    :lengthen => {
+      enter(tab, "Length", "437")
+      (`"length":400`, `"length":437`)
+    }
+    :add_pulse => {
+      choose(tab, "Low battery")
+      tab.click("Add a tone pulse")
+      (`"end":550}]`, `"end":550},{"cue":"low","start":100,"end":180}]`)
+    }
+    :recolor => {
+      tab.focus("red light, 0 to 400 ms")
+      tab.click(css("button", text: "amber"))
+      (`"red"`, `"amber"`)
+    }
+    :shorten_pulse => {
+      tab.focus("low beep, 220 to 380 ms")
+      enter(tab, "Lasts", "7")
+      (`"end":380`, `"end":227`)
+    }
+    :delete_pulse => {
+      tab.focus("low beep, 0 to 160 ms")
+      tab.click("Delete pulse")
+      (`{"cue":"low","start":0,"end":160},`, "")
+    }
+    :slow_down => {
+      set_gap(tab, 330)
+      (`"gap":200`, `"gap":330`)
+    }
+    :add_scan => {
+      tab.click("Add a scan")
+      tab.click(role(:menuitem, "Low battery"))
+      (`],"gap"`, `,{"id":8,"signal_id":5}],"gap"`)
+    }
+    :remove_scan => {
+      tab.click("Remove scan 2")
+      (`{"id":2,"signal_id":3},`, "")
+    }
+  }
+}
+
+fn saved_text(tab: BrowserTab) -> Text? { tab.stored(:local, "profile") }
+
+test "each control saves just its own change, and Undo and Redo retrace them all" {
+  tab = open_tab("/")
+  var versions: List<Text> = [json.encode(sample_profile)]
+  for step, wanted in Edit.all {
+    tab.click(css("#editor [role=tab]:nth-of-type(2)"))
+    (from, to) = make_edit(tab, wanted)
+    expect versions[step].split_text(from).list().size == 2
+    versions.push(versions[step].replace(from, to))
+    expect saved_text(tab) == versions.last()
+  }
+
+  for version in versions.reversed()[1..] {
+    tab.click("Undo")
+    expect saved_text(tab) == version
+  }
+
+  expect tab.is_disabled("Undo")
+  for version in versions[1..] {
+    tab.click("Redo")
+    expect saved_text(tab) == version
+  }
+}
