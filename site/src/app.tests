@@ -3,6 +3,7 @@ import test_tabs { css, open_blank_tab, open_tab, wait }
 import ./rules/profile { Profile, max_scans, max_signals }
 import ./rules/pulse { Cue, Pulse, max_length }
 import ./rules/signal { Signal, max_pulses }
+import ./views/steps { open_with }
 
 with test_tabs
 
@@ -40,6 +41,12 @@ test "the largest profile has all of its pairs reported, and fits the screen" {
   expect not tab.overflows_horizontally(css("html"))
   tab.click("Export")
   expect not tab.overflows_horizontally(css("dialog, dialog .steps"))
+}
+
+test "no pair is stranded on another page when the table shrinks, and its footer goes" {
+  tab = open_with(largest_profile())
+  for button in ["Next page", "Next page", "Restore the sample"] { tab.click(button) }
+  expect tab.count(css(".pair-name")) == 10
 }
 
 test "on a phone, the handset comes into view while a signal plays" {

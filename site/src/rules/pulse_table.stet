@@ -23,6 +23,8 @@ pub Step is fields.Fields
 pub PulseTable is Json
 
 pub fn steps_of(signal: Signal, track: Track) -> List<Step> {
+  claim never panics
+  claim terminates
   claim result.sum(step => step.duration_ms) == signal.length
   claim every i in 0..result.size {
     result[i].start_ms == result[..i].sum(step => step.duration_ms)

@@ -138,6 +138,8 @@ spec fn close_count(signals: [Signal], muting: Muting, gap: Gap) -> Int {
 
 // Every pair of the signals, with the worst first.
 pub fn all_pairs(signals: [Signal], muting: Muting, gap: Gap) -> List<Pair> {
+  claim never panics
+  claim terminates
   claim covers(result, signals, signals.size)
   claim result.size * 2 == signals.size * (signals.size - 1)
   claim every pair in result {
@@ -195,6 +197,8 @@ pub fn goes_unnoticed(signal: Signal, muting: Muting, gap: Gap) -> Bool {
 pub data Outlook { muting: Muting, confusable: Int, close: Int, unnoticed: Int, worst: Pair? }
 
 pub fn outlook(signals: [Signal], muting: Muting, gap: Gap) -> Outlook {
+  claim never panics
+  claim terminates
   claim result.muting == muting
   claim result.confusable == confusable_count(signals, muting, gap)
   claim result.close == close_count(signals, muting, gap)
@@ -225,6 +229,8 @@ pub fn outlook(signals: [Signal], muting: Muting, gap: Gap) -> Outlook {
 
 // An outlook for each mix of senses.
 pub fn outlooks(signals: [Signal], gap: Gap) -> List<Outlook> {
+  claim never panics
+  claim terminates
   claim result.size == conditions.size
   claim every i, muting in conditions { result[i] == outlook(signals, muting, gap) }
 
