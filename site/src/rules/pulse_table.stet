@@ -123,6 +123,7 @@ pub fn to_csv(signals: [Signal]) -> Text {
   rows = csv_rows(signals)
   var sheet = csv.Writer.for_people(',')
   for at, row in rows {
+    // The text so far is the rows so far.
     invariant csv.is_written_table(sheet.pending_text(), rows[..at], ',', true)
 
     spec before = sheet.pending_text()

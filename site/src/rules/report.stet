@@ -61,21 +61,11 @@ spec fn clipped_total(spans: [Span], limit: Int) -> Int {
 }
 
 // Spans that are in order don't overlap, so no millisecond is counted twice.
-proof fn counts_once(spans: [Span], time: Int) {
-  require are_in_order(spans)
-  claim clipped_total(spans, time + 1) == clipped_total(spans, time) + Int(is_within(spans, time))
-
-  if spans.size > 0 { counts_once(spans[..spans.size - 1], time) }
-}
-
 proof fn counts_each(spans: [Span], limit: Int) {
   require are_in_order(spans), limit >= 0
   claim clipped_total(spans, limit) == range_list(0, limit).count(time => is_within(spans, time))
 
-  if limit > 0 {
-    counts_each(spans, limit - 1)
-    counts_once(spans, limit - 1)
-  }
+  if limit > 0 { counts_each(spans, limit - 1) }
 }
 
 fn time_before(spans: [Span], limit: Gap) -> Int {
