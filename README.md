@@ -34,37 +34,68 @@ Your work is kept in the browser. **Save** and **Open** move it through a file, 
 - Silence at the end of a signal counts toward its length, and holds off lower priorities.
 - A profile has up to 12 signals and 16 scans, and a signal has up to 30 pulses in 3 seconds.
 - The exports are in no maker's format. Each step of a track has `state` (on or off), `cue`,
-  `start_ms` and `duration_ms`. Pulses that touch are two "on" steps in a row.
+  `start_ms` and `duration_ms`. Pulses that touch are two "on" steps in a row. In the CSV, a name
+  that a spreadsheet could run as a formula is marked with a `'`, which a reader has to take off.
+- Names are compared exactly, so two may differ only in their case or spacing.
 
 ## The rules that it keeps
 
-These are proved for the functions in site/src/rules, whenever they return.
+The proofs are about the functions in site/src/rules. They stop where the page calls those functions
+and draws their answers. Working out the pairs, the tiles' counts and a track's steps is proved to
+finish without a panic. The rest is proved for calls that return.
 
-**A lower-priority signal never cuts off a higher one** (burst.stet). In any burst, signals play one
-at a time. One stops early only where another of the same or a higher priority starts, and one is
-dropped only while a higher one is playing. A signal that outranks all the rest plays in full.
+**A lower-priority signal never cuts off a higher one** (burst.stet, profile.stet).
+
+- Each scan calls for its own signal, and the priorities go Low, Normal, High, Critical.
+- In any burst, signals play one at a time. One stops early only where another of the same or a
+  higher priority starts, and one is dropped only while a higher one is playing. A signal that
+  outranks all the rest plays in full.
+- The signal that's found for the handset is the right one at every millisecond, including the one
+  at which it cuts in.
 
 **Two signals that match on every unmuted track until they're interrupted are always reported**
-(compare.stet, report.stet). The report has every pair, and calls one confusable exactly when the two
-match until the next scan. No burst at that pace can cut off a signal that still matches another
-without that pair being called confusable. "Distinct after" is the first millisecond at which they
-differ.
+(compare.stet, report.stet, wording.stet).
 
-**Exported on and off times add up exactly to each signal's length** (pulse_table.stet). That holds
-for each track's steps, and for the JSON text when it's read back. The steps also give, at every
-millisecond, just what the signal does.
+- The report has each pair once, with the worst verdicts first, and calls a pair confusable exactly
+  when the two match until the next scan. No burst at that pace can cut off a signal that still
+  matches another without that pair being called confusable.
+- In every pair, "Distinct after" is the first millisecond at which they differ, "Differs for" is
+  how many differ before the next scan, and the verdict follows from those two.
+- There's a tile for every mix of senses, and its counts of confusable pairs, close calls and
+  unnoticed signals are exact. It gives the first of those unless that's 0, and says "Clear" just
+  when all three are.
+- If any two signals match, under the present muting or any tile's, there's a warning for the
+  headline, and the pair that it names is confusable.
 
-It's also proved that no edit can make pulses overlap on a track or outlast their signal, give two
-signals the same name, or leave a scan without its signal.
+**Exported on and off times add up exactly to each signal's length** (pulse_table.stet).
+
+- That holds for each track's steps, which also give, at every millisecond, just what the signal does.
+- Read back, the JSON and the CSV both have every signal in order, with its own name, priority and
+  length, and those steps under the right track.
+
+**An edit does just what was asked** (signal.stet, profile.stet, gesture.stet).
+
+- No edit can make pulses overlap on a track or outlast their signal, give two signals exactly the
+  same name, or leave a scan without its signal.
+- An edit is refused just when it would break one of those rules or a limit, or its signal has gone,
+  and then nothing changes. Otherwise it leaves all else alone, except that a signal grows to hold a
+  pulse, a new signal gets a name that's free, and a deleted one takes its scans with it.
+- A pulse that's dragged, or drawn from an empty spot, stays clear of its neighbors.
+
+A profile that's read from a file or from the browser is checked against the first of those as the
+page runs, and refused if it fails.
 
 These are only tested:
 
-- the definitions that the claims share with the code: the order of the priorities, which track a
-  pulse is on, when it's on, and when two overlap
-- writing the steps as CSV, and the names, priorities and tracks that both files put them under
-- "Differs for", close calls, unnoticed signals, and the report's order and counts
-- all that the page does with the rules: what it passes them, what it draws, dragging, Undo, saving,
-  and which notes it sends to the speaker
+- What the page passes to the rules, and what it draws. The table of pairs and its tally, the tiles,
+  the headline, the marks on the tabs, the notes on unnoticed signals and the fate of each scan are
+  compared with plain models, on generated profiles of up to six signals. The handset, the timelines,
+  the downloads, the controls, Undo and saving have examples.
+- Which notes go to the speaker. On generated bursts, they're compared with the signal that's playing.
+- The figures that the claims share with the code: the 50 ms of a close call, and a profile's limits.
+- "First difference", the order of pairs that have the same verdict, the reason given for a refusal,
+  and the rest of the wording.
+- How the files spell their headings and values, and how far a drag moves a pulse.
 
 Nothing checks how those notes really sound, or how a phone really vibrates. The handset is drawn
 once a frame, so a pulse that's shorter than a frame may be heard and not seen.
