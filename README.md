@@ -62,8 +62,8 @@ finish without a panic. The rest is proved for calls that return.
 - In every pair, "Distinct after" is the first millisecond at which they differ, "Differs for" is
   how many differ before the next scan, and the verdict follows from those two.
 - There's a tile for every mix of senses, and its counts of confusable pairs, close calls and
-  unnoticed signals are exact. It gives the first of those unless that's 0, and says "Clear" just
-  when all three are.
+  unnoticed signals are exact. It always gives the count of any confusable pairs, and says "Clear"
+  just when all three counts are 0.
 - If any two signals match, under the present muting or any tile's, there's a warning for the
   headline, and the pair that it names is confusable.
 
