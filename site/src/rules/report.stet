@@ -144,9 +144,24 @@ pub fn all_pairs(signals: [Signal], muting: Muting, gap: Gap) -> List<Pair> {
 
   var pairs = List<Pair>()
   for later, second in signals {
+    // The counts so far are those of the signals so far.
+    invariant pairs.count(pair => pair.verdict.is_confusable)
+      == confusable_count(signals[..later], muting, gap)
+    invariant pairs.count(pair => pair.verdict == :close)
+      == close_count(signals[..later], muting, gap)
+
     for earlier in 0..later {
       invariant covers(pairs, signals, later)
       invariant every done in 0..earlier { has_pair(pairs, signals[done], second) }
+
+      // To those, `second` adds its pairs with the signals before `earlier`.
+      invariant pairs.count(pair => pair.verdict.is_confusable)
+        == confusable_count(signals[..later], muting, gap)
+          + signals[..earlier].count(first => match_until(first, second, muting, gap))
+      invariant pairs.count(pair => pair.verdict == :close)
+        == close_count(signals[..later], muting, gap) + signals[..earlier].count(
+          first => 0 < time_apart(first, second, muting, gap) < noticeable_ms
+        )
 
       pairs.push(judge(signals[earlier], second, muting, gap))
     }
