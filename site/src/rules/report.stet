@@ -40,7 +40,7 @@ pub spec fn time_apart(a: Signal, b: Signal, muting: Muting, end: Int) -> Int {
 pub spec fn is_true_to_signals(pair: Pair, muting: Muting, gap: Gap) -> Bool {
   (a, b) = (pair.first, pair.second)
   is_first_difference = match pair.distinct_at {
-    some(time) => match_until(a, b, muting, time) and not match_at(a, b, muting, time)
+    some(time) => time >= 0 and match_until(a, b, muting, time) and not match_at(a, b, muting, time)
     none => every time: Int { match_at(a, b, muting, time) }
   }
 
@@ -167,6 +167,8 @@ pub fn all_pairs(signals: [Signal], muting: Muting, gap: Gap) -> List<Pair> {
     }
   }
 
+  // "Distinct after" is never negative, so the sort's key can't overflow.
+  prove every pair in pairs { (pair.distinct_at else 0) >= 0 }
   pairs.sort_by(pair => (Int(pair.verdict), -(pair.distinct_at else 0), pair.differing_ms))
   pairs
 }
