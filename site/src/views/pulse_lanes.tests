@@ -1,5 +1,5 @@
 import test_tabs { css, open_tab }
-import ./steps { choose, drawn_times, enter }
+import ./steps { choose, drawn_times, enter, tab_to }
 
 with test_tabs
 
@@ -64,4 +64,12 @@ test "a time that's left half typed goes to the pulse that it was typed for" {
   tab.type("Lasts", "60")
   tab.click("strong buzz, 0 to 100 ms")
   expect tab.is_visible("high beep, 0 to 60 ms") and tab.value("Lasts") == "100"
+}
+
+test "the keyboard alone can recolor a light that has other pulses after it" {
+  tab = open_tab("/")
+  tab.press_in("green light, 0 to 150 ms", "enter")
+  tab_to(tab, css("button", text: "red"))
+  tab.press("enter")
+  expect tab.is_visible("red light, 0 to 150 ms")
 }

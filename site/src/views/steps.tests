@@ -29,6 +29,17 @@ pub fn enter(tab: BrowserTab, field: Str, text: Str) {
   tab.press("enter")
 }
 
+// Presses Tab until the target has the focus.
+pub fn tab_to(tab: BrowserTab, target: Str) {
+  for _ in 0..40 {
+    expect tab.count(target) == 1
+    if tab.is_focused(target) { return }
+    tab.press("tab")
+  }
+
+  expect tab.is_focused(target)
+}
+
 pub fn signal_names(tab: BrowserTab) -> List<Text> { tab.texts(css("#editor [role=tab]")) }
 
 // What the drawn handset is doing, as in "green light, high beep".
