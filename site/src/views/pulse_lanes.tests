@@ -1,5 +1,7 @@
-import test_tabs { css, open_tab }
-import ./steps { choose, drawn_times, enter, tab_to }
+import test_tabs { css, open_tab, role }
+import ../rules/helpers { Sketch, sketched_profile }
+import ../rules/pulse { Cue }
+import ./steps { choose, drawn_times, enter, open_with, tab_to }
 
 with test_tabs
 
@@ -72,4 +74,29 @@ test "the keyboard alone can recolor a light that has other pulses after it" {
   tab_to(tab, css("button", text: "red"))
   tab.press("enter")
   expect tab.is_visible("red light, 0 to 150 ms")
+}
+
+test "the keyboard reaches every field of every pulse" {
+  set_time_limit(120s)
+
+  // Every cue is here, in an order that's neither the tracks' nor the times'.
+  sketch: Sketch = [
+    (:soft, 6, 1), (:red, 4, 0), (:high, 0, 2), (:green, 0, 3),
+    (:low, 8, 1), (:strong, 1, 1), (:amber, 9, 2), (:middle, 3, 0),
+  ]
+  key = each("enter", "space")
+  saved = sketched_profile([(sketch, :normal)], 100)
+  tab = open_with(saved)
+  for held in saved.signals[0].pulses {
+    tab.focus("Add a {held.cue.track.name} pulse")
+    tab_to(tab, describe(held))
+    tab.press(key)
+    for cue in Cue.all {
+      if cue.track == held.cue.track { tab_to(tab, css("button", text: cue.name)) }
+    }
+
+    for field in ["Starts at", "Lasts"] { tab_to(tab, field) }
+    tab_to(tab, role(:button, "Delete pulse"))
+    expect tab.name_of(css(".pulse[aria-pressed=true]")) == describe(held)
+  }
 }
