@@ -11,8 +11,8 @@ Stet's pages are experimental, and this one has been tried only in Chromium.
 
 The page opens on a sample in which a wrong item feels just like a good scan. **See why** shows that.
 
-1. **Signals.** Drag along a track to draw a pulse, or press + and type its times. Give each signal a
-   priority.
+1. **Signals.** Drag along a track to draw a pulse, or press + and type its times. On a pulse, Enter
+   goes to its fields. Give each signal a priority.
 2. **Burst.** Line up some scans, set their pace, and play them on the handset. Earplugs, gloves and
    looking away each mute a track.
 3. **Pairs.** See how soon each pair can be told apart, compare two side by side, and try them

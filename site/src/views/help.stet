@@ -28,7 +28,10 @@ pub view Help(on.close) {
       }
     </dl>
     <h3>"Keys"</h3>
-    <p>"On a pulse, ← and → move it, or stretch it with Shift. Delete removes it."</p>
+    <p>
+      "On a pulse, ← and → move it, or stretch it with Shift. "
+      "Enter goes to its fields, and Delete removes it."
+    </p>
     <shortcuts.Sheet commands={commands.all}/>
     <footer><button on.click={on.close()}>"Close"</button></footer>
   </dialog.Dialog>

@@ -50,6 +50,12 @@ fn press_key(event: KeyEvent) {
   }
 }
 
+// Tab can't get there, since it chooses each later pulse on the way.
+fn go_to_fields(index: Int) {
+  selection.choose_pulse(index)
+  Window.focus("pulse-fields")
+}
+
 fn grab_pulse(event: PointerEvent, index: Int) {
   edge = min(edge_pixels, event.width / 3.0)
   grip: Grip = if event.x < edge {
@@ -119,6 +125,8 @@ view TrackLane(track: Track) {
         aria-label={describe(pulse)}
         aria-pressed={selection.pulse_index == index}
         on.focus={selection.choose_pulse(index)}
+        on.keydown.enter.prevent={go_to_fields(index)}
+        on.keydown.space.prevent={go_to_fields(index)}
         on.pointerdown={grab_pulse(event, index)}
       />
     }
