@@ -93,3 +93,11 @@ test "the keys work on a pulse that has just been drawn, but not while it's held
   tab.press("right")
   expect tab.is_visible("strong buzz, 210 to 310 ms")
 }
+
+test "a time that's just been typed is kept when a finger taps another pulse" {
+  tab = open_tab("/")
+  tab.tap("high beep, 0 to 80 ms")
+  tab.type("Lasts", "60")
+  tab.tap("strong buzz, 0 to 100 ms")
+  expect tab.is_visible("high beep, 0 to 60 ms") and tab.value("Lasts") == "100"
+}
