@@ -101,3 +101,37 @@ test "a time that's just been typed is kept when a finger taps another pulse" {
   tab.tap("strong buzz, 0 to 100 ms")
   expect tab.is_visible("high beep, 0 to 60 ms") and tab.value("Lasts") == "100"
 }
+
+type Touch = tap_pulse | tap_lane | tap_tab | move_pulse | draw_pulse
+
+fn touch(tab: BrowserTab, wanted: Touch) {
+  lane = css("#lane-vibration")
+  match wanted {
+    :tap_pulse => tab.tap("strong buzz, 0 to 100 ms")
+    :tap_lane => tab.tap(lane)
+    :tap_tab => tab.tap(css("#editor [role=tab]", text: "Wrong item"))
+    :move_pulse | :draw_pulse => {
+      tab.finger_down(lane, x_of(tab, if wanted == :move_pulse { 50.0 } else { 200.0 }), 23.0)
+      tab.finger_move(lane, x_of(tab, 350.0), 23.0)
+      tab.finger_up()
+    }
+  }
+}
+
+test "whatever is touched after typing, the result is as if Enter had been pressed first" {
+  set_time_limit(120s)
+  (field, typed) = each(("Name", "Picked"), ("Length", "500"), ("Starts at", "20"), ("Lasts", "60"))
+  wanted = Touch.all[each(0..Touch.all.size)]
+  var results = List<Text>()
+  for presses_enter in [true, false] {
+    tab = open_tab("/", browser: "{presses_enter}")
+    tab.tap("high beep, 0 to 80 ms")
+    tab.type(field, typed)
+    if presses_enter { tab.press("enter") }
+    touch(tab, wanted)
+    tab.click("Save")
+    results.push(tab.downloads()[0].text())
+  }
+
+  expect results[1] == results[0]
+}
