@@ -1,4 +1,5 @@
 // The pointer's drag on a lane, from its press to its release.
+import browser
 import ../rules/gesture { Grip }
 import ../rules/pulse { Track }
 import ../rules/signal { Signal }
@@ -13,8 +14,19 @@ var drag: Drag? = none
 
 pub live is_under_way = @drag is not none
 
-pub fn begin(aim: Aim, event: PointerEvent) {
+// Unlike a mouse, a finger leaves the focus in a field. Its entry has to be taken before the drag
+// replaces that field, or its value.
+fn leave_field() {
+  field = window.document.query_selector("input:focus") else return
+  field.blur()
+  await next_draw()
+}
+
+pub action begin(aim: Aim, event: PointerEvent) {
+  queue if running
+
   if event.button != 0 { return }
+  if event.touch or event.pen { await leave_field() }
   document.begin_draft()
   @drag = Drag { aim, original: selection.chosen, pointer: event.id, from_x: event.client_x }
   selection.choose_pulse(if aim is :reshape(index, _) { index } else { none })
