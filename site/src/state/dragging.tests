@@ -135,3 +135,13 @@ test "whatever is touched after typing, the result is as if Enter had been press
 
   expect results[1] == results[0]
 }
+
+test "a stroke is kept when a second finger brushes another lane" {
+  tab = open_tab("/")
+  tab.finger_down(css("#lane-vibration"), x_of(tab, 200.0), 23.0)
+  tab.finger_move(css("#lane-vibration"), x_of(tab, 300.0), 23.0)
+  tab.finger_down(css("#lane-light"), x_of(tab, 500.0), 23.0, finger: 2)
+  tab.finger_up(finger: 2)
+  tab.finger_up()
+  expect tab.is_visible("strong buzz, 200 to 300 ms")
+}
