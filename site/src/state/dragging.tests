@@ -145,3 +145,33 @@ test "a stroke is kept when a second finger brushes another lane" {
   tab.finger_up()
   expect tab.is_visible("strong buzz, 200 to 300 ms")
 }
+
+// Everything that can be dragged to make a draft.
+type Slide = draw_light | move_buzz | speed_up
+
+// Leaves the finger down, and returns a text that shows what it has done.
+fn slide(tab: BrowserTab, wanted: Slide, finger: Int) -> Text {
+  (target, from, to, y, shown) = match wanted {
+    :draw_light => (css("#lane-light"), 200.0, 300.0, 23.0, "green light, 200 to 300 ms")
+    :move_buzz => (css("#lane-vibration"), 50.0, 450.0, 23.0, "strong buzz, 400 to 500 ms")
+    :speed_up => (css(".pace input"), 90.0, 0.0, 4.0, "A scan every 50 ms")
+  }
+
+  width = tab.bounding_box(target).width
+  tab.finger_down(target, width * from / 700.0, y, finger: finger)
+  tab.finger_move(target, width * to / 700.0, y, finger: finger)
+  shown
+}
+
+test "whatever two fingers are shown to have done is saved, whichever lifts first" {
+  set_time_limit(120s)
+  (first, second) = (Slide.all[each(0..3)], Slide.all[each(0..3)])
+  if first == second { return }
+  tab = open_tab("/")
+  var shown: List<Text> = [slide(tab, first, 1)]
+  expect tab.is_visible(shown[0])
+  shown.push(slide(tab, second, 2))
+  for finger in each([1, 2], [2, 1]) { tab.finger_up(finger: finger) }
+  tab.reload()
+  for text in shown { expect tab.is_visible(text) }
+}
