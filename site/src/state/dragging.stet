@@ -27,6 +27,9 @@ pub action begin(aim: Aim, event: PointerEvent) {
 
   if event.button != 0 { return }
   if event.touch or event.pen { await leave_field() }
+
+  // There's only one draft, and another finger may have it.
+  document.keep_draft()
   document.begin_draft()
   @drag = Drag { aim, original: selection.chosen, pointer: event.id, from_x: event.client_x }
   selection.choose_pulse(if aim is :reshape(index, _) { index } else { none })
@@ -60,9 +63,12 @@ fn Drag.outcome(self, by_ms: Int) -> Signal {
 }
 
 pub fn finish(event: PointerEvent) {
-  if @drag?.pointer != event.id { return }
-  @drag = none
-  document.keep_draft()
+  if @drag?.pointer == event.id { settle() }
+}
+
+// Ends any drag where it has got to.
+pub fn settle() {
+  if @drag.take() is not none { document.keep_draft() }
 }
 
 pub fn cancel() {

@@ -3,6 +3,7 @@ import icons { Icon }
 import ../rules/burst { Gap, max_gap, min_gap }
 import ../rules/pulse { Track }
 import ../state/document
+import ../state/dragging
 import ../state/player { Speed }
 import ../state/worker
 import ./handset { Handset }
@@ -90,6 +91,7 @@ view Gear() {
 
 fn try_gap(ms: Int) {
   gap = Gap.of(ms) else return
+  dragging.settle()
   document.begin_draft()
   document.revise_draft(profile => profile.gap = gap)
 }
