@@ -93,3 +93,17 @@ test "each control saves just its own change, and Undo and Redo retrace them all
     expect saved_text(tab) == version
   }
 }
+
+// Another tab renames a signal, and this one isn't told.
+fn miss_a_save(tab: BrowserTab) {
+  newest = saved_text(tab) else json.encode(sample_profile)
+  tab.store(:local, "profile", newest.replace("Good scan", "Picked"), is_heard: false)
+}
+
+test "a tab that has missed another's save doesn't erase it" {
+  tab = open_tab("/")
+  miss_a_save(tab)
+  tab.click("Remove scan 2")
+  tab.reload()
+  expect tab.value("Name") == "Picked"
+}
