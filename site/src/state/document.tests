@@ -2,7 +2,7 @@
 // piece of the saved text that should change.
 import json
 import test_tabs { BrowserTab, css, open_tab, role }
-import ../views/steps { choose, enter, set_gap }
+import ../views/steps { choose, enter, set_gap, signal_names }
 
 with test_tabs
 
@@ -106,4 +106,45 @@ test "a tab that has missed another's save doesn't erase it" {
   tab.click("Remove scan 2")
   tab.reload()
   expect tab.value("Name") == "Picked"
+}
+
+fn expect_caught_up(tab: BrowserTab, newest: Text?) {
+  expect saved_text(tab) == newest and signal_names(tab)[0] == "Picked"
+  expect tab.is_visible("Another tab had changed the profile, so that wasn't done.")
+  expect tab.is_disabled("Undo") and tab.is_disabled("Redo")
+}
+
+test "in a tab that's behind, any edit catches up and says so, and works the second time" {
+  set_time_limit(120s)
+  wanted = Edit.all[each(0..Edit.all.size)]
+  tab = open_tab("/")
+  choose(tab, "Wrong item")
+  miss_a_save(tab)
+  newest = saved_text(tab)
+  _ = make_edit(tab, wanted)
+  expect_caught_up(tab, newest)
+  (from, to) = make_edit(tab, wanted)
+  expect saved_text(tab) == newest?.replace(from, to)
+}
+
+test "in a tab that's behind, nothing puts back a whole profile" {
+  tab = open_tab("/")
+  for button in ["Remove scan 7", "Add a signal", "Undo"] { tab.click(button) }
+  miss_a_save(tab)
+  newest = saved_text(tab)
+  tab.click(each("Undo", "Redo", "Restore the sample"))
+  expect_caught_up(tab, newest)
+  expect not tab.has_text(css("body"), "Restored the sample")
+}
+
+test "edits that the browser has no room for still add up, and can go to a file" {
+  tab = open_tab("/")
+  if each(true, false) { tab.click("Remove scan 7") }
+  tab.set_storage_full(true)
+  enter(tab, "Name", "Picked and packed")
+  enter(tab, "Length", "1234")
+  expect tab.has_text(role(:alert), "couldn't be saved")
+  tab.click("Save")
+  first = json.decode<Profile>(tab.downloads()[0].text()).signals[0]
+  expect first.name == "Picked and packed" and first.length == 1234
 }
