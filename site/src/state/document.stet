@@ -26,6 +26,16 @@ fn forget_own_changes() {
   @draft = none
 }
 
+// A tab may not have heard of another's save yet. If so, this catches up, and says why nothing else
+// is done.
+fn was_behind() -> Bool {
+  seen = copy @saved
+  @slot.read_again()
+  if @saved == seen { return false }
+  toasts.show("Another tab had changed the profile, so that wasn't done.", kind: :warning)
+  true
+}
+
 fn save(changed: Profile) {
   @draft = none
   @slot.set(changed)
@@ -50,6 +60,7 @@ fn attempt(make: fn(edit Profile) fails Refusal | Misfit) -> Profile? {
 // Makes a change as one step, or returns false if it's turned down.
 pub fn change(make: fn(edit Profile) fails Refusal | Misfit) -> ignorable Bool {
   @draft = none
+  if was_behind() { return false }
   changed = attempt(make) else return false
   if changed != @saved {
     @history.record(@saved)
@@ -74,11 +85,13 @@ pub fn keep_draft() {
 pub fn discard_draft() { @draft = none }
 
 pub fn step_back() {
+  if was_behind() { return }
   var earlier = copy @saved
   if @history.undo(edit earlier) { save(earlier) }
 }
 
 pub fn step_forward() {
+  if was_behind() { return }
   var later = copy @saved
   if @history.redo(edit later) { save(later) }
 }

@@ -27,6 +27,6 @@ pub fn restore_sample() { replace_with(sample_profile, "Restored the sample.") }
 
 fn replace_with(other: Profile, news: Str) {
   is_new = other != document.saved
-  document.change(whole => whole = other)
+  if not document.change(whole => whole = other) { return }
   toasts.show(if is_new { "{news} Undo brings back what you had." } else { news })
 }
