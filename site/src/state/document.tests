@@ -148,3 +148,11 @@ test "edits that the browser has no room for still add up, and can go to a file"
   first = json.decode<Profile>(tab.downloads()[0].text()).signals[0]
   expect first.name == "Picked and packed" and first.length == 1234
 }
+
+// A test can't kill the browser, so this looks in the one area that Stet keeps through a crash.
+test "an edit is stored where it outlasts a crash" {
+  tab = open_tab("/")
+  enter(tab, "Name", "Picked")
+  expect tab.stored(:unsent, "profile")
+    == json.encode(sample_profile).replace("Good scan", "Picked")
+}
