@@ -40,7 +40,13 @@ pub view Editor() {
     <tabs.Panel id="signals" class="stack">
       <SignalFields key={selection.chosen.id}/>
       <PulseLanes/>
-      <div id="pulse-fields" class="fields pulse-fields" role="group" aria-label="Chosen pulse" tabindex="-1">
+      <div
+        id="pulse-fields"
+        class="fields pulse-fields"
+        role="group"
+        aria-label="Chosen pulse"
+        tabindex="-1"
+      >
         if selection.chosen_pulse is some(chosen) {
           <PulseFields key={selection.pulse_index} chosen={chosen}/>
         } else {
