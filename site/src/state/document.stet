@@ -12,11 +12,18 @@ var history = History<Profile>.new()
 // saved until the drag ends, and any other change discards it.
 var draft: Profile? = none
 
-live slot = storage.slot("profile", sample_profile, on.outside_change: forget_own_changes())
+// The area `:unsent` is the one that outlasts a crash.
+live slot =
+  storage.slot("profile", sample_profile, area: :unsent, on.outside_change: forget_own_changes())
 
-pub live saved = @slot.value
+// Where earlier releases kept the profile. It's used until the first save.
+live former_slot = storage.slot("profile", sample_profile)
+
+live uses_former = @slot.found is none and not @slot.is_unreadable
+
+pub live saved = if @uses_former { @former_slot.value } else { @slot.value }
 pub live current = @draft else @saved
-pub live is_unreadable = @slot.is_unreadable
+pub live is_unreadable = if @uses_former { @former_slot.is_unreadable } else { @slot.is_unreadable }
 pub live can_undo = @history.can_undo()
 pub live can_redo = @history.can_redo()
 

@@ -1,7 +1,7 @@
 // What each control does to the saved profile, and what it leaves alone. Each case gives the one
 // piece of the saved text that should change.
 import json
-import test_tabs { BrowserTab, css, open_tab, role }
+import test_tabs { BrowserTab, css, open_blank_tab, open_tab, role }
 import ../views/steps { choose, enter, set_gap, signal_names }
 
 with test_tabs
@@ -69,7 +69,7 @@ fn make_edit(tab: BrowserTab, wanted: Edit) -> (Text, Text) {
   }
 }
 
-fn saved_text(tab: BrowserTab) -> Text? { tab.stored(:local, "profile") }
+fn saved_text(tab: BrowserTab) -> Text? { tab.stored(:unsent, "profile") }
 
 test "each control saves just its own change, and Undo and Redo retrace them all" {
   tab = open_tab("/")
@@ -97,7 +97,7 @@ test "each control saves just its own change, and Undo and Redo retrace them all
 // Another tab renames a signal, and this one isn't told.
 fn miss_a_save(tab: BrowserTab) {
   newest = saved_text(tab) else json.encode(sample_profile)
-  tab.store(:local, "profile", newest.replace("Good scan", "Picked"), is_heard: false)
+  tab.store(:unsent, "profile", newest.replace("Good scan", "Picked"), is_heard: false)
 }
 
 test "a tab that has missed another's save doesn't erase it" {
@@ -155,4 +155,16 @@ test "an edit is stored where it outlasts a crash" {
   enter(tab, "Name", "Picked")
   expect tab.stored(:unsent, "profile")
     == json.encode(sample_profile).replace("Good scan", "Picked")
+}
+
+test "a profile that an earlier release stored is carried over" {
+  tab = open_blank_tab()
+  tab.store(:local, "profile", json.encode(sample_profile).replace("Good scan", "Picked"))
+  tab.visit("/")
+  enter(tab, "Length", "160")
+  tab.reload()
+  expect tab.value("Name") == "Picked" and tab.value("Length") == "160"
+  tab.click("Restore the sample")
+  tab.reload()
+  expect tab.value("Name") == "Good scan"
 }

@@ -1,4 +1,4 @@
-import test_tabs { open_blank_tab, open_tab, role }
+import test_tabs { open_tab, role }
 import ./steps { choose, enter, signal_names }
 
 with test_tabs
@@ -57,8 +57,8 @@ test "two tabs keep each other's changes, and neither can undo the other's" {
 }
 
 test "a damaged save is announced" {
-  tab = open_blank_tab()
-  tab.store(:local, "profile", `{"signals":[]}`)
-  tab.visit("/")
+  tab = open_tab("/")
+  tab.store(each(:unsent, :local), "profile", `{"signals":[]}`)
+  tab.reload()
   expect tab.has_text(role(:alert), "couldn't be read") and signal_names(tab).size == 5
 }

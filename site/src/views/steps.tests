@@ -12,6 +12,7 @@ pub QuietSpeaker is Speaker {
   fn play(self, _notes: List<Note>) {}
 }
 
+// A test can't fill `:unsent` before the page opens, so this uses the area that it falls back on.
 pub fn open_with(saved: Profile, muted: Muting = Muting {}) -> BrowserTab {
   tab = open_blank_tab()
   tab.store(:local, "profile", json.encode(saved))
