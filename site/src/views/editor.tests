@@ -62,3 +62,9 @@ test "a damaged save is announced" {
   tab.reload()
   expect tab.has_text(role(:alert), "couldn't be read") and signal_names(tab).size == 5
 }
+
+test "a name that looks like another's is turned down" {
+  tab = open_tab("/")
+  enter(tab, "Name", "Wrong  item")
+  expect tab.is_visible("Another signal has that name.") and tab.value("Name") == "Good scan"
+}
