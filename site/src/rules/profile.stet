@@ -1,6 +1,7 @@
 // A profile is the document that's edited: a scanner's signals, and a burst to try them against.
 import json { Json }
 import ./burst { Gap }
+import ./naming { read_alike }
 import ./signal { Name, Signal, max_name_length }
 
 pub const max_signals = 12
@@ -107,7 +108,9 @@ pub fn Profile.add_signal(edit self, model: Signal) -> Int {
       and @signals == old @signals + [last]
       and last.id == result
       and plays_alike(last, model)
-      and (last.name == model.name or (any other in old @signals { other.name == model.name }))
+      and (every other in old @signals { not read_alike(other.name, last.name) })
+      and (last.name == model.name
+        or (any other in old @signals { read_alike(other.name, model.name) }))
   }
 
   claim @scans == old @scans and @gap == old @gap
@@ -123,10 +126,12 @@ pub fn Profile.add_signal(edit self, model: Signal) -> Int {
 // Puts `changed` in place of the signal that has its id.
 pub fn Profile.update_signal(edit self, changed: Signal) {
   spec is_name_free = every other in old @signals {
-    other.id == changed.id or other.name != changed.name
+    other.id == changed.id or not read_alike(other.name, changed.name)
   }
 
-  claim succeeds == (old @has_signal(changed.id) and is_name_free)
+  // A file may have two names that read alike, and their signals can still be edited.
+  spec keeps_name = any own in old @signals { own.id == changed.id and own.name == changed.name }
+  claim succeeds == (old @has_signal(changed.id) and (keeps_name or is_name_free))
   claim if fails { identical(self, old self) }
   claim if succeeds {
     @signals == (old @signals).map(signal => if signal.id == changed.id { changed } else { signal })
