@@ -36,7 +36,8 @@ Your work is kept in the browser. **Save** and **Open** move it through a file, 
 - The exports are in no maker's format. Each step of a track has `state` (on or off), `cue`,
   `start_ms` and `duration_ms`. Pulses that touch are two "on" steps in a row. In the CSV, a name
   that a spreadsheet could run as a formula is marked with a `'`, which a reader has to take off.
-- Names are compared exactly, so two may differ only in their case or spacing.
+- A name is taken if it differs from another only in case, extra spaces, hidden characters or how
+  an accent was typed. A profile that has two such names already still opens.
 
 ## The rules that it keeps
 
@@ -77,6 +78,7 @@ finish without a panic. The rest is proved for calls that return.
 
 - No edit can make pulses overlap on a track or outlast their signal, give two signals exactly the
   same name, or leave a scan without its signal.
+- No signal is given a name that reads like another's. Which names read alike is only tested.
 - An edit is refused just when it would break one of those rules or a limit, or its signal has gone,
   and then nothing changes. Otherwise it leaves all else alone, except that a signal grows to hold a
   pulse, a new signal gets a name that's free, and a deleted one takes its scans with it.

@@ -78,8 +78,8 @@ pub fn Profile.scanned(self) -> List<Signal> {
 
 // `wanted` if that's free, and otherwise as much of it as fits before a number.
 fn Profile.unused_name(self, wanted: Name) -> Name {
-  claim every signal in @signals { signal.name != result }
-  claim result == wanted or (any signal in @signals { signal.name == wanted })
+  claim every signal in @signals { not read_alike(signal.name, result) }
+  claim result == wanted or (any signal in @signals { read_alike(signal.name, wanted) })
 
   var stem = ""
   for letter in wanted.chars {
@@ -87,7 +87,7 @@ fn Profile.unused_name(self, wanted: Name) -> Name {
   }
 
   var name = wanted, number = 2
-  while @signals.any(signal => signal.name == name) {
+  while @signals.any(signal => read_alike(signal.name, name)) {
     name = "{stem} {number}"
     number += 1
   }
@@ -140,8 +140,10 @@ pub fn Profile.update_signal(edit self, changed: Signal) {
   claim @scans == old @scans and @gap == old @gap
 
   index = @signals.find_where(signal => signal.id == changed.id) else fail Refusal.no_such_signal
-  for at, other in @signals {
-    if at != index and other.name == changed.name { fail Refusal.name_taken }
+  if changed.name != @signals[index].name {
+    for at, other in @signals {
+      if at != index and read_alike(other.name, changed.name) { fail Refusal.name_taken }
+    }
   }
 
   @signals[index] = changed

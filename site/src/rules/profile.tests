@@ -1,7 +1,7 @@
 import ./sample { sample_profile }
 
 test "a copy gets its own name, even if the original's is as long as can be" {
-  var edited = copy sample_profile
+  var edited = sample_profile()
   long = Signal(0, "é".repeat(24), :low, 100)
   for model in [edited.signals[0], edited.signals[0], long, long] { _ = edited.add_signal(model) }
   names = edited.signals[5..].map(signal => "{signal.name}")
@@ -9,7 +9,7 @@ test "a copy gets its own name, even if the original's is as long as can be" {
 }
 
 test "a signal can't take another's name" {
-  var edited = copy sample_profile, renamed = copy sample_profile.signals[1]
+  var edited = sample_profile(), renamed = copy sample_profile().signals[1]
   renamed.name = "Good scan"
   expect edited.update_signal(renamed) fails Refusal.name_taken
   renamed.name = "Wrong bin"
@@ -17,8 +17,30 @@ test "a signal can't take another's name" {
   expect edited.signals[1].name == "Wrong bin"
 }
 
+test "a copy's name doesn't read like one that's there" {
+  var edited = sample_profile()
+  for name in ["good  scan 2", "Good scan"] { _ = edited.add_signal(Signal(0, name, :low, 100)) }
+  expect edited.signals[6].name == "Good scan 3"
+}
+
+test "a signal may respell its own name" {
+  var edited = sample_profile(), renamed = copy sample_profile().signals[0]
+  renamed.name = "GOOD SCAN"
+  edited.update_signal(renamed)
+  expect edited.signals[0].name == "GOOD SCAN"
+}
+
+test "a file with names that read alike still opens, and its signals can be edited" {
+  var edited =
+    json.decode<Profile>(json.encode(sample_profile()).replace("Good scan", "wrong item"))
+  var changed = copy edited.signals[0]
+  changed.priority = :critical
+  edited.update_signal(changed)
+  expect edited.signals[0].priority == :critical
+}
+
 test "a signal takes its scans with it, and the last signal stays" {
-  var edited = copy sample_profile
+  var edited = sample_profile()
   edited.remove_signal(1)
   expect edited.scans.map(scan => scan.signal_id) == [3, 2, 2, 4]
   for id in 2..=4 { edited.remove_signal(id) }
@@ -26,23 +48,23 @@ test "a signal takes its scans with it, and the last signal stays" {
 }
 
 test "a scan moves before another, or to the end" {
-  var edited = copy sample_profile
+  var edited = sample_profile()
   edited.move_scan(1, 4)
   edited.move_scan(2, none)
   expect edited.scans.map(scan => scan.id) == [3, 1, 4, 5, 6, 7, 2]
 }
 
 test "a profile holds 12 signals and 16 scans" {
-  var edited = copy sample_profile
-  for _ in 5..12 { _ = edited.add_signal(sample_profile.signals[0]) }
+  var edited = sample_profile()
+  for _ in 5..12 { _ = edited.add_signal(sample_profile().signals[0]) }
   for _ in 7..16 { edited.add_scan(1) }
-  expect edited.add_signal(sample_profile.signals[0]) fails Refusal.too_many_signals
+  expect edited.add_signal(sample_profile().signals[0]) fails Refusal.too_many_signals
   expect edited.add_scan(1) fails Refusal.too_many_scans
 }
 
 test "a file reads back, unless it has been made to break a rule" {
-  text = json.encode(sample_profile)
-  expect json.try_decode<Profile>(text) == sample_profile
+  text = json.encode(sample_profile())
+  expect json.try_decode<Profile>(text) == sample_profile()
   (from, to) = each(
     (`"signal_id":4`, `"signal_id":9`),
     (`"id":2,"name"`, `"id":1,"name"`),

@@ -4,7 +4,9 @@ import ./profile { Profile }
 import ./pulse { Cue, Pulse }
 import ./signal { Length, Name, Priority, Signal }
 
-pub const sample_profile = build() catch _ { panic("the sample keeps the rules") }
+pub fn sample_profile() -> Profile {
+  build() catch _ { panic("the sample keeps the rules") }
+}
 
 fn build() -> Profile {
   var made = Profile(good_scan(), 200)

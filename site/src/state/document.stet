@@ -14,10 +14,10 @@ var draft: Profile? = none
 
 // The area `:unsent` is the one that outlasts a crash.
 live slot =
-  storage.slot("profile", sample_profile, area: :unsent, on.outside_change: forget_own_changes())
+  storage.slot("profile", sample_profile(), area: :unsent, on.outside_change: forget_own_changes())
 
 // Where earlier releases kept the profile. It's used until the first save.
-live former_slot = storage.slot("profile", sample_profile)
+live former_slot = storage.slot("profile", sample_profile())
 
 live uses_former = @slot.found is none and not @slot.is_unreadable
 

@@ -73,7 +73,7 @@ fn saved_text(tab: BrowserTab) -> Text? { tab.stored(:unsent, "profile") }
 
 test "each control saves just its own change, and Undo and Redo retrace them all" {
   tab = open_tab("/")
-  var versions: List<Text> = [json.encode(sample_profile)]
+  var versions: List<Text> = [json.encode(sample_profile())]
   for step, wanted in Edit.all {
     tab.click(css("#editor [role=tab]:nth-of-type(2)"))
     (from, to) = make_edit(tab, wanted)
@@ -96,7 +96,7 @@ test "each control saves just its own change, and Undo and Redo retrace them all
 
 // Another tab renames a signal, and this one isn't told.
 fn miss_a_save(tab: BrowserTab) {
-  newest = saved_text(tab) else json.encode(sample_profile)
+  newest = saved_text(tab) else json.encode(sample_profile())
   tab.store(:unsent, "profile", newest.replace("Good scan", "Picked"), is_heard: false)
 }
 
@@ -154,12 +154,12 @@ test "an edit is stored where it outlasts a crash" {
   tab = open_tab("/")
   enter(tab, "Name", "Picked")
   expect tab.stored(:unsent, "profile")
-    == json.encode(sample_profile).replace("Good scan", "Picked")
+    == json.encode(sample_profile()).replace("Good scan", "Picked")
 }
 
 test "a profile that an earlier release stored is carried over" {
   tab = open_blank_tab()
-  tab.store(:local, "profile", json.encode(sample_profile).replace("Good scan", "Picked"))
+  tab.store(:local, "profile", json.encode(sample_profile()).replace("Good scan", "Picked"))
   tab.visit("/")
   enter(tab, "Length", "160")
   tab.reload()

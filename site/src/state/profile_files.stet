@@ -23,7 +23,7 @@ pub action open(file: File) {
   }
 }
 
-pub fn restore_sample() { replace_with(sample_profile, "Restored the sample.") }
+pub fn restore_sample() { replace_with(sample_profile(), "Restored the sample.") }
 
 fn replace_with(other: Profile, news: Str) {
   is_new = other != document.saved
