@@ -100,3 +100,11 @@ test "the keyboard reaches every field of every pulse" {
     expect tab.name_of(css(".pulse[aria-pressed=true]")) == describe(held)
   }
 }
+
+test "+ finds the room before a pulse that's at the very end" {
+  tab = open_tab("/")
+  tab.focus("high beep, 0 to 80 ms")
+  enter(tab, "Starts at", "2900")
+  tab.click("Add a tone pulse")
+  expect tab.is_visible("high beep, 0 to 80 ms") and tab.is_visible("high beep, 2900 to 2980 ms")
+}
