@@ -80,9 +80,14 @@ pub fn drawn(signal: Signal, track: Track, from: Int, to: Int) -> Pulse? {
   Pulse.between(usual_cue(track), max(low, start), min(high, end))
 }
 
+spec fn is_full(signal: Signal, track: Track) -> Bool {
+  every time in 0..max_length { signal.cue_at(track, time) is not none }
+}
+
 // A new pulse like the track's last one, to go after it. It's none if there's no room.
 pub fn appended(signal: Signal, track: Track) -> Pulse? {
   claim if result is some(made) { fits(made, signal, track) }
+  claim (result is none) == is_full(signal, track)
 
   on_track = signal.pulses.filter(other => other.cue.track == track)
   last = on_track.max_by(other => other.end)
