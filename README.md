@@ -82,7 +82,8 @@ finish without a panic. The rest is proved for calls that return.
 - An edit is refused just when it would break one of those rules or a limit, or its signal has gone,
   and then nothing changes. Otherwise it leaves all else alone, except that a signal grows to hold a
   pulse, a new signal gets a name that's free, and a deleted one takes its scans with it.
-- A pulse that's dragged, or drawn from an empty spot, stays clear of its neighbors.
+- A pulse that's dragged, or drawn from an empty spot, stays clear of its neighbors. So does one
+  that's added by +, which finds it a place unless the track is full.
 
 A profile that's read from a file or from the browser is checked against the first of those as the
 page runs, and refused if it fails.
@@ -97,7 +98,8 @@ These are only tested:
 - The figures that the claims share with the code: the 50 ms of a close call, and a profile's limits.
 - "First difference", the order of pairs that have the same verdict, the reason given for a refusal,
   and the rest of the wording.
-- How the files spell their headings and values, and how far a drag moves a pulse.
+- How the files spell their headings and values.
+- That a drag moves a pulse or draws one at all, and how far.
 
 Nothing checks how those notes really sound, or how a phone really vibrates. The handset is drawn
 once a frame, so a pulse that's shorter than a frame may be heard and not seen.

@@ -84,7 +84,20 @@ spec fn is_full(signal: Signal, track: Track) -> Bool {
   every time in 0..max_length { signal.cue_at(track, time) is not none }
 }
 
-// A new pulse like the track's last one, to go after it. It's none if there's no room.
+fn first_silence(signal: Signal, track: Track) -> Int? {
+  claim match result {
+    some(time) => 0 <= time < max_length and signal.cue_at(track, time) is none
+    none => is_full(signal, track)
+  }
+
+  for time in 0..max_length {
+    if signal.cue_at(track, time) is none { return time }
+  }
+
+  none
+}
+
+// A new pulse like the track's last one, to go after it, or else in the first space there is.
 pub fn appended(signal: Signal, track: Track) -> Pulse? {
   claim if result is some(made) { fits(made, signal, track) }
   claim (result is none) == is_full(signal, track)
@@ -92,6 +105,8 @@ pub fn appended(signal: Signal, track: Track) -> Pulse? {
   on_track = signal.pulses.filter(other => other.cue.track == track)
   last = on_track.max_by(other => other.end)
     else return Pulse.between(usual_cue(track), 0, added_pulse_ms)
-  start = last.end + added_pause_ms
-  Pulse.between(last.cue, start, min(start + added_pulse_ms, max_length))
+  after_last = last.end + added_pause_ms
+  start = if after_last < max_length { after_last } else { try first_silence(signal, track) }
+  end = signal.next_change(track, start, min(start + added_pulse_ms, max_length))
+  Pulse.between(last.cue, start, end)
 }

@@ -26,5 +26,11 @@ test "a stroke fills no more than the space that it began in" {
 test "an added pulse follows the last on its track" {
   expect appended(beeps(), :tone) == Pulse { cue: :high, start: 440, end: 520 }
   expect appended(beeps(), :vibration) == Pulse { cue: :strong, start: 0, end: 80 }
-  expect appended(signal_of([(:red, 0, 2960)]), :light) is none
+}
+
+test "with no room to follow the last pulse, an added one takes the first space" {
+  expect appended(signal_of([(:red, 0, 2960)]), :light)
+    == Pulse { cue: :red, start: 2960, end: 3000 }
+  expect appended(signal_of([(:red, 30, 3000)]), :light) == Pulse { cue: :red, start: 0, end: 30 }
+  expect appended(signal_of([(:red, 0, 3000)]), :light) is none
 }

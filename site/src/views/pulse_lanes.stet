@@ -23,7 +23,7 @@ fn describe(pulse: Pulse) -> Text { "{pulse.cue.label}, {pulse.start} to {pulse.
 fn append_pulse(track: Track) {
   match gesture.appended(selection.chosen, track) {
     some(added) => selection.add_pulse(added)
-    none => toasts.show("There's no room after this track's last pulse.", kind: :warning)
+    none => toasts.show("There's no room left on this track.", kind: :warning)
   }
 }
 
