@@ -6,15 +6,19 @@ import ./rules/score { Note }
 pub port Speaker {
   // Plays these in place of whatever is playing.
   play(notes: List<Note>)
+
+  // Runs the motor to this pattern, in place of any other.
+  vibrate(pattern: List<Int>)
 }
 
 pub data BrowserSpeaker {}
 
 pub BrowserSpeaker is Speaker {
-  fn play(self, notes: List<Note>) {
-    sound(notes)
+  fn play(self, notes: List<Note>) { sound(notes) }
+
+  fn vibrate(self, pattern: List<Int>) {
     if navigator.supports("vibrate") {
-      _ = navigator.vibrate(score.vibration_pattern(notes)) catch _ { false }
+      _ = navigator.vibrate(pattern) catch _ { false }
     }
   }
 }

@@ -1,5 +1,7 @@
 import test_tabs { open_tab, wait }
-import ./views/steps { QuietSpeaker, choose }
+import ./rules/helpers { signal_of }
+import ./rules/profile { Profile }
+import ./views/steps { QuietSpeaker, choose, open_with }
 
 with test_tabs, Speaker = QuietSpeaker {}
 
@@ -42,4 +44,34 @@ test "a second press sounds the signal again, and Stop silences a burst" {
   }
 
   expect Speaker.play.calls.map(call => call.args.notes.size) == [2, 2, 18, 0]
+}
+
+test "a phone gives every buzz of a long burst, on time" {
+  set_time_limit(120s)
+  trill = signal_of(List.filled_by(4, i => (Cue.soft, i * 50 + 20, i * 50 + 50)))
+  var saved = Profile(trill, 200)
+  for _ in 0..16 { saved.add_scan(trill.id) }
+  tab = open_with(saved)
+  tab.click("Play the burst")
+
+  // This is Chromium's motor. It keeps 99 of a pattern's times, and drops the last pattern's rest.
+  var felt = List<(Int, Int)>(), taken = 0
+  for now in 0..3200 by 50 {
+    wait(25ms)
+    for call in Speaker.vibrate.calls[taken..] {
+      felt.retain(((_, end)) => end <= now)
+      var at = now
+      for index, time in call.args.pattern {
+        if index < 99 and index % 2 == 0 and time > 0 { felt.push((at, at + time)) }
+        at += time
+      }
+
+      taken += 1
+    }
+
+    wait(25ms)
+  }
+
+  expect felt.size == 64
+  expect felt == List.filled_by(64, i => (i * 50 + 20, i * 50 + 50))
 }

@@ -76,7 +76,7 @@ task keep_sound_in_step {
   run while @performances > 0
   restart on @performances, @plays, @speed, @has_sound, worker.muted
 
-  Speaker.play(
-    if @has_sound { score.notes(@plays, worker.muted, @now, @speed.slowdown) } else { [] }
-  )
+  notes = if @has_sound { score.notes(@plays, worker.muted, @now, @speed.slowdown) } else { [] }
+  Speaker.play(notes)
+  Speaker.vibrate(score.vibration_pattern(notes))
 }

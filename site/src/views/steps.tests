@@ -10,6 +10,7 @@ pub data QuietSpeaker {}
 
 pub QuietSpeaker is Speaker {
   fn play(self, _notes: List<Note>) {}
+  fn vibrate(self, _pattern: List<Int>) {}
 }
 
 // A test can't fill `:unsent` before the page opens, so this uses the area that it falls back on.
