@@ -1,14 +1,14 @@
 // The device's speaker and vibration motor. They're behind a port so that a test can listen in.
 import browser
 import ./rules/pulse { Cue }
-import ./rules/score { Note }
+import ./rules/score { Note, Pattern }
 
 pub port Speaker {
   // Plays these in place of whatever is playing.
   play(notes: List<Note>)
 
   // Runs the motor to this pattern, in place of any other.
-  vibrate(pattern: List<Int>)
+  vibrate(pattern: Pattern)
 }
 
 pub data BrowserSpeaker {}
@@ -16,7 +16,7 @@ pub data BrowserSpeaker {}
 pub BrowserSpeaker is Speaker {
   fn play(self, notes: List<Note>) { sound(notes) }
 
-  fn vibrate(self, pattern: List<Int>) {
+  fn vibrate(self, pattern: Pattern) {
     if navigator.supports("vibrate") {
       _ = navigator.vibrate(pattern) catch _ { false }
     }

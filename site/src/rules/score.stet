@@ -20,7 +20,10 @@ pub fn notes(plays: [Play], muted: Muting, now: Int, slowdown: Int) -> List<Note
   left.sorted_by(note => note.start)
 }
 
-// A phone takes its vibration as times that go on, off, on and so forth.
+// A phone takes its vibration as times that go on, off, on and so forth. Chromium quietly drops
+// any after the 99th.
+pub type Pattern = List<Int> where it.size <= 99
+
 pub fn vibration_pattern(in_order: [Note]) -> List<Int> {
   var pattern: List<Int> = [0], last_end = 0
   for note in in_order {

@@ -3,14 +3,14 @@ import json
 import test_tabs { BrowserTab, css, open_blank_tab }
 import ../rules/muting { Muting }
 import ../rules/profile { Profile }
-import ../rules/score { Note }
+import ../rules/score { Note, Pattern }
 import ../speaker { Speaker }
 
 pub data QuietSpeaker {}
 
 pub QuietSpeaker is Speaker {
   fn play(self, _notes: List<Note>) {}
-  fn vibrate(self, _pattern: List<Int>) {}
+  fn vibrate(self, _pattern: Pattern) {}
 }
 
 // A test can't fill `:unsent` before the page opens, so this uses the area that it falls back on.
