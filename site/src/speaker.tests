@@ -56,8 +56,8 @@ test "a phone gives every buzz of a long burst, on time" {
 
   // This is Chromium's motor. It keeps 99 of a pattern's times, and drops the last pattern's rest.
   var felt = List<(Int, Int)>(), taken = 0
-  for now in 0..3200 by 50 {
-    wait(25ms)
+  for now in 0..3200 by 10 {
+    wait(5ms)
     for call in Speaker.vibrate.calls[taken..] {
       felt.retain(((_, end)) => end <= now)
       var at = now
@@ -69,9 +69,19 @@ test "a phone gives every buzz of a long burst, on time" {
       taken += 1
     }
 
-    wait(25ms)
+    wait(5ms)
   }
 
   expect felt.size == 64
   expect felt == List.filled_by(64, i => (i * 50 + 20, i * 50 + 50))
+}
+
+test "once the motor is stopped, the rest of the burst doesn't start it again" {
+  tab = open_tab("/")
+  tab.click("Play the burst")
+  wait(100ms)
+  tab.click(each("Stop", "Gloves", "Sound"))
+  wait(2s)
+  later = Speaker.vibrate.calls[1..]
+  expect not later.is_empty() and later.all(call => call.args.pattern == [0])
 }

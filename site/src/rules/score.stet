@@ -24,15 +24,28 @@ pub fn notes(plays: [Play], muted: Muting, now: Int, slowdown: Int) -> List<Note
 // any after the 99th.
 pub type Pattern = List<Int> where it.size <= 99
 
-pub fn vibration_pattern(in_order: [Note]) -> List<Int> {
-  var pattern: List<Int> = [0], last_end = 0
+// The motor falls behind during a long pattern. This is even, so that a full pattern ends in a
+// pause, and the next one doesn't clip a buzz if it comes a little early.
+const times_per_pattern = 10
+
+// Each is to be started as the one before it ends. With no buzzes, there's one that stops the
+// motor.
+pub fn vibration_patterns(in_order: [Note]) -> List<Pattern> {
+  var patterns = List<Pattern>(), times: List<Int> = [0], last_end = 0
   for note in in_order {
     if note.cue.track != :vibration { continue }
-    pattern.extend([note.start - last_end, note.end - note.start])
+    times.push(note.start - last_end)
+    if times.size >= times_per_pattern {
+      patterns.push(times)
+      times = []
+    }
+
+    times.push(note.end - note.start)
     last_end = note.end
   }
 
-  pattern
+  patterns.push(times)
+  patterns
 }
 
 test "a vibration pattern leaves out the beeps" {
@@ -41,5 +54,5 @@ test "a vibration pattern leaves out the beeps" {
     Note { cue: :high, start: 30, end: 90 },
     Note { cue: :strong, start: 120, end: 220 },
   ]
-  expect vibration_pattern(buzzes) == [0, 20, 30, 70, 100]
+  expect vibration_patterns(buzzes) == [[0, 20, 30, 70, 100]]
 }

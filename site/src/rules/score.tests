@@ -20,5 +20,5 @@ test "the speaker gives what the handset shows" (scans: Scans, muted: Muting, te
     }
   }
 
-  expect vibration_pattern(left).all(ms => ms >= 0)
+  expect vibration_patterns(left).all(pattern => pattern.all(ms => ms >= 0))
 }

@@ -78,5 +78,8 @@ task keep_sound_in_step {
 
   notes = if @has_sound { score.notes(@plays, worker.muted, @now, @speed.slowdown) } else { [] }
   Speaker.play(notes)
-  Speaker.vibrate(score.vibration_pattern(notes))
+  for pattern in score.vibration_patterns(notes) {
+    Speaker.vibrate(pattern)
+    await sleep(Duration.from_ms(pattern.sum()))
+  }
 }
