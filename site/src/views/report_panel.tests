@@ -63,3 +63,9 @@ test "one signal has no pairs" {
   expect tab.is_visible("A profile needs at least one signal.")
   expect tab.is_visible("Add a second signal to compare with.")
 }
+
+test "with the slowest to differ first, a pair that never does is at the top" {
+  tab = open_tab("/")
+  for button in ["Duplicate signal", "Distinct after", "Distinct after"] { tab.click(button) }
+  expect tab.texts(css(".pair-name"))[0] == "Good scan / Good scan 2"
+}
