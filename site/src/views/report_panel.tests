@@ -69,3 +69,22 @@ test "with the slowest to differ first, a pair that never does is at the top" {
   for button in ["Duplicate signal", "Distinct after", "Distinct after"] { tab.click(button) }
   expect tab.texts(css(".pair-name"))[0] == "Good scan / Good scan 2"
 }
+
+test "each figure sorts by what it means, in both directions" {
+  tab = open_tab("/")
+  tab.click("Duplicate signal")
+  go_by_feel(tab)
+  for (heading, position) in [("Distinct after", 3), ("Differs for", 4)] {
+    for is_rising in [true, false] {
+      tab.click(heading)
+      cells = tab.texts(css("#report tbody tr:has(.pair-name) > :nth-child({position})"))
+      times = cells.map(cell => match cell.cut(' ').0 {
+        "never" => Int.max_value()
+        figure => figure.to_int() else panic("a cell starts with its time")
+      })
+
+      expect times.size == 15
+      expect times == if is_rising { times.sorted() } else { times.sorted().reversed() }
+    }
+  }
+}
