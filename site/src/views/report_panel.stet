@@ -1,6 +1,7 @@
 // How soon each pair of signals can be told apart.
 import fields
 import extra/data_table
+import ../rules/pulse { max_length }
 import ../rules/report { Pair, Verdict }
 import ../rules/wording
 import ../state/document
@@ -9,12 +10,15 @@ import ../state/worker
 import ./comparison { Comparison }
 import ./controls { VerdictBadge }
 
+// Later than any two signals can differ. The table would sort a none last in both directions.
+const never_ms = max_length
+
 pub data PairRow {
   first_id: Int,
   second_id: Int,
   names: Text,
   verdict: Verdict,
-  distinct_at: Int?,
+  distinct_at: Int,
   differing_ms: Int,
   difference: Text,
 }
@@ -27,7 +31,7 @@ fn row_for(pair: Pair) -> PairRow {
     second_id: pair.second.id,
     names: wording.names(pair),
     verdict: pair.verdict,
-    distinct_at: pair.distinct_at,
+    distinct_at: pair.distinct_at else never_ms,
     differing_ms: pair.differing_ms,
     difference: wording.first_difference(pair, worker.muted) else "none",
   }
@@ -67,7 +71,7 @@ view PairTable() {
       match field {
         "names" => <PairName row={row}/>
         "verdict" => <VerdictBadge verdict={row.verdict}/>
-        "distinct_at" => if row.distinct_at is some(time) { "{time} ms" } else { "never" }
+        "distinct_at" => if row.verdict == :identical { "never" } else { "{row.distinct_at} ms" }
         "differing_ms" => "{row.differing_ms} of {document.current.gap} ms"
         else => "{row.difference}"
       }
