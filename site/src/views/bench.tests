@@ -1,4 +1,4 @@
-import test_tabs { css, open_tab, wait }
+import test_tabs { css, open_tab, role, wait }
 import ./steps { handset_output, set_gap }
 
 with test_tabs
@@ -22,4 +22,12 @@ test "the pace is shown both ways, and saved" {
   set_gap(tab, 400)
   tab.reload()
   expect tab.texts(css(".pace span")) == ["A scan every 400 ms", "2.5 a second"]
+}
+
+test "the keyboard brings up the note on Sound, as the mouse does" {
+  tab = open_tab("/")
+  tab.focus("¼×")
+  if each(true, false) { tab.hover(role(:checkbox, "Sound")) } else { tab.press("tab") }
+  wait(1s)
+  expect tab.is_visible("Beeps through your speaker, with a low hum for each buzz")
 }
