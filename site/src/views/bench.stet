@@ -58,8 +58,13 @@ view Transport() {
         </button>
       }
     </div>
-    <label data-tip="Beeps through your speaker, with a low hum for each buzz">
-      <input type="checkbox" checked={player.has_sound} on.change={player.set_sound(checked)}/>
+    <label>
+      <input
+        type="checkbox"
+        data-tip="Beeps through your speaker, with a low hum for each buzz"
+        checked={player.has_sound}
+        on.change={player.set_sound(checked)}
+      />
       "Sound"
     </label>
   </div>
