@@ -177,7 +177,8 @@ pub fn all_pairs(signals: [Signal], muting: Muting, gap: Gap) -> List<Pair> {
 // calls that pair safe.
 pub proof fn no_burst_hides_a_pair(scans: [Signal], other: Signal, muting: Muting, gap: Gap) {
   claim every play in play_burst(scans, gap) {
-    if play.outcome() == :cut_off and match_until(play.signal, other, muting, play.duration()) {
+    if play.outcome() == :cut_off
+        and match_until(play.signal, other, muting, play.end - play.start) {
       judge(play.signal, other, muting, gap).verdict.is_confusable
         and judge(other, play.signal, muting, gap).verdict.is_confusable
     }
