@@ -7,6 +7,25 @@ Stet's pages are experimental, and this one has been tried only in Chromium.
     stet run --watch    # serves the page, and prints its address
     stet release        # writes the site to site/dist
 
+## Questions for the owner
+
+The first three let the page reassure someone wrongly, so they need answers before a release.
+
+1. **Should the headline be green when nothing is confusable, but something is doubtful?** It is now,
+   even if a warning has no pulses at all, or a pair differs for just 1 ms. Only the tiles turn amber.
+   The headline could turn amber too, and name the signal or the pair.
+2. **Should a dropped signal be reported?** If a good scan outranks a wrong item and outlasts the time
+   between scans, even with silence, the warning after it never plays. The burst marks such a scan
+   "Dropped", but the headline is green and every tile says "Clear". They could list each signal that
+   can be dropped.
+3. **Is any 50 ms of difference "Clear"?** It is now, even in scraps, as when five buzzes are each
+   shifted by 5 ms, and even if it's only red against green. The page could ask for one unbroken
+   stretch, and have a switch for color blindness.
+4. **Should Open and "Restore the sample" ask first?** They replace the profile at once. Undo brings it
+   back, but not after a reload or an edit in another tab.
+5. **Should a pulse have a least length?** One of 1 ms is allowed, and counts as a difference, though
+   the drawn handset may never show a pulse that's shorter than a frame.
+
 ## Using it
 
 The page opens on a sample in which a wrong item feels just like a good scan. **See why** shows that.
@@ -20,6 +39,8 @@ The page opens on a sample in which a wrong item feels just like a good scan. **
 4. **Export** the pulse tables as CSV or JSON.
 
 Your work is kept in the browser. **Save** and **Open** move it through a file, and `?` lists the keys.
+What you type counts once you press Enter or leave the field. A tab that finds that it has missed
+another's change shows that change, and says that yours wasn't made.
 
 ## Where the brief is silent
 
@@ -95,14 +116,16 @@ These are only tested:
   compared with plain models, on generated profiles of up to six signals. The handset, the timelines,
   the downloads, the controls, Undo and saving have examples.
 - Which notes go to the speaker. On generated bursts, they're compared with the signal that's playing.
+  The patterns that go to a phone's motor have examples.
+- That the keyboard reaches each pulse's fields, and that a touch loses no entry or drag.
 - The figures that the claims share with the code: the 50 ms of a close call, and a profile's limits.
 - "First difference", the order of pairs that have the same verdict, the reason given for a refusal,
   and the rest of the wording.
 - How the files spell their headings and values.
 - That a drag moves a pulse or draws one at all, and how far.
 
-Nothing checks how those notes really sound, or how a phone really vibrates. The handset is drawn
-once a frame, so a pulse that's shorter than a frame may be heard and not seen.
+No test checks how those notes really sound, how a phone really vibrates, or that work really outlasts
+a crash. A page can't set the strength of a phone's motor, so there a soft buzz feels like a strong one.
 
     stet prove --thorough
     stet test --thorough --scripts    # needs Chromium
