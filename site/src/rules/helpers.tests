@@ -16,6 +16,19 @@ pub fn signal_of(
   made
 }
 
+// It has no scans.
+pub fn profile_of(signals: [(Str, Signal)], gap: Gap = 200) -> Profile {
+  var named = List<Signal>()
+  for (name, source) in signals {
+    named.push(source)
+    named[named.size - 1].name = name
+  }
+
+  var made = Profile(named[0], gap)
+  for other in named[1..] { _ = made.add_signal(other) }
+  made
+}
+
 // Generated times are kept small, so that pulses often touch or line up.
 pub type SmallMs = Int where 0 <= it <= 12
 pub type Sketch = List<(Cue, SmallMs, SmallMs)>
