@@ -36,6 +36,21 @@ pub spec fn time_apart(a: Signal, b: Signal, muting: Muting, end: Int) -> Int {
   range_list(0, end).count(time => not match_at(a, b, muting, time))
 }
 
+// Whether the two differ for `length` milliseconds in a row, all of which come before `end`.
+spec fn has_stretch(a: Signal, b: Signal, muting: Muting, end: Int, length: Int) -> Bool {
+  any start in 0..=end - length {
+    every time in start..start + length { not match_at(a, b, muting, time) }
+  }
+}
+
+pub spec fn is_clear(a: Signal, b: Signal, muting: Muting, gap: Gap) -> Bool {
+  has_stretch(a, b, muting, gap, 50)
+}
+
+spec fn is_close(a: Signal, b: Signal, muting: Muting, gap: Gap) -> Bool {
+  not match_until(a, b, muting, gap) and not is_clear(a, b, muting, gap)
+}
+
 // Whether all that a pair says of its two signals is true.
 pub spec fn is_true_to_signals(pair: Pair, muting: Muting, gap: Gap) -> Bool {
   (a, b) = (pair.first, pair.second)
@@ -48,8 +63,8 @@ pub spec fn is_true_to_signals(pair: Pair, muting: Muting, gap: Gap) -> Bool {
     and pair.differing_ms == time_apart(a, b, muting, gap)
     and pair.verdict.is_confusable == match_until(a, b, muting, gap)
     and (pair.verdict == :identical) == (pair.distinct_at is none)
-    and (pair.verdict == :close) == (0 < pair.differing_ms < noticeable_ms)
-    and (pair.verdict == :clear) == (pair.differing_ms >= noticeable_ms)
+    and (pair.verdict == :close) == is_close(a, b, muting, gap)
+    and (pair.verdict == :clear) == is_clear(a, b, muting, gap)
 }
 
 spec fn is_within(spans: [Span], time: Int) -> Bool {
@@ -123,7 +138,7 @@ spec fn confusable_count(signals: [Signal], muting: Muting, gap: Gap) -> Int {
 }
 
 spec fn close_count(signals: [Signal], muting: Muting, gap: Gap) -> Int {
-  count_pairs(signals, (a, b) => 0 < time_apart(a, b, muting, gap) < noticeable_ms)
+  count_pairs(signals, (a, b) => is_close(a, b, muting, gap))
 }
 
 // Every pair of the signals, with the worst first.
@@ -159,9 +174,8 @@ pub fn all_pairs(signals: [Signal], muting: Muting, gap: Gap) -> List<Pair> {
         == confusable_count(signals[..later], muting, gap)
           + signals[..earlier].count(first => match_until(first, second, muting, gap))
       invariant pairs.count(pair => pair.verdict == :close)
-        == close_count(signals[..later], muting, gap) + signals[..earlier].count(
-          first => 0 < time_apart(first, second, muting, gap) < noticeable_ms
-        )
+        == close_count(signals[..later], muting, gap)
+          + signals[..earlier].count(first => is_close(first, second, muting, gap))
 
       pairs.push(judge(signals[earlier], second, muting, gap))
     }

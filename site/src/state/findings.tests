@@ -23,7 +23,7 @@ const tiles: List<(Text, Muting)> = [
   ("Feel alone", Muting { light: true, tone: true }),
 ]
 
-data PlainPair { first: Text, second: Text, distinct_at: Int?, differing_ms: Int }
+data PlainPair { first: Text, second: Text, distinct_at: Int?, differing_ms: Int, longest_ms: Int }
 
 // What's on in each millisecond, for each unmuted track.
 fn noticed(source: Signal, muted: Muting) -> List<List<Cue?>> {
@@ -35,6 +35,16 @@ fn noticed(source: Signal, muted: Muting) -> List<List<Cue?>> {
   tracks
     .filter(((_, is_muted)) => not is_muted)
     .map(((track, _)) => painted(source, track, horizon))
+}
+
+fn longest_run(differs: [Bool]) -> Int {
+  var longest = 0, run = 0
+  for is_different in differs {
+    run = if is_different { run + 1 } else { 0 }
+    longest = max(longest, run)
+  }
+
+  longest
 }
 
 fn plain_pairs(saved: Profile, muted: Muting) -> List<PlainPair> {
@@ -55,6 +65,7 @@ fn plain_pairs(saved: Profile, muted: Muting) -> List<PlainPair> {
         second: saved.signals[j].name,
         distinct_at: differs.find(true),
         differing_ms: differs[..saved.gap].count(it => it),
+        longest_ms: longest_run(differs[..saved.gap]),
       })
     }
   }
@@ -74,7 +85,7 @@ fn plain_unnoticed(saved: Profile, muted: Muting) -> List<Signal> {
 
 fn plain_verdict(pair: PlainPair) -> Text {
   if pair.distinct_at is none { return "Identical" }
-  match pair.differing_ms {
+  match pair.longest_ms {
     0 => "Cut too soon"
     1..=49 => "Close call"
     else => "Clear"
