@@ -18,9 +18,6 @@ The first three let the page reassure someone wrongly, so they need answers befo
    between scans, even with silence, the warning after it never plays. The burst marks such a scan
    "Dropped", but the headline is green and every tile says "Clear". They could list each signal that
    can be dropped.
-3. **Is any 50 ms of difference "Clear"?** It is now, even in scraps, as when five buzzes are each
-   shifted by 5 ms, and even if it's only red against green. The page could ask for one unbroken
-   stretch, and have a switch for color blindness.
 4. **Should Open and "Restore the sample" ask first?** They replace the profile at once. Undo brings it
    back, but not after a reload or an edit in another tab.
 5. **Should a pulse have a least length?** One of 1 ms is allowed, and counts as a difference, though
@@ -50,8 +47,10 @@ another's change shows that change, and says that yours wasn't made.
   two scans, whether or not it's in the burst. Scans are evenly spaced, so set the fastest real pace.
 - Two pulses match only if they have the same color, pitch or strength. The page doesn't know that
   red and green look alike to some people.
-- A pair that differs for under 50 ms before the next scan is a "close call". That figure is a rule
-  of thumb, and not a measurement.
+- A pair is "Clear" if it has an unbroken stretch of at least 50 ms before the next scan, in every
+  millisecond of which the two differ on some unmuted track. The track may change along the way. A
+  pair that differs before the next scan without such a stretch is a "close call", and its explanation
+  gives the longest stretch. The 50 ms is a rule of thumb, and not a measurement.
 - Silence at the end of a signal counts toward its length, and holds off lower priorities.
 - A profile has up to 12 signals and 16 scans, and a signal has up to 30 pulses in 3 seconds.
 - The exports are in no maker's format. Each step of a track has `state` (on or off), `cue`,
@@ -82,7 +81,9 @@ finish without a panic. The rest is proved for calls that return.
   when the two match until the next scan. No burst at that pace can cut off a signal that still
   matches another without that pair being called confusable.
 - In every pair, "Distinct after" is the first millisecond at which they differ, "Differs for" is
-  how many differ before the next scan, and the verdict follows from those two.
+  how many differ before the next scan, and the longest stretch is the most of those in a row.
+- A pair is "Clear" exactly when it differs for 50 ms unbroken before the next scan. Any other pair
+  that differs by then is a close call.
 - There's a tile for every mix of senses, and its counts of confusable pairs, close calls and
   unnoticed signals are exact. It always gives the count of any confusable pairs, and says "Clear"
   just when all three counts are 0.
@@ -118,7 +119,7 @@ These are only tested:
 - Which notes go to the speaker. On generated bursts, they're compared with the signal that's playing.
   The patterns that go to a phone's motor have examples.
 - That the keyboard reaches each pulse's fields, and that a touch loses no entry or drag.
-- The figures that the claims share with the code: the 50 ms of a close call, and a profile's limits.
+- The figures that the claims share with the code: a profile's limits.
 - "First difference", the order of pairs that have the same verdict, the reason given for a refusal,
   and the rest of the wording.
 - How the files spell their headings and values.

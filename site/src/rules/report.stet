@@ -7,7 +7,7 @@ import ./compare { Span, are_in_order, differences, match_at, match_until }
 import ./muting { Muting, conditions }
 import ./signal { Signal }
 
-// A rule of thumb: a difference that lasts less than this is easy to miss.
+// A rule of thumb: a difference is easy to miss unless it lasts this long without a break.
 pub const noticeable_ms = 50
 
 // These go from worst to best.
@@ -25,6 +25,8 @@ pub data Pair {
   distinct_at: Int?,
   // For how long in all they differ before the next scan.
   differing_ms: Int,
+  // The longest unbroken stretch of that time.
+  longest_ms: Int,
   verdict: Verdict,
 }
 
@@ -36,11 +38,13 @@ pub spec fn time_apart(a: Signal, b: Signal, muting: Muting, end: Int) -> Int {
   range_list(0, end).count(time => not match_at(a, b, muting, time))
 }
 
+spec fn differ_throughout(a: Signal, b: Signal, muting: Muting, start: Int, end: Int) -> Bool {
+  every time in start..end { not match_at(a, b, muting, time) }
+}
+
 // Whether the two differ for `length` milliseconds in a row, all of which come before `end`.
 spec fn has_stretch(a: Signal, b: Signal, muting: Muting, end: Int, length: Int) -> Bool {
-  any start in 0..=end - length {
-    every time in start..start + length { not match_at(a, b, muting, time) }
-  }
+  any start in 0..=end - length { differ_throughout(a, b, muting, start, start + length) }
 }
 
 pub spec fn is_clear(a: Signal, b: Signal, muting: Muting, gap: Gap) -> Bool {
@@ -48,6 +52,8 @@ pub spec fn is_clear(a: Signal, b: Signal, muting: Muting, gap: Gap) -> Bool {
 }
 
 spec fn is_close(a: Signal, b: Signal, muting: Muting, gap: Gap) -> Bool {
+  opaque
+
   not match_until(a, b, muting, gap) and not is_clear(a, b, muting, gap)
 }
 
@@ -61,6 +67,8 @@ pub spec fn is_true_to_signals(pair: Pair, muting: Muting, gap: Gap) -> Bool {
 
   is_first_difference
     and pair.differing_ms == time_apart(a, b, muting, gap)
+    and has_stretch(a, b, muting, gap, pair.longest_ms)
+    and not has_stretch(a, b, muting, gap, pair.longest_ms + 1)
     and pair.verdict.is_confusable == match_until(a, b, muting, gap)
     and (pair.verdict == :identical) == (pair.distinct_at is none)
     and (pair.verdict == :close) == is_close(a, b, muting, gap)
@@ -91,6 +99,47 @@ fn time_before(spans: [Span], limit: Gap) -> Int {
   spans.sum(span => min(span.end, limit) - min(span.start, limit))
 }
 
+spec fn are_the_differences(spans: [Span], a: Signal, b: Signal, muting: Muting) -> Bool {
+  are_in_order(spans)
+    and (every time: Int { is_within(spans, time) != match_at(a, b, muting, time) })
+}
+
+// Spans that are in order don't touch, so an unbroken stretch lies within just one of them.
+proof fn stretch_is_in_one_span(
+  spans: [Span],
+  a: Signal,
+  b: Signal,
+  muting: Muting,
+  limit: Gap,
+  length: Int,
+) {
+  require are_the_differences(spans, a, b, muting), length > 0
+  claim has_stretch(a, b, muting, limit, length)
+    == (any span in spans { span.start + length <= min(span.end, limit) })
+
+  prove every span in spans { not is_within(spans, span.end) }
+  prove every span in spans { match_at(a, b, muting, span.end) }
+  prove every span in spans {
+    if span.start + length <= span.end {
+      differ_throughout(a, b, muting, span.start, span.start + length)
+    }
+  }
+
+  prove every start in 0..=limit - length {
+    if differ_throughout(a, b, muting, start, start + length) { is_within(spans, start) }
+  }
+}
+
+fn longest_before(spans: [Span], limit: Gap) -> Int {
+  claim 0 <= result <= limit
+  claim every span in spans { min(span.end, limit) - span.start <= result }
+  claim result == 0 or (any span in spans { min(span.end, limit) - span.start == result })
+
+  var longest = 0
+  for span in spans { longest = max(longest, min(span.end, limit) - span.start) }
+  longest
+}
+
 pub fn judge(first: Signal, second: Signal, muting: Muting, gap: Gap) -> Pair {
   claim result.first == first and result.second == second
   claim is_true_to_signals(result, muting, gap)
@@ -98,14 +147,23 @@ pub fn judge(first: Signal, second: Signal, muting: Muting, gap: Gap) -> Pair {
   spans = differences(first, second, muting)
   distinct_at = spans.first()?.start
   differing_ms = time_before(spans, gap)
+  longest_ms = longest_before(spans, gap)
+  prove differ_throughout(first, second, muting, 0, 0)
+  prove has_stretch(first, second, muting, gap, 0)
+  prove every length in 1..=gap + 1 {
+    has_stretch(first, second, muting, gap, length) == (length <= longest_ms)
+  } by {
+    stretch_is_in_one_span(spans, first, second, muting, gap, length)
+  }
+
   verdict: Verdict = match distinct_at {
     none => :identical
     some(time) if time >= gap => :cut_short
-    some(_) if differing_ms < noticeable_ms => :close
+    some(_) if longest_ms < noticeable_ms => :close
     some(_) => :clear
   }
 
-  Pair { first, second, distinct_at, differing_ms, verdict }
+  Pair { first, second, distinct_at, differing_ms, longest_ms, verdict }
 }
 
 spec fn has_pair(pairs: [Pair], first: Signal, second: Signal) -> Bool {

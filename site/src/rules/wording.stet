@@ -37,8 +37,9 @@ pub fn explanation(pair: Pair, gap: Int) -> Text {
   match pair.verdict {
     :identical | :cut_short => "They match for {time} ms, and the next scan can come at {gap} ms. "
       + "Make them differ sooner."
-    :close => "They part at {time} ms, but differ for only {pair.differing_ms} ms before the next "
-      + "scan. Under {noticeable_ms} ms is easy to miss."
+    :close => "They part at {time} ms, and differ for {pair.differing_ms} ms before the next scan, "
+      + "but the longest stretch is only {pair.longest_ms} ms. "
+      + "Under {noticeable_ms} ms is easy to miss."
     :clear => "They part at {time} ms, and differ for {pair.differing_ms} ms before the next scan."
   }
 }

@@ -21,7 +21,9 @@ test "another pair can be chosen, and is let go if a signal is deleted" {
   tab = open_tab("/")
   go_by_feel(tab)
   tab.click("Good scan / Order complete")
-  expect words(tab)[1].starts_with("They part at 170 ms, but differ for only 30 ms before")
+  expect words(tab)[1]
+    == "They part at 170 ms, and differ for 30 ms before the next scan, "
+      + "but the longest stretch is only 30 ms. Under 50 ms is easy to miss."
   tab.click("Already scanned / Low battery")
   expect words(tab)[1] == "They part at 60 ms, and differ for 80 ms before the next scan."
   tab.click("Edit Low battery")

@@ -9,8 +9,9 @@ fn meaning(verdict: Verdict) -> Text {
   match verdict {
     :identical => "They never differ on an unmuted track."
     :cut_short => "They differ, but the next scan can come first."
-    :close => "They differ before the next scan, but for under {noticeable_ms} ms."
-    :clear => "They differ for {noticeable_ms} ms or more before the next scan."
+    :close => "They differ before the next scan, but never for {noticeable_ms} ms without a break."
+    :clear => "They differ for {noticeable_ms} ms or more without a break, before the next scan. "
+      + "The track may change along the way."
   }
 }
 
