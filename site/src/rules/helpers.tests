@@ -29,6 +29,15 @@ pub fn profile_of(signals: [(Str, Signal)], gap: Gap = 200) -> Profile {
   made
 }
 
+// Two signals that are easy to tell apart by eye and by ear. The good scan buzzes for 100 ms, and
+// the warning for `buzz_ms`.
+pub fn good_and_wrong(buzz_ms: Int) -> Profile {
+  good = signal_of([(:green, 0, 150), (:high, 0, 80), (:strong, 0, 100)])
+  var wrong = signal_of([(:red, 0, 200), (:low, 0, 160)], priority: :high)
+  if Pulse.between(:strong, 0, buzz_ms) is some(buzz) { wrong.add_pulse(buzz) }
+  profile_of([("Good scan", good), ("Wrong item", wrong)])
+}
+
 // Generated times are kept small, so that pulses often touch or line up.
 pub type SmallMs = Int where 0 <= it <= 12
 pub type Sketch = List<(Cue, SmallMs, SmallMs)>

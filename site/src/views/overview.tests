@@ -1,5 +1,6 @@
 import test_tabs { BrowserTab, css, open_tab }
-import ./steps { go_by_feel, set_gap }
+import ../rules/helpers { good_and_wrong }
+import ./steps { go_by_feel, headline_color, open_with, set_gap }
 
 with test_tabs
 
@@ -48,4 +49,30 @@ test "the headline is about the present muting, if that has a confusable pair" {
   tab.click("Gloves")
   expect headline(tab).starts_with("With every track muted")
     and headline(tab).ends_with("9 other pairs.")
+}
+
+test "a warning with no buzz turns the headline amber, and See why goes to its note" {
+  tab = open_with(good_and_wrong(0))
+  tab.resize(375, 700)
+  expect headline(tab) == "By feel alone, “Wrong item” could go unnoticed."
+  expect headline_color(tab) == "amber"
+  tab.click("See why")
+  expect ["Looking away", "Earplugs", "Gloves"].map(gear => tab.is_checked(gear))
+    == [true, true, false]
+  note = "“Wrong item” gives nothing on an unmuted track before the next scan."
+  expect 0.0 < tab.bounding_box(css("#report .alert", text: note)).y < 600.0
+}
+
+test "the headline goes from red through amber to green as a buzz gets longer" {
+  close = "By feel alone, “Good scan” and “Wrong item” are a close call."
+  for (buzz_ms, color, sentence) in [
+    (100, "red", "By feel alone, “Good scan” and “Wrong item” could be confused."),
+    (101, "amber", close),
+    (149, "amber", close),
+    (150, "green", "Every pair differs within 200 ms, by any one sense."),
+  ] {
+    tab = open_with(good_and_wrong(buzz_ms))
+    expect headline(tab) == sentence and headline_color(tab) == color
+    expect tab.is_visible("See why") == (color != "green")
+  }
 }

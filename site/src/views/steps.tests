@@ -50,6 +50,11 @@ pub fn handset_output(tab: BrowserTab) -> Text {
   label.strip_prefix("Handset: ") else panic("the handset is labeled")
 }
 
+pub fn headline_color(tab: BrowserTab) -> Text {
+  if tab.count(css(".headline.is-alarming")) > 0 { return "red" }
+  if tab.count(css(".headline.is-doubtful")) > 0 { "amber" } else { "green" }
+}
+
 pub fn set_gap(tab: BrowserTab, ms: Int) { tab.type("Time between scans", "{ms}") }
 
 // The times that the matching shapes cover on a timeline, as measured against its ruler.
