@@ -47,7 +47,7 @@ spec fn has_stretch(a: Signal, b: Signal, muting: Muting, end: Int, length: Int)
   any start in 0..=end - length { differ_throughout(a, b, muting, start, start + length) }
 }
 
-pub spec fn is_clear(a: Signal, b: Signal, muting: Muting, gap: Gap) -> Bool {
+spec fn is_clear(a: Signal, b: Signal, muting: Muting, gap: Gap) -> Bool {
   has_stretch(a, b, muting, gap, 50)
 }
 
@@ -327,4 +327,12 @@ pub fn most_pressing(present: Outlook, others: [Outlook]) -> Outlook? {
 
   if present.confusable > 0 { return present }
   others.first_where(other => other.confusable > 0)
+}
+
+// Whether a worker would notice every signal, and could clearly tell it from each of the others.
+pub spec fn is_all_well(signals: [Signal], muting: Muting, gap: Gap) -> Bool {
+  every later, signal in signals {
+    not gives_nothing(signal, muting, gap)
+      and (every earlier in 0..later { is_clear(signals[earlier], signal, muting, gap) })
+  }
 }

@@ -111,3 +111,15 @@ pub proof fn a_match_heads_the_page(
     }
   }
 }
+
+// The headline has no warning, and so is green, just when all is well for every worker.
+pub proof fn is_green_just_when_all_is_well(signals: [Signal], present: Muting, gap: Gap) {
+  spec pressing =
+    report.most_pressing(report.outlook(signals, present, gap), report.outlooks(signals, gap))
+  claim if pressing is some(chosen) { warning(chosen) is not none }
+  claim (pressing is none) == (every muting: Muting {
+    if muting == present or not (muting.light and muting.tone and muting.vibration) {
+      report.is_all_well(signals, muting, gap)
+    }
+  })
+}

@@ -1,12 +1,14 @@
 // All that the page reports, against a plain model that looks at every millisecond. The model is
 // written from README.md, and mustn't call the report's own code.
 import test_tabs { BrowserTab, css }
-import ../rules/helpers { Sketch, Sketches, SmallMs, painted, sketched_profile }
+import ../rules/helpers {
+  Sketch, Sketches, SmallMs, painted, profile_of, signal_of, sketched_profile,
+}
 import ../rules/muting { Muting }
 import ../rules/profile { Profile }
 import ../rules/pulse { Cue, Track }
 import ../rules/signal { Priority, Signal }
-import ../views/steps { open_with }
+import ../views/steps { headline_color, open_with }
 
 with test_tabs
 
@@ -92,6 +94,10 @@ fn plain_verdict(pair: PlainPair) -> Text {
   }
 }
 
+fn plain_close(saved: Profile, muted: Muting) -> List<PlainPair> {
+  plain_pairs(saved, muted).filter(pair => plain_verdict(pair) == "Close call")
+}
+
 fn close_calls(found: [PlainPair]) -> Text {
   found.count(pair => plain_verdict(pair) == "Close call").with_noun("close call", "close calls")
 }
@@ -149,31 +155,60 @@ fn expect_tiles(tab: BrowserTab, saved: Profile) {
     == briefs.filter(brief => brief != "Clear")
 }
 
-fn expect_headline(tab: BrowserTab, saved: Profile, muted: Muting) {
-  headline = tab.texts(css(".headline p"))
-  candidates = [muted] + tiles.map(((_, other)) => other)
-  pressing = candidates.first_where(it => not plain_confusable(saved, it).is_empty()) else {
-    expect headline == ["Every pair differs within {saved.gap} ms, by any one sense."]
-    expect tab.count(css(".headline.is-alarming")) == 0
-    return
-  }
-
-  // The headline may name any confusable pair, so long as See why goes to the same one.
-  expect tab.count(css(".headline.is-alarming")) == 1
-  tab.click("See why")
-  confusable = plain_confusable(saved, pressing)
-  shown = tab.texts(css("#comparison h3"))[0]
-  named = confusable.first_where(pair => "{pair.first} / {pair.second}" == shown)
-    else panic("See why shows a confusable pair")
-  condition = match tiles.first_where(((_, other)) => other == pressing) {
+fn condition(muted: Muting) -> Text {
+  match tiles.first_where(((_, other)) => other == muted) {
     some((senses, _)) => "By {senses.lower_ascii()}"
     none => "With every track muted"
   }
+}
 
-  others = confusable.size - 1
-  more = if others > 0 { " So could {others.with_noun("other pair", "other pairs")}." } else { "" }
-  expect headline == ["{condition}, “{named.first}” and “{named.second}” could be confused.{more}"]
-  expect tab.count(css("#comparison .badge.danger")) == 1
+fn see_why(tab: BrowserTab, color: Str, pressing: Muting) {
+  expect headline_color(tab) == color
+  tab.click("See why")
+  expect ["Looking away", "Earplugs", "Gloves"].map(gear => tab.is_checked(gear))
+    == [pressing.light, pressing.tone, pressing.vibration]
+}
+
+// The table's first pair, which has to be one of `found`, and be the one that's drawn side by side.
+fn top_pair(tab: BrowserTab, found: [PlainPair]) -> Text {
+  top = tab.texts(css(".pair-name"))[0]
+  expect tab.texts(css("#comparison h3")) == [top]
+  named = found.first_where(pair => "{pair.first} / {pair.second}" == top)
+    else panic("See why shows a pair that's at fault")
+  "“{named.first}” and “{named.second}”"
+}
+
+fn expect_headline(tab: BrowserTab, saved: Profile, muted: Muting) {
+  headline = tab.texts(css(".headline p"))
+  candidates = [muted] + tiles.map(((_, other)) => other)
+  if candidates.first_where(it => not plain_confusable(saved, it).is_empty()) is some(pressing) {
+    see_why(tab, "red", pressing)
+    confusable = plain_confusable(saved, pressing)
+    others = (confusable.size - 1).with_noun("other pair", "other pairs")
+    more = if confusable.size > 1 { " So could {others}." } else { "" }
+    named = top_pair(tab, confusable)
+    expect headline == ["{condition(pressing)}, {named} could be confused.{more}"]
+    expect tab.count(css("#comparison .badge.danger")) == 1
+    return
+  }
+
+  if candidates.first_where(it => not plain_unnoticed(saved, it).is_empty()) is some(pressing) {
+    see_why(tab, "amber", pressing)
+    named = "“{plain_unnoticed(saved, pressing)[0].name}”"
+    expect headline == ["{condition(pressing)}, {named} could go unnoticed."]
+    expect tab.texts(css("#report .alert"))[0].starts_with(named)
+    return
+  }
+
+  if candidates.first_where(it => not plain_close(saved, it).is_empty()) is some(pressing) {
+    see_why(tab, "amber", pressing)
+    named = top_pair(tab, plain_close(saved, pressing))
+    expect headline == ["{condition(pressing)}, {named} are a close call."]
+    return
+  }
+
+  expect headline == ["Every pair differs within {saved.gap} ms, by any one sense."]
+  expect headline_color(tab) == "green"
 }
 
 fn expect_report(saved: Profile, muted: Muting) {
@@ -187,6 +222,26 @@ fn expect_report(saved: Profile, muted: Muting) {
 test "the page reports what the model finds" (sketches: Sketches, tens: SmallMs, muted: Muting) {
   set_time_limit(120s)
   expect_report(sketched_profile(sketches, 50 + tens * 10), muted)
+}
+
+type Notch = Int where 0 <= it <= 4
+
+// Most sketches have a confusable pair, which hides all else from the headline. Here, each track's
+// pulse ends at another time in each signal, so no two match.
+test "so it does when no pair is confusable" (notches: [[Notch; 3]; 3], muted: Muting) {
+  set_time_limit(120s)
+  var signals = List<(Str, Signal)>()
+  for index, name in ["A", "B", "C"] {
+    var pulses = List<(Cue, Int, Int)>()
+    for track, cue in [Cue.green, :high, :strong] {
+      end = notches[index][track] * 51 + (index + track) % 3
+      if end > 0 { pulses.push((cue, 0, end)) }
+    }
+
+    signals.push((name, signal_of(pulses)))
+  }
+
+  expect_report(profile_of(signals, gap: horizon), muted)
 }
 
 test "a pair is reported whatever its two priorities are" {
