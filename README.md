@@ -11,9 +11,6 @@ Stet's pages are experimental, and this one has been tried only in Chromium.
 
 The first three let the page reassure someone wrongly, so they need answers before a release.
 
-1. **Should the headline be green when nothing is confusable, but something is doubtful?** It is now,
-   even if a warning has no pulses at all, or a pair differs for just 1 ms. Only the tiles turn amber.
-   The headline could turn amber too, and name the signal or the pair.
 2. **Should a dropped signal be reported?** If a good scan outranks a wrong item and outlasts the time
    between scans, even with silence, the warning after it never plays. The burst marks such a scan
    "Dropped", but the headline is green and every tile says "Clear". They could list each signal that
@@ -51,6 +48,11 @@ another's change shows that change, and says that yours wasn't made.
   millisecond of which the two differ on some unmuted track. The track may change along the way. A
   pair that differs before the next scan without such a stretch is a "close call", and its explanation
   gives the longest stretch. The 50 ms is a rule of thumb, and not a measurement.
+- The headline is red if the present muting or any tile has a confusable pair. Otherwise it's amber if
+  one has an unnoticed signal, which gives nothing on an unmuted track before the next scan, or failing
+  that a close call. Otherwise it's green. For each of the three, it takes the present muting and then
+  the tiles in order, and names the first such signal in the list, or pair in the table's own order.
+  **See why** sets that muting, and goes to that note or pair.
 - Silence at the end of a signal counts toward its length, and holds off lower priorities.
 - A profile has up to 12 signals and 16 scans, and a signal has up to 30 pulses in 3 seconds.
 - The exports are in no maker's format. Each step of a track has `state` (on or off), `cue`,
@@ -89,6 +91,9 @@ finish without a panic. The rest is proved for calls that return.
   just when all three counts are 0.
 - If any two signals match, under the present muting or any tile's, there's a warning for the
   headline, and the pair that it names is confusable.
+- The headline has no warning, and so is green, exactly when every signal is noticed and every pair is
+  "Clear", under the present muting and every tile's. The muting that it's about has the worst kind of
+  fault that any of those has.
 
 **Exported on and off times add up exactly to each signal's length** (pulse_table.stet).
 
@@ -120,8 +125,8 @@ These are only tested:
   The patterns that go to a phone's motor have examples.
 - That the keyboard reaches each pulse's fields, and that a touch loses no entry or drag.
 - The figures that the claims share with the code: a profile's limits.
-- "First difference", the order of pairs that have the same verdict, the reason given for a refusal,
-  and the rest of the wording.
+- "First difference", the order of pairs that have the same verdict, which of two equally bad tiles
+  heads the page, what an amber headline names, the reason given for a refusal, and the rest of the wording.
 - How the files spell their headings and values.
 - That a drag moves a pulse or draws one at all, and how far.
 

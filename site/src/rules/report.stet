@@ -44,6 +44,8 @@ spec fn differ_throughout(a: Signal, b: Signal, muting: Muting, start: Int, end:
 
 // Whether the two differ for `length` milliseconds in a row, all of which come before `end`.
 spec fn has_stretch(a: Signal, b: Signal, muting: Muting, end: Int, length: Int) -> Bool {
+  opaque
+
   any start in 0..=end - length { differ_throughout(a, b, muting, start, start + length) }
 }
 
@@ -273,8 +275,25 @@ pub fn goes_unnoticed(signal: Signal, muting: Muting, gap: Gap) -> Bool {
   signal.pulses.all(pulse => muting.mutes(pulse.cue.track) or pulse.start >= gap)
 }
 
+// Whether a worker would notice every signal, and could clearly tell it from each of the others.
+pub spec fn is_all_well(signals: [Signal], muting: Muting, gap: Gap) -> Bool {
+  opaque
+
+  every later, signal in signals {
+    not gives_nothing(signal, muting, gap)
+      and (every earlier in 0..later { is_clear(signals[earlier], signal, muting, gap) })
+  }
+}
+
 // How the signals fare with some of the tracks muted.
-pub data Outlook { muting: Muting, confusable: Int, close: Int, unnoticed: Int, worst: Pair? }
+pub data Outlook {
+  muting: Muting,
+  confusable: Int,
+  close: Int,
+  unnoticed: Int,
+  worst: Pair?,
+  first_unnoticed: Signal?,
+}
 
 pub fn outlook(signals: [Signal], muting: Muting, gap: Gap) -> Outlook {
   claim never panics
@@ -283,12 +302,18 @@ pub fn outlook(signals: [Signal], muting: Muting, gap: Gap) -> Outlook {
   claim result.confusable == confusable_count(signals, muting, gap)
   claim result.close == close_count(signals, muting, gap)
   claim result.unnoticed == signals.count(signal => gives_nothing(signal, muting, gap))
+  claim (result.confusable + result.close + result.unnoticed == 0)
+    == is_all_well(signals, muting, gap)
   claim (result.worst is none) == (signals.size < 2)
   claim if result.worst is some(pair) {
     is_among(pair, signals)
       and is_true_to_signals(pair, muting, gap)
       and pair.verdict.is_confusable == (result.confusable > 0)
+      and (pair.verdict == :close) == (result.confusable == 0 and result.close > 0)
   }
+
+  claim (result.first_unnoticed is none) == (result.unnoticed == 0)
+  claim result.first_unnoticed == signals.first_where(signal => gives_nothing(signal, muting, gap))
 
   // The harm to rule out: two signals match, and nothing is counted.
   claim every later in 0..signals.size {
@@ -298,12 +323,20 @@ pub fn outlook(signals: [Signal], muting: Muting, gap: Gap) -> Outlook {
   }
 
   pairs = all_pairs(signals, muting, gap)
+  prove every later in 0..signals.size {
+    every earlier in 0..later {
+      is_clear(signals[earlier], signals[later], muting, gap)
+        or (any pair in pairs { pair.verdict != :clear })
+    }
+  }
+
   Outlook {
     muting,
     confusable: pairs.count(pair => pair.verdict.is_confusable),
     close: pairs.count(pair => pair.verdict == :close),
     unnoticed: signals.count(signal => goes_unnoticed(signal, muting, gap)),
     worst: pairs.first(),
+    first_unnoticed: signals.first_where(signal => goes_unnoticed(signal, muting, gap)),
   }
 }
 
@@ -317,22 +350,28 @@ pub fn outlooks(signals: [Signal], gap: Gap) -> List<Outlook> {
   conditions.map(muting => outlook(signals, muting, gap))
 }
 
-// A pair that's confusable with the present muting comes first, and then one with any other.
+// The outlook that heads the page. A confusable pair comes first, then an unnoticed signal, and
+// then a close call. For each of those, the present muting comes before the others.
 pub fn most_pressing(present: Outlook, others: [Outlook]) -> Outlook? {
   claim if present.confusable > 0 { result == present }
-  claim match result {
-    some(chosen) => chosen.confusable > 0 and (chosen == present or others.has(chosen))
-    none => every other in others { other.confusable <= 0 }
+  claim if result is some(chosen) {
+    (chosen == present or others.has(chosen))
+      and (chosen.confusable > 0 or chosen.unnoticed > 0 or chosen.close > 0)
   }
 
-  if present.confusable > 0 { return present }
-  others.first_where(other => other.confusable > 0)
+  claim hides_nothing(result, present) and (every other in others { hides_nothing(result, other) })
+
+  all = [present] + others
+  if all.first_where(it => it.confusable > 0) is some(found) { return found }
+  if all.first_where(it => it.unnoticed > 0) is some(found) { return found }
+  all.first_where(it => it.close > 0)
 }
 
-// Whether a worker would notice every signal, and could clearly tell it from each of the others.
-pub spec fn is_all_well(signals: [Signal], muting: Muting, gap: Gap) -> Bool {
-  every later, signal in signals {
-    not gives_nothing(signal, muting, gap)
-      and (every earlier in 0..later { is_clear(signals[earlier], signal, muting, gap) })
+// Whether what's chosen is at least as bad as anything in `other`.
+spec fn hides_nothing(chosen: Outlook?, other: Outlook) -> Bool {
+  match chosen {
+    some(it) =>
+      it.confusable > 0 or (other.confusable <= 0 and (it.unnoticed > 0 or other.unnoticed <= 0))
+    none => other.confusable <= 0 and other.unnoticed <= 0 and other.close <= 0
   }
 }

@@ -68,24 +68,38 @@ pub fn in_brief(outlook: Outlook) -> Text {
   if outlook.close > 0 { outlook.close.with_noun("close call", "close calls") } else { "Clear" }
 }
 
-// The sentence that heads the page, if an outlook has a confusable pair.
+// The worst thing in an outlook, as the sentence that heads the page.
 pub fn warning(outlook: Outlook) -> Text? {
-  claim (result is none) == (outlook.confusable == 0 or outlook.worst is none)
-  claim if result is some(sentence) and outlook.worst is some(pair) {
+  spec has_bad_pair = outlook.worst is not none and (outlook.confusable != 0 or outlook.close != 0)
+  claim (result is not none) == (has_bad_pair or outlook.first_unnoticed is not none)
+  claim if result is some(sentence) and outlook.confusable != 0 and outlook.worst is some(pair) {
     sentence.contains("“{pair.first.name}” and “{pair.second.name}” could be confused.")
   }
 
-  worst = try outlook.worst
-  if outlook.confusable == 0 { return none }
   condition = if Track.all.all(track => outlook.muting.mutes(track)) {
     "With every track muted"
   } else {
     "By {senses_left(outlook.muting).lower_ascii()}"
   }
 
-  others = outlook.confusable - 1
-  more = if others > 0 { " So could {others.with_noun("other pair", "other pairs")}." } else { "" }
-  "{condition}, “{worst.first.name}” and “{worst.second.name}” could be confused.{more}"
+  if outlook.confusable != 0 and outlook.worst is some(worst) {
+    others = outlook.confusable - 1
+    more = if others > 0 {
+      " So could {others.with_noun("other pair", "other pairs")}."
+    } else {
+      ""
+    }
+
+    return "{condition}, “{worst.first.name}” and “{worst.second.name}” could be confused.{more}"
+  }
+
+  if outlook.first_unnoticed is some(missed) {
+    return "{condition}, “{missed.name}” could go unnoticed."
+  }
+
+  if outlook.close == 0 { return none }
+  closest = try outlook.worst
+  "{condition}, “{closest.first.name}” and “{closest.second.name}” are a close call."
 }
 
 // The harm to rule out: two signals match until the next scan for a worker with some `muting`, and
@@ -104,22 +118,42 @@ pub proof fn a_match_heads_the_page(
 
   spec tiles = report.outlooks(signals, gap)
   claim report.most_pressing(report.outlook(signals, present, gap), tiles) is some(pressing)
+    and pressing.confusable > 0
     and warning(pressing) is not none
   claim every tile in tiles {
     if tile.muting == muting {
       tile.confusable > 0 and in_brief(tile) == "{tile.confusable} confusable"
     }
   }
+
+  prove report.outlook(signals, muting, gap).confusable > 0
+  prove muting == present or (any tile in tiles { tile.muting == muting and tile.confusable > 0 })
 }
 
 // The headline has no warning, and so is green, just when all is well for every worker.
 pub proof fn is_green_just_when_all_is_well(signals: [Signal], present: Muting, gap: Gap) {
-  spec pressing =
-    report.most_pressing(report.outlook(signals, present, gap), report.outlooks(signals, gap))
+  spec tiles = report.outlooks(signals, gap)
+  spec pressing = report.most_pressing(report.outlook(signals, present, gap), tiles)
   claim if pressing is some(chosen) { warning(chosen) is not none }
   claim (pressing is none) == (every muting: Muting {
     if muting == present or not (muting.light and muting.tone and muting.vibration) {
       report.is_all_well(signals, muting, gap)
     }
   })
+
+  prove every tile in tiles {
+    not (tile.muting.light and tile.muting.tone and tile.muting.vibration)
+  }
+
+  prove every tile in tiles {
+    (tile.confusable <= 0 and tile.close <= 0 and tile.unnoticed <= 0)
+      == report.is_all_well(signals, tile.muting, gap)
+  }
+
+  prove every muting: Muting {
+    (muting.light and muting.tone and muting.vibration)
+      or (any tile in tiles { tile.muting == muting })
+  }
+
+  prove if pressing is some(chosen) { not report.is_all_well(signals, chosen.muting, gap) }
 }

@@ -28,6 +28,12 @@ pub view Help(on.close) {
         <dd>{meaning(verdict)}</dd>
       }
     </dl>
+    <h3>"The headline"</h3>
+    <p>
+      "It covers every tile, and what's muted now. It's red for a confusable pair. Otherwise it's "
+      "amber for a close call, or for a signal that could go unnoticed, since it gives nothing on an "
+      "unmuted track before the next scan. It's green only if there are none of these."
+    </p>
     <h3>"Keys"</h3>
     <p>
       "On a pulse, ← and → move it, or stretch it with Shift. "

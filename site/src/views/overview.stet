@@ -5,20 +5,28 @@ import ../state/document
 import ../state/findings
 import ../state/worker
 
-fn show_worst_pair() {
+// The report begins with its notes on unnoticed signals, and then has the pair that's compared.
+fn show_why() {
   outlook = findings.most_pressing else return
   worker.mute(outlook.muting)
-  if outlook.worst is some(pair) { findings.compare(pair.ids()) }
+  names_a_pair = outlook.confusable > 0 or outlook.unnoticed == 0
+  if names_a_pair and outlook.worst is some(pair) { findings.compare(pair.ids()) }
   Window.scroll_to("report")
 }
 
 pub view Overview() {
+  live is_alarming = findings.most_pressing is some(outlook) and outlook.confusable > 0
+
   <section id="overview" class="overview" aria-label="Overview">
-    <div class="headline" class.is-alarming={findings.most_pressing is not none}>
+    <div
+      class="headline"
+      class.is-doubtful={findings.most_pressing is not none and not @is_alarming}
+      class.is-alarming={@is_alarming}
+    >
       if findings.most_pressing is some(outlook) and wording.warning(outlook) is some(sentence) {
-        <Icon name={icons.triangle_alert}/>
+        <Icon name={if @is_alarming { icons.triangle_alert } else { icons.circle_alert }}/>
         <p role="status">{sentence}</p>
-        <button class="small" on.click={show_worst_pair()}>"See why"</button>
+        <button class="small" on.click={show_why()}>"See why"</button>
       } else {
         <Icon name={icons.circle_check}/>
         <p role="status">

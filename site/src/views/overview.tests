@@ -1,5 +1,5 @@
 import test_tabs { BrowserTab, css, open_tab }
-import ../rules/helpers { good_and_wrong }
+import ../rules/helpers { good_and_wrong, profile_of, signal_of }
 import ./steps { go_by_feel, headline_color, open_with, set_gap }
 
 with test_tabs
@@ -75,4 +75,31 @@ test "the headline goes from red through amber to green as a buzz gets longer" {
     expect headline(tab) == sentence and headline_color(tab) == color
     expect tab.is_visible("See why") == (color != "green")
   }
+}
+
+test "an unnoticed signal on the last tile comes before a close call under the present muting" {
+  tab = open_with(profile_of([
+    ("A", signal_of([(:green, 0, 100), (:high, 0, 100), (:strong, 0, 10)])),
+    ("B", signal_of([(:green, 0, 110), (:high, 0, 110)])),
+  ]))
+  expect tab.texts(css(".condition[aria-pressed=true] strong")) == ["1 close call"]
+  expect headline(tab) == "By feel alone, “B” could go unnoticed."
+}
+
+test "the close call that's named doesn't depend on how the table has been sorted" {
+  tab = open_tab("/")
+  set_gap(tab, 230)
+  for button in ["Distinct after", "Order complete / Low battery", "See why"] { tab.click(button) }
+  expect headline(tab) == "By feel alone, “Good scan” and “Wrong item” are a close call."
+  expect tab.texts(css("#comparison h3, #comparison .badge"))
+    == ["Good scan / Wrong item", "Close call"]
+}
+
+test "a lone signal is green until every track is muted" {
+  tab = open_with(profile_of([("A", signal_of([(:green, 0, 9), (:high, 0, 9), (:soft, 0, 9)]))]))
+  go_by_feel(tab)
+  expect headline_color(tab) == "green"
+  tab.click("Gloves")
+  expect headline(tab) == "With every track muted, “A” could go unnoticed."
+  expect headline_color(tab) == "amber"
 }
