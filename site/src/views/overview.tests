@@ -1,6 +1,6 @@
 import test_tabs { BrowserTab, css, open_tab }
 import ../rules/helpers { good_and_wrong, profile_of, signal_of }
-import ./steps { go_by_feel, headline_color, open_with, set_gap }
+import ./steps { enter, go_by_feel, headline_color, open_with, set_gap }
 
 with test_tabs
 
@@ -102,4 +102,34 @@ test "a lone signal is green until every track is muted" {
   tab.click("Gloves")
   expect headline(tab) == "With every track muted, “A” could go unnoticed."
   expect headline_color(tab) == "amber"
+}
+
+fn droppable(tab: BrowserTab) -> List<Text> { tab.texts(css("#overview .droppable li")) }
+
+test "a warning that silence can hold off is listed, though the burst is empty" {
+  tab = open_with(good_and_wrong(150))
+  tab.type("Priority", "Critical")
+  enter(tab, "Length", "201")
+  expect droppable(tab) == ["Wrong item, held off by Good scan"]
+  expect headline_color(tab) == "green"
+  expect tab.texts(css(".condition strong")) == List<Text>.filled(7, "Clear")
+  enter(tab, "Length", "200")
+  expect tab.count(css(".droppable")) == 0
+}
+
+test "fewer of the sample's signals can be dropped as the scans slow down" {
+  tab = open_tab("/")
+  expect droppable(tab) == [
+    "Good scan, held off by Wrong item",
+    "Already scanned, held off by Wrong item",
+    "Order complete, held off by Wrong item",
+    "Low battery, held off by Order complete",
+  ]
+  for gap in [400, 500] {
+    set_gap(tab, gap)
+    expect droppable(tab)
+      == if gap == 400 { ["Low battery, held off by Order complete"] } else { [] }
+    expect headline(tab) == "Every pair differs within {gap} ms, by any one sense."
+    expect tab.texts(css(".condition strong")) == List<Text>.filled(7, "Clear")
+  }
 }
