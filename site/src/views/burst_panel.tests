@@ -1,5 +1,6 @@
 import test_tabs { BrowserTab, css, open_tab, role, wait }
 import ../rules/helpers { Sketches, SmallMs, sketched_profile }
+import ../rules/muting { Muting }
 import ../rules/signal { Priority, Signal }
 import ./steps { choose, drawn_times, open_with, set_gap }
 
@@ -50,6 +51,24 @@ test "any burst fares as the model says" (sketches: Sketches, picks: Picks, tens
   tab = open_with(saved)
   expect tab.texts(css(".scan strong")) == scanned.map(called => "{called.name}")
   expect fates(tab) == plain_fates(scanned, saved.gap)
+}
+
+test "the overview lists just the signals that the model can drop" (
+  sketches: Sketches,
+  picks: Picks,
+  tens: SmallMs,
+  muted: Muting,
+) {
+  set_time_limit(120s)
+  var saved = sketched_profile(sketches, 50 + tens * 10)
+  for pick in picks { saved.add_scan(saved.signals[pick % saved.signals.size].id) }
+  longest_first = saved.signals.sorted_by(it => -it.length)
+  listed = saved.signals.filter_map(next => {
+    holder = try longest_first.first_where(it => plain_fates([it, next], saved.gap)[1] == "Dropped")
+    some("{next.name}, held off by {holder.name}")
+  })
+
+  expect open_with(saved, muted: muted).texts(css("#overview .droppable li")) == listed
 }
 
 test "the lanes have only what gets played" {
