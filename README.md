@@ -9,12 +9,6 @@ Stet's pages are experimental, and this one has been tried only in Chromium.
 
 ## Questions for the owner
 
-The first three let the page reassure someone wrongly, so they need answers before a release.
-
-2. **Should a dropped signal be reported?** If a good scan outranks a wrong item and outlasts the time
-   between scans, even with silence, the warning after it never plays. The burst marks such a scan
-   "Dropped", but the headline is green and every tile says "Clear". They could list each signal that
-   can be dropped.
 4. **Should Open and "Restore the sample" ask first?** They replace the profile at once. Undo brings it
    back, but not after a reload or an edit in another tab.
 5. **Should a pulse have a least length?** One of 1 ms is allowed, and counts as a difference, though
@@ -54,6 +48,10 @@ another's change shows that change, and says that yours wasn't made.
   the tiles in order, and names the first such signal in the list, or pair in the table's own order.
   **See why** sets that muting, and goes to that note or pair.
 - Silence at the end of a signal counts toward its length, and holds off lower priorities.
+- A signal can be dropped if another of a higher priority is longer than the time between scans. The
+  overview lists every such signal in the list's order, whatever is in the burst or muted. With each
+  it names the longest signal that can hold it off, the first in the list on a tie. A long list
+  scrolls. This changes no tile, nor the headline.
 - A profile has up to 12 signals and 16 scans, and a signal has up to 30 pulses in 3 seconds.
 - The exports are in no maker's format. Each step of a track has `state` (on or off), `cue`,
   `start_ms` and `duration_ms`. Pulses that touch are two "on" steps in a row. In the CSV, a name
@@ -67,7 +65,7 @@ The proofs are about the functions in site/src/rules. They stop where the page c
 and draws their answers. Working out the pairs, the tiles' counts and a track's steps is proved to
 finish without a panic. The rest is proved for calls that return.
 
-**A lower-priority signal never cuts off a higher one** (burst.stet, profile.stet).
+**A lower-priority signal never cuts off a higher one** (burst.stet, drops.stet, profile.stet).
 
 - Each scan calls for its own signal, and the priorities go Low, Normal, High, Critical.
 - In any burst, signals play one at a time. One stops early only where another of the same or a
@@ -75,6 +73,8 @@ finish without a panic. The rest is proved for calls that return.
   outranks all the rest plays in full.
 - The signal that's found for the handset is the right one at every millisecond, including the one
   at which it cuts in.
+- A signal is listed as droppable exactly when some burst at this pace would drop it. They're in the
+  list's order, and each is named with the longest signal that holds it off, the first on a tie.
 
 **Two signals that match on every unmuted track until they're interrupted are always reported**
 (compare.stet, report.stet, wording.stet).
@@ -118,9 +118,9 @@ page runs, and refused if it fails.
 These are only tested:
 
 - What the page passes to the rules, and what it draws. The table of pairs and its tally, the tiles,
-  the headline, the marks on the tabs, the notes on unnoticed signals and the fate of each scan are
-  compared with plain models, on generated profiles of up to six signals. The handset, the timelines,
-  the downloads, the controls, Undo and saving have examples.
+  the headline, the droppable signals, the marks on the tabs, the notes on unnoticed signals and the
+  fate of each scan are compared with plain models, on generated profiles of up to six signals. The
+  handset, the timelines, the downloads, the controls, Undo and saving have examples.
 - Which notes go to the speaker. On generated bursts, they're compared with the signal that's playing.
   The patterns that go to a phone's motor have examples.
 - That the keyboard reaches each pulse's fields, and that a touch loses no entry or drag.

@@ -43,6 +43,21 @@ test "the largest profile has all of its pairs reported, and fits the screen" {
   expect not tab.overflows_horizontally(css("dialog, dialog .steps"))
 }
 
+test "eleven droppable signals take little room on a phone, and the last can be reached" {
+  set_time_limit(120s)
+  tab = open_with(largest_profile())
+  tab.resize(375, 700)
+  tab.type("Priority", "Critical")
+  expect tab.count(css(".droppable li")) == 11
+  expect not tab.overflows_horizontally(css("html"))
+  expect not tab.overflows_horizontally(css(".droppable ul"))
+  tab.scroll_by(css(".droppable ul"), 0.0, 1000.0)
+  (list, last) =
+    (tab.bounding_box(css(".droppable")), tab.bounding_box(css(".droppable li:last-child")))
+  expect list.height < 160.0
+  expect list.y < last.y and last.y + last.height < list.y + list.height + 1.0
+}
+
 test "no pair is stranded on another page when the table shrinks, and its footer goes" {
   tab = open_with(largest_profile())
   for button in ["Next page", "Next page", "Restore the sample"] { tab.click(button) }

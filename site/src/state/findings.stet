@@ -1,4 +1,5 @@
 // The report on the open profile, which follows every edit.
+import ../rules/drops
 import ../rules/report
 import ./document
 import ./worker
@@ -8,6 +9,8 @@ pub live pairs = report.all_pairs(document.current.signals, worker.muted, docume
 pub live unnoticed = document.current.signals.filter(signal => {
   report.goes_unnoticed(signal, worker.muted, document.current.gap)
 })
+
+pub live droppable = drops.droppable(document.current.signals, document.current.gap)
 
 var compared_ids: (Int, Int)? = none
 

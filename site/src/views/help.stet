@@ -34,6 +34,12 @@ pub view Help(on.close) {
       "amber for a close call, or for a signal that could go unnoticed, since it gives nothing on an "
       "unmuted track before the next scan. It's green only if there are none of these."
     </p>
+    <h3>"Dropped signals"</h3>
+    <p>
+      "A signal can be dropped if one of a higher priority is longer than the time between scans, "
+      "silence included. Each is listed under the tiles, with the longest signal that can hold it "
+      "off. Priorities exist to drop things, so this changes no tile, nor the headline."
+    </p>
     <h3>"Keys"</h3>
     <p>
       "On a pulse, ← and → move it, or stretch it with Shift. "

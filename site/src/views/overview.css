@@ -36,3 +36,25 @@
 .condition strong { color: var(--mood) }
 .condition:hover { border-color: var(--muted-foreground) }
 .condition[aria-pressed="true"] { border-color: var(--foreground); box-shadow: 0 0 0 1px var(--foreground) }
+
+.droppable { display: flex; flex-wrap: wrap; align-items: baseline; gap: 4px 12px; font-size: 13px }
+
+.droppable ul {
+  flex: 1 1 20rem;
+  display: flex;
+  flex-wrap: wrap;
+  gap: 4px;
+  max-height: 10em;
+  margin: 0;
+  padding: 0;
+  overflow-y: auto;
+  list-style: none;
+}
+
+.droppable li {
+  padding: 2px 8px;
+  border: 1px solid var(--border);
+  border-radius: 6px;
+  background: var(--card);
+  overflow-wrap: anywhere;
+}

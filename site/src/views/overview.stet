@@ -48,5 +48,20 @@ pub view Overview() {
         </button>
       }
     </div>
+    if not findings.droppable.is_empty() { <DroppableList/> }
   </section>
+}
+
+view DroppableList() {
+  <div class="droppable">
+    <strong id="droppable-count">
+      "{findings.droppable.size.with_noun("signal", "signals")} can be dropped"
+    </strong>
+    // A long list scrolls, so the keyboard has to reach it.
+    <ul aria-labelledby="droppable-count" tabindex="0">
+      for it in findings.droppable key it.signal.id {
+        <li>{it.signal.name}<span class="muted">", held off by {it.holder.name}"</span></li>
+      }
+    </ul>
+  </div>
 }
