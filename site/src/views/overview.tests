@@ -1,4 +1,4 @@
-import test_tabs { BrowserTab, css, open_tab }
+import test_tabs { BrowserTab, css, open_tab, wait }
 import ../rules/helpers { good_and_wrong, profile_of, signal_of }
 import ./steps { enter, go_by_feel, headline_color, open_with, set_gap }
 
@@ -132,4 +132,17 @@ test "fewer of the sample's signals can be dropped as the scans slow down" {
     expect headline(tab) == "Every pair differs within {gap} ms, by any one sense."
     expect tab.texts(css(".condition strong")) == List<Text>.filled(7, "Clear")
   }
+}
+
+test "a click isn't lost when the entry that it ends makes the list appear above it" {
+  tab = open_with(good_and_wrong(150))
+  tab.type("Priority", "Critical")
+  tab.type("Length", "201")
+  tab.point_at("Duplicate signal", 10.0, 10.0)
+  tab.pointer_down()
+  wait(150ms)
+  tab.pointer_up()
+  expect tab.value("Name") == "Good scan 2"
+  wait(1s)
+  expect droppable(tab) == ["Wrong item, held off by Good scan"]
 }
