@@ -146,3 +146,20 @@ test "a click isn't lost when the entry that it ends makes the list appear above
   wait(1s)
   expect droppable(tab) == ["Wrong item, held off by Good scan"]
 }
+
+test "the editor holds still during a press, whatever that does to the overview" {
+  set_time_limit(120s)
+  tab = open_with(good_and_wrong(150))
+  tab.resize(each(375, 1280), 2000)
+  tab.type("Priority", "Critical")
+  (from, to) = each((150, 201), (201, 150))
+  enter(tab, "Length", "{from}")
+  tab.type("Length", "{to}")
+  top = tab.bounding_box(css("#editor")).y
+  tab.point_at(css(each("#editor h2", "#lane-tone")), 5.0, 5.0)
+  tab.pointer_down()
+  expect droppable(tab).is_empty() == (to == 150)
+  expect tab.bounding_box(css("#editor")).y == top
+  tab.pointer_up()
+  expect (tab.bounding_box(css("#editor")).y - top) * F64(to - from) > 0.0
+}
