@@ -1,5 +1,6 @@
 // The verdict at a glance, for each mix of senses that a worker may be left with.
 import icons { Icon }
+import ../rules/drops { Droppable }
 import ../rules/wording
 import ../state/document
 import ../state/findings
@@ -14,8 +15,24 @@ fn show_why() {
   Window.scroll_to("report")
 }
 
+// A select doesn't count, since its menu can swallow the release.
+fn is_panel_pressed() -> Bool {
+  not Window.find("main:active:not(:has(select:active))", "id").is_empty()
+}
+
 pub view Overview() {
   live is_alarming = findings.most_pressing is some(outlook) and outlook.confusable > 0
+
+  var droppable = findings.droppable
+
+  // A press can end an entry or start a drag, and so change the list. That waits for the release,
+  // or the controls below would move from under the pointer, and the click would be lost.
+  task follow_droppable {
+    restart on findings.droppable
+
+    while is_panel_pressed() { _ = await Window.next_frame() }
+    @droppable = findings.droppable
+  }
 
   <section id="overview" class="overview" aria-label="Overview">
     <div
@@ -48,18 +65,18 @@ pub view Overview() {
         </button>
       }
     </div>
-    if not findings.droppable.is_empty() { <DroppableList/> }
+    if not @droppable.is_empty() { <DroppableList listed={@droppable}/> }
   </section>
 }
 
-view DroppableList() {
+view DroppableList(listed: List<Droppable>) {
   <div class="droppable">
     <strong id="droppable-count">
-      "{findings.droppable.size.with_noun("signal", "signals")} can be dropped"
+      "{listed.size.with_noun("signal", "signals")} can be dropped"
     </strong>
     // A long list scrolls, so the keyboard has to reach it.
     <ul aria-labelledby="droppable-count" tabindex="0">
-      for it in findings.droppable key it.signal.id {
+      for it in listed key it.signal.id {
         <li>{it.signal.name}<span class="muted">", held off by {it.holder.name}"</span></li>
       }
     </ul>

@@ -1,4 +1,4 @@
-import test_tabs { BrowserTab, css, open_tab, wait }
+import test_tabs { BrowserTab, becomes_true, css, open_tab, wait }
 import ../rules/helpers { good_and_wrong, profile_of, signal_of }
 import ./steps { enter, go_by_feel, headline_color, open_with, set_gap }
 
@@ -143,11 +143,11 @@ test "a click isn't lost when the entry that it ends makes the list appear above
   wait(150ms)
   tab.pointer_up()
   expect tab.value("Name") == "Good scan 2"
-  wait(1s)
+  wait(50ms)
   expect droppable(tab) == ["Wrong item, held off by Good scan"]
 }
 
-test "the editor holds still during a press, whatever that does to the overview" {
+test "the editor holds still during a press, whether the list comes or goes" {
   set_time_limit(120s)
   tab = open_with(good_and_wrong(150))
   tab.resize(each(375, 1280), 2000)
@@ -158,8 +158,19 @@ test "the editor holds still during a press, whatever that does to the overview"
   top = tab.bounding_box(css("#editor")).y
   tab.point_at(css(each("#editor h2", "#lane-tone")), 5.0, 5.0)
   tab.pointer_down()
-  expect droppable(tab).is_empty() == (to == 150)
+  wait(150ms)
   expect tab.bounding_box(css("#editor")).y == top
   tab.pointer_up()
+  wait(50ms)
+  expect droppable(tab).is_empty() == (to == 150)
   expect (tab.bounding_box(css("#editor")).y - top) * F64(to - from) > 0.0
+}
+
+test "a tap isn't lost when the entry that it ends makes the list appear above it" {
+  tab = open_with(good_and_wrong(150))
+  tab.type("Priority", "Critical")
+  tab.type("Length", "201")
+  tab.tap("Duplicate signal")
+  expect tab.value("Name") == "Good scan 2" and tab.value("Length") == "201"
+  expect becomes_true(10s, () => droppable(tab) == ["Wrong item, held off by Good scan"])
 }
