@@ -1,7 +1,7 @@
 import json
 import test_tabs { BrowserTab, css, open_tab }
 import ../rules/helpers { good_and_wrong }
-import ../views/steps { enter, set_gap, signal_names }
+import ../views/steps { enter, open_with, set_gap, signal_names }
 
 with test_tabs
 
@@ -69,4 +69,48 @@ test "the page asks before it replaces four signals, unless it's with the same f
   expect not is_asking(tab) and tab.is_visible("Opened dock.json.")
   open_file(tab, json.encode(good_and_wrong(0)))
   expect is_asking(tab)
+}
+
+// The sample, then three that each differ from it in just one part, and one that's nothing like it.
+fn versions() -> List<Profile> {
+  var made = List.filled(4, sample_profile())
+  made[1].gap = 210
+  made[2].remove_scan(7)
+  made[3].remove_signal(5)
+  made + [good_and_wrong(0)]
+}
+
+fn is_kept(tab: BrowserTab, wanted: Profile) -> Bool {
+  area: test_tabs.TabStorageArea = if tab.stored(:unsent, "profile") is none {
+    :local
+  } else {
+    :unsent
+  }
+
+  tab.stored(area, "profile") == json.encode(wanted)
+}
+
+test "whatever replaces a profile, the page asks just when work would be lost" {
+  set_time_limit(120s)
+  from = each(0..5)
+  file = each(none, some(0), some(1), some(2), some(3), some(4))
+  to = file else 0
+  (present, replacement) = (versions()[from], versions()[to])
+  tab = open_with(present)
+  answers: List<Text> = if from == 0 or from == to { [""] } else { ["Cancel", "escape", "Replace"] }
+  for answer in answers {
+    expect is_kept(tab, present) and tab.is_disabled("Undo")
+    if file is none {
+      tab.click("Restore the sample")
+    } else {
+      open_file(tab, json.encode(replacement))
+    }
+
+    if answer == "escape" { tab.press(answer) } else if answer != "" { tab.click(answer) }
+    expect not is_asking(tab)
+  }
+
+  expect is_kept(tab, replacement)
+  if from != to { tab.click("Undo") }
+  expect is_kept(tab, present) and tab.is_disabled("Undo")
 }
