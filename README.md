@@ -9,8 +9,6 @@ Stet's pages are experimental, and this one has been tried only in Chromium.
 
 ## Questions for the owner
 
-4. **Should Open and "Restore the sample" ask first?** They replace the profile at once. Undo brings it
-   back, but not after a reload or an edit in another tab.
 5. **Should a pulse have a least length?** One of 1 ms is allowed, and counts as a difference, though
    the drawn handset may never show a pulse that's shorter than a frame.
 
@@ -29,6 +27,10 @@ The page opens on a sample in which a wrong item feels just like a good scan. **
 Your work is kept in the browser. **Save** and **Open** move it through a file, and `?` lists the keys.
 What you type counts once you press Enter or leave the field. A tab that finds that it has missed
 another's change shows that change, and says that yours wasn't made.
+
+Open and **Restore the sample** ask first, unless the present profile is the untouched sample or equals
+its replacement. Cancel or Escape changes nothing, and a bad file is refused without asking. If another
+tab changes the profile while the question is open, that change is kept, and the page says so.
 
 ## Where the brief is silent
 

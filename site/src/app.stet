@@ -1,3 +1,4 @@
+import widgets/dialog
 import widgets/toasts
 import widgets/tooltips
 import ./speaker { BrowserSpeaker, Speaker }
@@ -33,6 +34,7 @@ view Page() {
       <BurstPanel/>
       <ReportPanel/>
     </main>
+    <dialog.ConfirmDialog/>
     <toasts.ToastList/>
     <tooltips.Tooltips/>
   </div>

@@ -60,7 +60,7 @@ test "eleven droppable signals take little room on a phone, and the last can be 
 
 test "no pair is stranded on another page when the table shrinks, and its footer goes" {
   tab = open_with(largest_profile())
-  for button in ["Next page", "Next page", "Restore the sample"] { tab.click(button) }
+  for button in ["Next page", "Next page", "Restore the sample", "Replace"] { tab.click(button) }
   expect tab.count(css(".pair-name")) == 10
 }
 

@@ -33,15 +33,16 @@ fn forget_own_changes() {
   @draft = none
 }
 
-// A tab may not have heard of another's save yet. If so, this catches up, and says why nothing else
-// is done.
-fn was_behind() -> Bool {
-  seen = copy @saved
+// A tab may not have heard of another's save yet, so this catches up. If the profile is then no
+// longer `seen`, it says why nothing else is done.
+pub fn was_changed_since(take seen: Profile) -> Bool {
   @slot.read_again()
   if @saved == seen { return false }
   toasts.show("Another tab had changed the profile, so that wasn't done.", kind: :warning)
   true
 }
+
+pub fn was_behind() -> Bool { was_changed_since(copy @saved) }
 
 fn save(changed: Profile) {
   @draft = none

@@ -165,6 +165,7 @@ test "a profile that an earlier release stored is carried over" {
   tab.reload()
   expect tab.value("Name") == "Picked" and tab.value("Length") == "160"
   tab.click("Restore the sample")
+  tab.click("Replace")
   tab.reload()
   expect tab.value("Name") == "Good scan"
 }

@@ -32,6 +32,7 @@ test "restoring the sample can be undone" {
   tab = open_tab("/")
   enter(tab, "Name", "Picked")
   tab.click("Restore the sample")
+  tab.click("Replace")
   expect tab.value("Name") == "Good scan"
   tab.click("Undo")
   expect tab.value("Name") == "Picked"
@@ -113,4 +114,34 @@ test "whatever replaces a profile, the page asks just when work would be lost" {
   expect is_kept(tab, replacement)
   if from != to { tab.click("Undo") }
   expect is_kept(tab, present) and tab.is_disabled("Undo")
+}
+
+test "a bad file is refused without a question, though there's work to lose" {
+  tab = open_with(good_and_wrong(0))
+  open_file(tab, "Buy more labels")
+  expect tab.is_visible("That file isn't a profile that this page saved.")
+  expect not is_asking(tab) and is_kept(tab, good_and_wrong(0))
+}
+
+test "while the page asks, no shortcut works, and Enter cancels" {
+  tab = open_tab("/")
+  for button in ["Delete signal", "Restore the sample"] { tab.click(button) }
+  for key in ["ctrl+z", "enter"] { tab.press(key) }
+  expect not is_asking(tab) and signal_names(tab).size == 4
+}
+
+test "agreeing doesn't erase what another tab did while the question was open" {
+  tab = open_tab("/")
+  for button in ["Delete signal", "Restore the sample"] { tab.click(button) }
+  tab.store(:unsent, "profile", json.encode(good_and_wrong(0)), is_heard: each(true, false))
+  tab.click("Replace")
+  expect tab.is_visible("Another tab had changed the profile, so that wasn't done.")
+  expect is_kept(tab, good_and_wrong(0))
+}
+
+test "a tab that still shows the sample doesn't open a file over another's work" {
+  tab = open_tab("/")
+  tab.store(:unsent, "profile", json.encode(good_and_wrong(0)), is_heard: false)
+  open_file(tab, json.encode(good_and_wrong(150)))
+  expect is_kept(tab, good_and_wrong(0))
 }

@@ -40,6 +40,10 @@ pub view Help(on.close) {
       "silence included. Each is listed under the tiles, with the longest signal that can hold it "
       "off. Priorities exist to drop things, so this changes no tile, nor the headline."
     </p>
+    <h3>"Your work"</h3>
+    <p>
+      "It's kept in this browser. Open and “Restore the sample” ask first, if any would be lost."
+    </p>
     <h3>"Keys"</h3>
     <p>
       "On a pulse, ← and → move it, or stretch it with Shift. "
