@@ -39,6 +39,14 @@ test "a change of conditions drops the score and the open question" {
   expect status(tab) == "Can you tell them apart yourself?"
 }
 
+test "a score at a quarter speed doesn't pass for one at full speed" {
+  tab = open_tab("/")
+  for button in ["¼×", "Play one at random", "It was Good scan"] { tab.click(button) }
+  expect status(tab).ends_with("of 1.")
+  tab.click("1×")
+  expect status(tab) == "Can you tell them apart yourself?"
+}
+
 test "a confusable pair really does feel the same, whichever is played" {
   tab = open_tab("/")
   go_by_feel(tab)
