@@ -1,6 +1,6 @@
 import test_tabs { BrowserTab, css, open_tab, wait }
 import ../speaker { Speaker }
-import ./steps { QuietSpeaker, go_by_feel, handset_output }
+import ./steps { QuietSpeaker, go_by_feel, handset_output, set_gap }
 
 with test_tabs, Speaker = QuietSpeaker {}
 
@@ -45,6 +45,30 @@ test "a score at a quarter speed doesn't pass for one at full speed" {
   expect status(tab).ends_with("of 1.")
   tab.click("1×")
   expect status(tab) == "Can you tell them apart yourself?"
+}
+
+test "a score and a question last just as long as the conditions that they were made in" {
+  set_time_limit(120s)
+  tab = open_tab("/")
+  tab.click("Good scan / Wrong item")
+  has_question = each(false, true)
+
+  // The speeds go from each one to each other.
+  speeds: List<Text> = ["½×", "¼×", "1×", "¼×", "½×", "1×"]
+  var speed = "1×"
+  for change in speeds + ["Looking away", "Earplugs", "Gloves", "pace", "Good scan / Low battery"] {
+    for button in ["Play one at random", "It was Good scan"] { tab.click(button) }
+    expect status(tab).ends_with("of 1.")
+    if has_question { tab.click("Play one at random") }
+    before = status(tab)
+    tab.click(speed)
+    expect status(tab) == before
+
+    if change == "pace" { set_gap(tab, 300) } else { tab.click(change) }
+    if speeds.has(change) { speed = change }
+    expect status(tab) == "Can you tell them apart yourself?"
+    expect not tab.is_visible("It was Good scan")
+  }
 }
 
 test "a confusable pair really does feel the same, whichever is played" {
