@@ -54,6 +54,8 @@ tab changes the profile while the question is open, that change is kept, and the
   overview lists every such signal in the list's order, whatever is in the burst or muted. With each
   it names the longest signal that can hold it off, the first in the list on a tie. A long list
   scrolls. This changes no tile, nor the headline.
+- A change of the pair, the muting, the pace or the playback speed drops the blind test's score and any
+  open question. Turning Sound on or off doesn't.
 - A profile has up to 12 signals and 16 scans, and a signal has up to 30 pulses in 3 seconds.
 - The exports are in no maker's format. Each step of a track has `state` (on or off), `cue`,
   `start_ms` and `duration_ms`. Pulses that touch are two "on" steps in a row. In the CSV, a name

@@ -28,6 +28,9 @@ pub view Help(on.close) {
         <dd>{meaning(verdict)}</dd>
       }
     </dl>
+    <p>
+      "The blind test starts over if you change the pair, the muting, the pace or the playback speed."
+    </p>
     <h3>"The headline"</h3>
     <p>
       "It covers every tile, and what's muted now. It's red for a confusable pair. Otherwise it's "
