@@ -7,11 +7,6 @@ Stet's pages are experimental, and this one has been tried only in Chromium.
     stet run --watch    # serves the page, and prints its address
     stet release        # writes the site to site/dist
 
-## Questions for the owner
-
-5. **Should a pulse have a least length?** One of 1 ms is allowed, and counts as a difference, though
-   the drawn handset may never show a pulse that's shorter than a frame.
-
 ## Using it
 
 The page opens on a sample in which a wrong item feels just like a good scan. **See why** shows that.
@@ -21,7 +16,8 @@ The page opens on a sample in which a wrong item feels just like a good scan. **
 2. **Burst.** Line up some scans, set their pace, and play them on the handset. Earplugs, gloves and
    looking away each mute a track.
 3. **Pairs.** See how soon each pair can be told apart, compare two side by side, and try them
-   yourself in a blind test. The top of the page has the verdict for every mix of senses.
+   yourself in a blind test. The top of the page has the verdict for every mix of senses, and lists
+   the signals that can be dropped.
 4. **Export** the pulse tables as CSV or JSON.
 
 Your work is kept in the browser. **Save** and **Open** move it through a file, and `?` lists the keys.
@@ -38,8 +34,8 @@ tab changes the profile while the question is open, that change is kept, and the
   of a lower priority is dropped, and not queued, since a late beep would seem to answer another scan.
 - So any signal can be cut off by the very next scan, and every pair is judged on the time between
   two scans, whether or not it's in the burst. Scans are evenly spaced, so set the fastest real pace.
-- Two pulses match only if they have the same color, pitch or strength. The page doesn't know that
-  red and green look alike to some people.
+- Two pulses match only if they have the same color, pitch or strength. So red against green counts
+  as a difference, though the two look alike to some people.
 - A pair is "Clear" if it has an unbroken stretch of at least 50 ms before the next scan, in every
   millisecond of which the two differ on some unmuted track. The track may change along the way. A
   pair that differs before the next scan without such a stretch is a "close call", and its explanation
@@ -57,6 +53,7 @@ tab changes the profile while the question is open, that change is kept, and the
 - A change of the pair, the muting, the pace or the playback speed drops the blind test's score and any
   open question. Turning Sound on or off doesn't.
 - A profile has up to 12 signals and 16 scans, and a signal has up to 30 pulses in 3 seconds.
+- A pulse may last just 1 ms, though the drawn handset may not show one that's shorter than a frame.
 - The exports are in no maker's format. Each step of a track has `state` (on or off), `cue`,
   `start_ms` and `duration_ms`. Pulses that touch are two "on" steps in a row. In the CSV, a name
   that a spreadsheet could run as a formula is marked with a `'`, which a reader has to take off.
@@ -130,7 +127,9 @@ These are only tested:
 - That the keyboard reaches each pulse's fields, and that a touch loses no entry or drag.
 - The figures that the claims share with the code: a profile's limits.
 - "First difference", the order of pairs that have the same verdict, which of two equally bad tiles
-  heads the page, what an amber headline names, the reason given for a refusal, and the rest of the wording.
+  heads the page, what an amber headline names, the reason given for a refusal, and the rest of the
+  wording.
+- That the page asks before it replaces a profile, and that the blind test starts over.
 - How the files spell their headings and values.
 - That a drag moves a pulse or draws one at all, and how far.
 
@@ -153,3 +152,5 @@ tooltips and shortcuts. It leaves out these:
 - combobox, since a menu is enough for 12 signals
 - code_view and diff_view, which are for text, where the exports are shown as tables and pairs are
   compared over time
+
+The droppable signals are a list that wraps, and not a data_table, whose rows would take too much room.
