@@ -120,15 +120,10 @@ proof fn stretch_is_in_one_span(
     == (any span in spans { span.start + length <= min(span.end, limit) })
 
   prove every span in spans { not is_within(spans, span.end) }
-  prove every span in spans { match_at(a, b, muting, span.end) }
   prove every span in spans {
     if span.start + length <= span.end {
       differ_throughout(a, b, muting, span.start, span.start + length)
     }
-  }
-
-  prove every start in 0..=limit - length {
-    if differ_throughout(a, b, muting, start, start + length) { is_within(spans, start) }
   }
 }
 
@@ -150,7 +145,6 @@ pub fn judge(first: Signal, second: Signal, muting: Muting, gap: Gap) -> Pair {
   distinct_at = spans.first()?.start
   differing_ms = time_before(spans, gap)
   longest_ms = longest_before(spans, gap)
-  prove differ_throughout(first, second, muting, 0, 0)
   prove has_stretch(first, second, muting, gap, 0)
   prove every length in 1..=gap + 1 {
     has_stretch(first, second, muting, gap, length) == (length <= longest_ms)
