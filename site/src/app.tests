@@ -74,6 +74,23 @@ test "on a phone, the handset comes into view while a signal plays" {
   expect tab.bounding_box(css(".handset")).y < 0.0
 }
 
+test "on a phone, Help opens at its top" {
+  tab = open_tab("/")
+  tab.resize(375, 700)
+  tab.click("Help")
+  expect tab.bounding_box(css("dialog h2")).y > 0.0
+}
+
+test "on a phone, a long file name fits the question" {
+  tab = open_tab("/")
+  tab.resize(375, 700)
+  tab.click("Delete signal")
+  name = "scanner_profile_for_the_north_loading_dock.json"
+  tab.add_file(name, "application/json", json.encode(largest_profile()))
+  tab.type(css("input[type=file]"), name)
+  expect tab.has_text(css("dialog"), name) and not tab.overflows_horizontally(css("dialog"))
+}
+
 test "every tooltip is on something that can have the focus" {
   tab = open_tab("/")
   tab.focus("high beep, 0 to 80 ms")
