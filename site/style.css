@@ -66,6 +66,9 @@
   .panel { padding: 14px 12px }
 }
 
+/* A question may have a long file name in it. */
+dialog h2 { overflow-wrap: anywhere }
+
 /* A row of fields, each with its label beside it. */
 .fields { display: flex; flex-wrap: wrap; align-items: center; gap: 8px 16px }
 .fields label { display: flex; align-items: center; gap: 8px; white-space: nowrap }

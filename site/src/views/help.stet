@@ -17,7 +17,8 @@ fn meaning(verdict: Verdict) -> Text {
 
 pub view Help(on.close) {
   <dialog.Dialog class="help" aria-label="Help" on.close={on.close()}>
-    <h2>"How pairs are judged"</h2>
+    // Otherwise Close would take the focus, and scroll the dialog to its end.
+    <h2 tabindex="-1" autofocus>"How pairs are judged"</h2>
     <p>
       "Any signal can be cut off by the next scan, since that may call for the same signal again. "
       "So every pair has to differ before then, whether or not it's in your burst."
