@@ -18,7 +18,8 @@ The page opens on a sample in which a wrong item feels just like a good scan. **
 3. **Pairs.** See how soon each pair can be told apart, compare two side by side, and try them
    yourself in a blind test. The top of the page has the verdict for every mix of senses, and lists
    the signals that can be dropped.
-4. **Export** the pulse tables as CSV or JSON.
+4. **Scan log.** Open a real shift's log, and see which scans would have misled a worker.
+5. **Export** the pulse tables as CSV or JSON.
 
 Your work is kept in the browser. **Save** and **Open** move it through a file, and `?` lists the keys.
 What you type counts once you press Enter or leave the field. A tab that finds that it has missed
@@ -27,6 +28,42 @@ another's change shows that change, and says that yours wasn't made.
 Open and **Restore the sample** ask first, unless the present profile is the untouched sample or equals
 its replacement. Cancel or Escape changes nothing, and a bad file is refused without asking. If another
 tab changes the profile while the question is open, that change is kept, and the page says so.
+
+## The scan log
+
+**The file** is CSV, with up to 50,000 scans. Its headings are `time`, `signal` and optionally `device`,
+in any order or case. Other columns and blank rows are ignored. A time is whole milliseconds since
+1970, or UTC like `2027-01-08T06:00:00.250Z`, where the T may be a space and the Z left out. A file with
+a missing heading, a bad time, an empty signal, or no or too many scans is refused. The page gives the
+reason and the first bad row, as a spreadsheet numbers it, and keeps the previous log.
+
+**A name** in the log means the signal of exactly that name, or else the first that reads alike. You
+assign each other name to a signal's name or to "No signal". An assignment lapses while no signal has
+that name. Unassigned and "No signal" scans play nothing and cut nothing.
+
+**Each device plays separately,** by the burst's rules, in order of time and then row. A played scan's
+*window* runs until the next signal starts on its device, without limit for the last. A scan with a
+signal gets the first result that fits, under the present muting:
+
+| Result | When | The other signal |
+|-|-|-|
+| Dropped | It was held off, or replaced in the same millisecond | The one that played in that millisecond |
+| Confusable | It matches another signal throughout its window | The first such in the list |
+| Unnoticed | It gives nothing on an unmuted track in its window | |
+| Close call | Against some other signal, its window has no unbroken 50 ms of difference | The first such in the list |
+| Clear | Otherwise | |
+
+The panel counts each result for each signal, and lists the scans that aren't Clear: highest priority
+first, then in that order, then by row. Choose one to draw and play its device's second before and
+after. **Download the list** has every page of it.
+
+**The overview's line** is red if, under the present muting or any tile's, a scan is Confusable, or a
+High or Critical one is Dropped. Otherwise it's amber if any is Unnoticed, a Close call or unassigned.
+Otherwise it's green. Its **See why** sets the first muting that gives that color, trying the present
+one and then the tiles, and goes to the panel. Unassigned names alone leave the muting as it is.
+
+The log and its assignments last until you close it, open another or reload. They're no part of the
+profile, Save or Undo, and change no headline, tile, pair, burst or export.
 
 ## Where the brief is silent
 
@@ -50,8 +87,8 @@ tab changes the profile while the question is open, that change is kept, and the
   overview lists every such signal in the list's order, whatever is in the burst or muted. With each
   it names the longest signal that can hold it off, the first in the list on a tie. A long list
   scrolls. This changes no tile, nor the headline.
-- A change of the pair, the muting, the pace or the playback speed drops the blind test's score and any
-  open question. Turning Sound on or off doesn't.
+- A change of the pair, the muting, the pace, the playback speed or Sound drops the blind test's score
+  and any open question.
 - A profile has up to 12 signals and 16 scans, and a signal has up to 30 pulses in 3 seconds.
 - A pulse may last just 1 ms, though the drawn handset may not show one that's shorter than a frame.
 - The exports are in no maker's format. Each step of a track has `state` (on or off), `cue`,
