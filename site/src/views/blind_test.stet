@@ -22,7 +22,7 @@ pub view BlindTest(pair: Pair) {
 
   // A score only means something for the conditions that it was made in.
   task start_over {
-    restart on pair, worker.muted, document.current.gap, player.speed
+    restart on pair, worker.muted, document.current.gap, player.speed, player.has_sound
 
     (@secret, @rounds) = (none, [])
   }

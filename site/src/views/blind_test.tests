@@ -56,7 +56,8 @@ test "a score and a question last just as long as the conditions that they were 
   // The speeds go from each one to each other.
   speeds: List<Text> = ["½×", "¼×", "1×", "¼×", "½×", "1×"]
   var speed = "1×"
-  for change in speeds + ["Looking away", "Earplugs", "Gloves", "pace", "Good scan / Low battery"] {
+  switches: List<Text> = ["Sound", "Sound", "Looking away", "Earplugs", "Gloves"]
+  for change in speeds + switches + ["pace", "Good scan / Low battery"] {
     for button in ["Play one at random", "It was Good scan"] { tab.click(button) }
     expect status(tab).ends_with("of 1.")
     if has_question { tab.click("Play one at random") }

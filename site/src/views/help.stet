@@ -30,7 +30,8 @@ pub view Help(on.close) {
       }
     </dl>
     <p>
-      "The blind test starts over if you change the pair, the muting, the pace or the playback speed."
+      "The blind test starts over if you change the pair, the muting, the pace or the playback speed, "
+      "or turn Sound on or off."
     </p>
     <h3>"The headline"</h3>
     <p>
