@@ -2,7 +2,7 @@
 import unicode
 
 // A name without its case, its extra spaces or any character that doesn't show.
-fn as_read(name: Str) -> Text {
+pub fn as_read(name: Str) -> Text {
   var shown = ""
   for letter in name.chars {
     if not unicode.is_default_ignorable(letter) { shown.push_char(letter) }
