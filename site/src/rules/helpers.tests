@@ -1,6 +1,9 @@
 import ./burst { Gap }
+import ./log_names { Assignment, meanings }
 import ./profile { Profile }
 import ./pulse { Cue, Pulse, Track }
+import ./replay { Replay, replay }
+import ./scan_log { read_log }
 import ./signal { Length, Priority, Signal }
 
 pub fn signal_of(
@@ -78,4 +81,17 @@ pub fn painted(source: Signal, track: Track, size: Int) -> List<Cue?> {
   }
 
   cells
+}
+
+// A log's file, with these times and names.
+pub fn log_text(scans: [(Int, Str)]) -> Text {
+  "time,signal\n" + scans.map(((time, name)) => "{time},{name}\n").join("")
+}
+
+// In these, "E17" is unassigned, and "Idle" is assigned to "No signal".
+pub fn replayed(text: Str, signals: [Signal]) -> Replay {
+  log = read_log(text) catch _ { panic("the test's log is refused") }
+  var assignments = Map<Text, Assignment>()
+  assignments["Idle"] = :no_signal
+  replay(log, meanings(log.names, signals, assignments), signals)
 }
