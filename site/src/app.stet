@@ -7,6 +7,7 @@ import ./state/document
 import ./views/bench { Bench }
 import ./views/burst_panel { BurstPanel }
 import ./views/editor { Editor }
+import ./views/log_panel { LogPanel }
 import ./views/overview { Overview }
 import ./views/report_panel { ReportPanel }
 import ./views/toolbar { Toolbar }
@@ -33,6 +34,7 @@ view Page() {
       <Editor/>
       <BurstPanel/>
       <ReportPanel/>
+      <LogPanel/>
     </main>
     <dialog.ConfirmDialog/>
     <toasts.ToastList/>

@@ -87,7 +87,7 @@ test "on a phone, a long file name fits the question" {
   tab.click("Delete signal")
   name = "scanner_profile_for_the_north_loading_dock.json"
   tab.add_file(name, "application/json", json.encode(largest_profile()))
-  tab.type(css("input[type=file]"), name)
+  tab.type(css(".toolbar input[type=file]"), name)
   expect tab.has_text(css("dialog"), name) and not tab.overflows_horizontally(css("dialog"))
 }
 

@@ -13,7 +13,7 @@ test "a saved profile opens in another browser, and that can be undone" {
   other = open_tab("/", browser: "colleague")
   other.add_file("dock.json", "application/json", tab.downloads()[0].body)
   for _ in 0..2 {
-    other.type(css("input[type=file]"), "dock.json")
+    other.type(css(".toolbar input[type=file]"), "dock.json")
     expect signal_names(other)[0] == "Picked" and other.value("Time between scans") == "330"
     other.click("Undo")
     expect signal_names(other)[0] == "Good scan"
@@ -23,7 +23,7 @@ test "a saved profile opens in another browser, and that can be undone" {
 test "any other file changes nothing" {
   tab = open_tab("/")
   tab.add_file("notes.json", "application/json", `{"signals":[],"scans":[],"gap":200}`)
-  tab.type(css("input[type=file]"), "notes.json")
+  tab.type(css(".toolbar input[type=file]"), "notes.json")
   expect tab.is_visible("That file isn't a profile that this page saved.")
     and tab.is_disabled("Undo")
 }
@@ -42,7 +42,7 @@ fn is_asking(tab: BrowserTab) -> Bool { tab.count(css("dialog")) > 0 }
 
 fn open_file(tab: BrowserTab, contents: [u8]) {
   tab.add_file("dock.json", "application/json", contents)
-  tab.type(css("input[type=file]"), "dock.json")
+  tab.type(css(".toolbar input[type=file]"), "dock.json")
 }
 
 test "an edit outlasts a press of Restore the sample and a reload" {

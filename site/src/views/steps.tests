@@ -1,8 +1,10 @@
 // Steps that many page tests take.
 import json
 import test_tabs { BrowserTab, css, open_blank_tab }
+import ../rules/helpers { log_text }
 import ../rules/muting { Muting }
 import ../rules/profile { Profile }
+import ../rules/sample { sample_profile }
 import ../rules/score { Note, Pattern }
 import ../speaker { Speaker }
 
@@ -73,4 +75,39 @@ fn whole_ms(time: F64) -> Int { time.round().to_int() else panic("a time is a nu
 pub fn go_by_feel(tab: BrowserTab) {
   tab.click("Looking away")
   tab.click("Earplugs")
+}
+
+pub fn open_log(tab: BrowserTab, contents: [u8]) {
+  tab.add_file("shift.csv", "text/csv", contents)
+  tab.type(css("#log input[type=file]"), "shift.csv")
+}
+
+// The sample with scans 400 ms apart, where its headline is green, and a log of these scans.
+pub fn open_shift(scans: [(Int, Str)]) -> BrowserTab {
+  var slower = sample_profile()
+  slower.gap = 400
+  tab = open_with(slower)
+  open_log(tab, log_text(scans))
+  tab
+}
+
+// Each row of a table, with a bar between its cells.
+pub fn table_rows(tab: BrowserTab, table: Str) -> List<Text> {
+  columns = tab.count(css("{table} thead th"))
+  if columns == 0 { return [] }
+  tab.texts(css("{table} tbody td")).chunks(columns).map(cells => cells.join("|"))
+}
+
+// The log's counts that aren't 0, as in "Good scan: 2 Dropped".
+pub fn log_counts(tab: BrowserTab) -> List<Text> {
+  headings = tab.texts(css("#log-counts thead th"))
+  var found = List<Text>()
+  for row in table_rows(tab, "#log-counts") {
+    cells = row.split('|').list()
+    for column in 1..cells.size {
+      if cells[column] != "0" { found.push("{cells[0]}: {cells[column]} {headings[column]}") }
+    }
+  }
+
+  found
 }

@@ -1,0 +1,51 @@
+// The scan log that's open, and how its scans fare. None of this is saved, or can be undone.
+import browser
+import ../rules/log_names { Assignment }
+import ../rules/log_report
+import ../rules/replay
+import ../rules/scan_log { ScanLog }
+import ../rules/scan_result
+import ./document
+import ./worker
+
+fn no_log() -> ScanLog { ScanLog { scans: [], names: [] } }
+
+pub var log = no_log()
+pub var file_name = ""
+
+// Why the last file that was tried wasn't opened.
+pub var refusal: Text? = none
+
+var assignments = Map<Text, Assignment>()
+
+pub live is_open = not @log.scans.is_empty()
+
+// This ignores a drag's draft, since a large log can't be replayed in the time of a frame.
+pub live signals = document.saved.signals
+
+pub live meanings = log_names.meanings(@log.names, @signals, @assignments)
+pub live replayed = replay.replay(@log, @meanings, @signals)
+live findings = scan_result.judge_log(@replayed, worker.muted)
+pub live counts = List.filled_by(@signals.size, place => log_report.counts_for(place, @findings))
+
+pub action open(file: File) {
+  queue if running
+
+  name = Files.name(file)
+  opened = await read_file(file) catch flaw {
+    @refusal = "{name} wasn't opened. {flaw.reason()}"
+    return
+  }
+
+  close()
+  (@log, @file_name) = (opened, name)
+}
+
+fn read_file(file: File) -> ScanLog {
+  scan_log.read_log(await Files.read_text(file) else fail scan_log.Flaw.not_text)
+}
+
+pub fn close() {
+  (@log, @file_name, @refusal) = (no_log(), "", none)
+  @assignments.clear()
+}

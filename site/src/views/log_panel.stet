@@ -1,0 +1,73 @@
+// A real shift's scans, and which of them would have misled a worker.
+import fields
+import icons { Icon }
+import uploads
+import extra/data_table
+import ../rules/scan_result { ScanResult }
+import ../rules/wording
+import ../state/shift
+import ../state/worker
+
+fn summary() -> Text {
+  if not shift.is_open {
+    return "See which of a real shift's scans would have misled a worker."
+  }
+
+  "{shift.file_name}: {shift.log.scans.size.with_noun("scan", "scans")}"
+}
+
+pub view LogPanel() {
+  <section id="log" class="card panel" aria-label="Scan log" tabindex="-1">
+    <header>
+      <h2>"Scan log"</h2><p>{summary()}</p>
+      <uploads.FileButton
+        class="small"
+        accept=".csv,text/csv"
+        multiple={false}
+        on.files={for file in value { shift.open(file) }}
+      >
+        <Icon name={icons.folder_open}/>
+        "Open a log"
+      </uploads.FileButton>
+      if shift.is_open {
+        <button class="small" on.click={shift.close()}>"Close the log"</button>
+      }
+    </header>
+    if shift.refusal is some(reason) { <p class="alert danger" role="alert">{reason}</p> }
+    if shift.is_open {
+      <h3>"Results: {wording.senses_left(worker.muted).lower_ascii()}"</h3>
+      <Counts/>
+    } else {
+      <p class="muted">
+        "A log is a CSV file with the headings time, signal and, if you like, device. "
+        "Help has the details."
+      </p>
+    }
+  </section>
+}
+
+pub data CountRow { signal: Text, counts: List<Size> }
+
+pub CountRow is fields.Fields
+
+view Counts() {
+  live rows = List.filled_by(shift.signals.size, place => CountRow {
+    signal: shift.signals[place].name,
+    counts: shift.counts[place],
+  })
+
+  live columns = [data_table.column("signal", "Signal", sortable: false)]
+    + ScanResult.all.map(it => data_table.column(it.name, it.label, numeric: true, has_data: false))
+  live table = data_table.table(@rows, row => row.signal, @columns)
+
+  <data_table.Table table={@table} id="log-counts" class="counts" label="Results for each signal">
+    view cell(row, field) {
+      if ScanResult.from_name(field) is some(result) {
+        count = row.counts[Int(result)]
+        <span class.muted={count == 0}>{count.with_commas()}</span>
+      } else {
+        {row.signal}
+      }
+    }
+  </data_table.Table>
+}

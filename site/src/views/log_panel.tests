@@ -1,0 +1,79 @@
+import test_tabs { css, open_tab }
+import ../rules/helpers { log_text }
+import ./steps { go_by_feel, log_counts, open_log, open_shift }
+
+with test_tabs
+
+const quick_repeat: List<(Int, Str)> = [
+  (0, "Good scan"), (1000, "Wrong item"), (1220, "Wrong item"),
+]
+
+test "each signal's results are counted, under the present muting" {
+  tab = open_shift(quick_repeat)
+  expect tab.texts(css("#log > header p, #log > h3"))[..2]
+    == ["shift.csv: 3 scans", "Results: all senses"]
+  expect log_counts(tab) == ["Good scan: 1 Clear", "Wrong item: 2 Clear"]
+  go_by_feel(tab)
+  expect log_counts(tab)
+    == ["Good scan: 1 Clear", "Wrong item: 1 Confusable", "Wrong item: 1 Clear"]
+}
+
+test "a scan is held off only by its own device" {
+  tab = open_tab("/")
+  rows = [
+    ("Signal,Aisle", "Device", "Time"),
+    (`good  SCAN,"4, north"`, "B", "2027-01-09 00:00:00.950"),
+    ("Good scan,4", "B", "2027-01-09T00:00:00.050Z"),
+    ("Wrong item,7", "A", "2027-01-08T23:59:59.950Z"),
+  ]
+  open_log(tab, rows.map(row => "{row.0},{row.1},{row.2}").join("\r\n"))
+  expect log_counts(tab) == ["Good scan: 2 Clear", "Wrong item: 1 Clear"]
+  open_log(tab, rows.map(row => "{row.0},{row.2}").join("\r\n"))
+  expect log_counts(tab) == ["Good scan: 1 Dropped", "Good scan: 1 Clear", "Wrong item: 1 Clear"]
+}
+
+test "a bad file is refused with its reason, and the previous log stays" {
+  tab = open_shift(quick_repeat)
+  var files: List<(List<u8>, Text)> = [
+    (concat(["time,signal\n"]), "It has no scans."),
+    (concat(["time,name\n0,Good scan"]), "It has no “signal” heading."),
+    (concat(["time,signal\n0,Good scan\n\n5,"]), "Row 4 has an empty signal."),
+    (concat(["time,signal\n0,\"Good"]), "Row 2 isn't valid CSV: a quote isn't closed."),
+    (concat(["time,signal\n0,Refus", [0xe9]]), "It isn't UTF-8 text."),
+  ]
+  for time in ["2027-02-30 06:00:00.000", "12.5", "-1", "2027-01-08 06:00:00"] {
+    files.push((concat(["time,signal\n0,Good scan\n{time},Good scan"]), "Row 3 has a bad time."))
+  }
+
+  for (contents, reason) in files {
+    open_log(tab, contents)
+    expect tab.has_text(css("#log .alert"), "shift.csv wasn't opened. {reason}")
+    expect log_counts(tab) == ["Good scan: 1 Clear", "Wrong item: 2 Clear"]
+  }
+
+  open_log(tab, log_text([(0, "Low battery")]))
+  expect tab.count(css("#log .alert")) == 0 and log_counts(tab) == ["Low battery: 1 Clear"]
+}
+
+test "a log lasts until it's closed or the page is reloaded" {
+  tab = open_shift(quick_repeat)
+  for button in ["Restore the sample", "Replace", "Undo"] { tab.click(button) }
+  expect log_counts(tab).size == 2
+  if each(true, false) { tab.click("Close the log") } else { tab.reload() }
+  expect log_counts(tab) == [] and not tab.is_visible("Close the log")
+}
+
+test "a log changes nothing that's saved, undone, exported or reported of the profile" {
+  tab = open_tab("/")
+  reported = css(".headline, .conditions, .droppable, #burst, #report")
+  before = tab.texts(reported)
+  for has_log in [false, true] {
+    if has_log { open_log(tab, log_text(quick_repeat)) }
+    for button in ["Save", "Export", "Download CSV", "Download JSON", "Close"] { tab.click(button) }
+  }
+
+  files = tab.downloads()
+  expect files.size == 6 and files[..3] == files[3..]
+  expect tab.texts(reported) == before and tab.is_disabled("Undo")
+  expect tab.stored_keys(:local) + tab.stored_keys(:unsent) == []
+}
