@@ -1,3 +1,4 @@
+import csv
 import ./helpers { Sketch, painted, signal_of, sketched }
 
 test "a table has the silence before, between and after the pulses" {
