@@ -12,6 +12,7 @@ fn no_log() -> ScanLog { ScanLog { scans: [], names: [] } }
 
 pub var log = no_log()
 pub var file_name = ""
+pub var logs_opened = 0
 
 // Why the last file that was tried wasn't opened.
 pub var refusal: Text? = none
@@ -27,6 +28,7 @@ pub live meanings = log_names.meanings(@log.names, @signals, @assignments)
 pub live replayed = replay.replay(@log, @meanings, @signals)
 live findings = scan_result.judge_log(@replayed, worker.muted)
 pub live counts = List.filled_by(@signals.size, place => log_report.counts_for(place, @findings))
+pub live listed = log_report.listed(@findings, @signals)
 
 pub action open(file: File) {
   queue if running
@@ -39,6 +41,7 @@ pub action open(file: File) {
 
   close()
   (@log, @file_name) = (opened, name)
+  @logs_opened += 1
 }
 
 fn read_file(file: File) -> ScanLog {

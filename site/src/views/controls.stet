@@ -1,5 +1,6 @@
 // Small controls that several panels share.
 import ../rules/report { Verdict }
+import ../rules/scan_result { ScanResult }
 
 pub view IconButton(label: Str, children: view(), ...button) {
   <button type="button" class="ghost icon" aria-label={label} data-tip={label} ...>
@@ -25,5 +26,16 @@ pub view VerdictBadge(verdict: Verdict) {
     class.success={verdict == :clear}
   >
     {verdict.label}
+  </span>
+}
+
+pub view ResultBadge(result: ScanResult) {
+  <span
+    class="badge"
+    class.danger={result == :confusable}
+    class.warning={result is :unnoticed | :close}
+    class.success={result == :clear}
+  >
+    {result.label}
   </span>
 }

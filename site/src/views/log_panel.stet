@@ -7,6 +7,7 @@ import ../rules/scan_result { ScanResult }
 import ../rules/wording
 import ../state/shift
 import ../state/worker
+import ./log_list { LogList }
 
 fn summary() -> Text {
   if not shift.is_open {
@@ -37,6 +38,7 @@ pub view LogPanel() {
     if shift.is_open {
       <h3>"Results: {wording.senses_left(worker.muted).lower_ascii()}"</h3>
       <Counts/>
+      <LogList key={shift.logs_opened}/>
     } else {
       <p class="muted">
         "A log is a CSV file with the headings time, signal and, if you like, device. "
