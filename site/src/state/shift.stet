@@ -52,3 +52,10 @@ pub fn close() {
   (@log, @file_name, @refusal) = (no_log(), "", none)
   @assignments.clear()
 }
+
+pub fn assign(name: Str, assignment: Assignment?) {
+  match assignment {
+    some(chosen) => @assignments[name] = chosen
+    none => _ = @assignments.swap_remove(name)
+  }
+}

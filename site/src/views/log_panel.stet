@@ -8,13 +8,18 @@ import ../rules/wording
 import ../state/shift
 import ../state/worker
 import ./log_list { LogList }
+import ./other_names { OtherNames }
 
 fn summary() -> Text {
   if not shift.is_open {
     return "See which of a real shift's scans would have misled a worker."
   }
 
-  "{shift.file_name}: {shift.log.scans.size.with_noun("scan", "scans")}"
+  (silent, unassigned) = (shift.replayed.silent, shift.replayed.unassigned)
+  var text = "{shift.file_name}: {shift.log.scans.size.with_noun("scan", "scans")}"
+  if silent > 0 { text.add(", {silent.with_commas()} with no signal") }
+  if unassigned > 0 { text.add(", {unassigned.with_commas()} unassigned") }
+  text
 }
 
 pub view LogPanel() {
@@ -36,6 +41,7 @@ pub view LogPanel() {
     </header>
     if shift.refusal is some(reason) { <p class="alert danger" role="alert">{reason}</p> }
     if shift.is_open {
+      <OtherNames key={shift.logs_opened}/>
       <h3>"Results: {wording.senses_left(worker.muted).lower_ascii()}"</h3>
       <Counts/>
       <LogList key={shift.logs_opened}/>

@@ -1,0 +1,2 @@
+h3 { margin: 0; font-size: 1rem }
+.name { overflow-wrap: anywhere }
