@@ -57,6 +57,12 @@ table senses(no_light: Bool, no_tone: Bool, no_vibration: Bool) -> Str {
 
 pub fn senses_left(muted: Muting) -> Text { senses(muted.light, muted.tone, muted.vibration) }
 
+// How a sentence about a worker with this muting begins.
+pub fn under(muted: Muting) -> Text {
+  if Track.all.all(track => muted.mutes(track)) { return "With every track muted" }
+  "By {senses_left(muted).lower_ascii()}"
+}
+
 // The worst thing in an outlook, in a word or two.
 pub fn in_brief(outlook: Outlook) -> Text {
   claim if outlook.confusable > 0 { result == "{outlook.confusable} confusable" }
@@ -76,12 +82,7 @@ pub fn warning(outlook: Outlook) -> Text? {
     sentence.contains("“{pair.first.name}” and “{pair.second.name}” could be confused.")
   }
 
-  condition = if Track.all.all(track => outlook.muting.mutes(track)) {
-    "With every track muted"
-  } else {
-    "By {senses_left(outlook.muting).lower_ascii()}"
-  }
-
+  condition = under(outlook.muting)
   if outlook.confusable != 0 and outlook.worst is some(worst) {
     others = outlook.confusable - 1
     more = if others > 0 {

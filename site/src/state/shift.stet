@@ -1,5 +1,6 @@
 // The scan log that's open, and how its scans fare. None of this is saved, or can be undone.
 import browser
+import ../rules/log_line { LogLine }
 import ../rules/log_names { Assignment }
 import ../rules/log_report
 import ../rules/replay
@@ -29,6 +30,14 @@ pub live replayed = replay.replay(@log, @meanings, @signals)
 live findings = scan_result.judge_log(@replayed, worker.muted)
 pub live counts = List.filled_by(@signals.size, place => log_report.counts_for(place, @findings))
 pub live listed = log_report.listed(@findings, @signals)
+
+live tiles = log_line.tiles(@replayed)
+
+pub live line: LogLine? = if @is_open {
+  log_line.line(log_line.outlook(@replayed, worker.muted), @tiles, @replayed.unassigned)
+} else {
+  none
+}
 
 pub action open(file: File) {
   queue if running

@@ -2,7 +2,7 @@
 .is-doubtful { --mood: var(--caution) }
 .is-alarming { --mood: var(--alarm) }
 
-.headline {
+.headline, .log-line {
   display: flex;
   align-items: center;
   gap: 10px;
@@ -14,8 +14,8 @@
   color: var(--mood);
 }
 
-.headline p { flex: 1; margin: 0; color: var(--foreground); font-size: 15px; font-weight: 600 }
-.headline button { flex: none; background: var(--mood); color: var(--card) }
+:is(.headline, .log-line) p { flex: 1; margin: 0; color: var(--foreground); font-size: 15px; font-weight: 600 }
+:is(.headline, .log-line) button { flex: none; background: var(--mood); color: var(--card) }
 
 .conditions { display: flex; flex-wrap: wrap; gap: 8px }
 

@@ -1,9 +1,11 @@
 // The verdict at a glance, for each mix of senses that a worker may be left with.
 import icons { Icon }
 import ../rules/drops { Droppable }
+import ../rules/log_line { LogLine }
 import ../rules/wording
 import ../state/document
 import ../state/findings
+import ../state/shift
 import ../state/worker
 
 // The report begins with its notes on unnoticed signals, and then has the pair that's compared.
@@ -24,14 +26,15 @@ pub view Overview() {
   live is_alarming = findings.most_pressing is some(outlook) and outlook.confusable > 0
 
   var droppable = findings.droppable
+  var line = shift.line
 
-  // A press can end an entry or start a drag, and so change the list. That waits for the release,
-  // or the controls below would move from under the pointer, and the click would be lost.
-  task follow_droppable {
-    restart on findings.droppable
+  // A press can end an entry or start a drag, and so change these. That waits for the release, or
+  // the controls below would move from under the pointer, and the click would be lost.
+  task follow_after_press {
+    restart on findings.droppable, shift.line
 
     while is_panel_pressed() { _ = await Window.next_frame() }
-    @droppable = findings.droppable
+    (@droppable, @line) = (findings.droppable, shift.line)
   }
 
   <section id="overview" class="overview" aria-label="Overview">
@@ -66,7 +69,33 @@ pub view Overview() {
       }
     </div>
     if not @droppable.is_empty() { <DroppableList listed={@droppable}/> }
+    if @line is some(line) { <LogVerdict line={line}/> }
   </section>
+}
+
+fn show_why_in_log() {
+  if shift.line is some(line) { worker.mute(line.outlook.muting) }
+  Window.scroll_to("log")
+}
+
+view LogVerdict(line: LogLine) {
+  <div
+    class="log-line"
+    class.is-doubtful={line.color == :amber}
+    class.is-alarming={line.color == :red}
+  >
+    match line.color {
+      :red => <Icon name={icons.triangle_alert}/>
+      :amber => <Icon name={icons.circle_alert}/>
+      :green => <Icon name={icons.circle_check}/>
+    }
+    <p id="log-verdict" role="status">{line.sentence()}</p>
+    if line.color != :green {
+      <button class="small" aria-describedby="log-verdict" on.click={show_why_in_log()}>
+        "See why"
+      </button>
+    }
+  </div>
 }
 
 view DroppableList(listed: List<Droppable>) {

@@ -57,6 +57,20 @@ pub fn headline_color(tab: BrowserTab) -> Text {
   if tab.count(css(".headline.is-doubtful")) > 0 { "amber" } else { "green" }
 }
 
+pub fn log_color(tab: BrowserTab) -> Text {
+  expect tab.count(css(".log-line")) == 1
+  if tab.count(css(".log-line.is-alarming")) > 0 { return "red" }
+  if tab.count(css(".log-line.is-doubtful")) > 0 { "amber" } else { "green" }
+}
+
+pub fn muting_of(tab: BrowserTab) -> Muting {
+  Muting {
+    light: tab.is_checked("Looking away"),
+    tone: tab.is_checked("Earplugs"),
+    vibration: tab.is_checked("Gloves"),
+  }
+}
+
 pub fn set_gap(tab: BrowserTab, ms: Int) { tab.type("Time between scans", "{ms}") }
 
 // The times that the matching shapes cover on a timeline, as measured against its ruler.

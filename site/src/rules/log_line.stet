@@ -1,0 +1,76 @@
+// The overview's verdict on a log, for every mix of senses.
+import ./muting { Muting, conditions }
+import ./replay { Replay }
+import ./scan_result { judge_log }
+import ./wording
+
+pub type Color = red | amber | green
+
+// How many of a log's scans go wrong in each way, with some of the tracks muted.
+pub data LogOutlook {
+  muting: Muting,
+  confusable: Int,
+  // Dropped, though they're High or Critical.
+  lost: Int,
+  unnoticed: Int,
+  close: Int,
+}
+
+pub fn outlook(replay: Replay, muting: Muting) -> LogOutlook {
+  findings = judge_log(replay, muting)
+  LogOutlook {
+    muting,
+    confusable: findings.count(it => it.result == :confusable),
+    lost: findings.count(it => {
+      it.result == :dropped and replay.signals[it.turn.signal].priority is :high | :critical
+    }),
+    unnoticed: findings.count(it => it.result == :unnoticed),
+    close: findings.count(it => it.result == :close),
+  }
+}
+
+pub fn tiles(replay: Replay) -> List<LogOutlook> {
+  conditions.map(muting => outlook(replay, muting))
+}
+
+// Its outlook is the first that gives its color, and otherwise the present muting's.
+pub data LogLine { color: Color, outlook: LogOutlook, unassigned: Size }
+
+pub fn line(present: LogOutlook, others: [LogOutlook], unassigned: Size) -> LogLine {
+  all = [present] + others
+  if all.first_where(it => it.confusable > 0 or it.lost > 0) is some(found) {
+    return LogLine { color: :red, outlook: found, unassigned }
+  }
+
+  if all.first_where(it => it.unnoticed > 0 or it.close > 0) is some(found) {
+    return LogLine { color: :amber, outlook: found, unassigned }
+  }
+
+  LogLine { color: if unassigned > 0 { :amber } else { :green }, outlook: present, unassigned }
+}
+
+fn scans_are(count: Int) -> Text { count.with_noun("scan is", "scans are") }
+
+pub fn LogLine.sentence(self) -> Text {
+  if @color == :green {
+    return "In the log, every scan that plays is Clear, and no High or Critical one is Dropped."
+  }
+
+  LogOutlook { muting, confusable, lost, unnoticed, close } = @outlook
+  condition = wording.under(muting).lower_ascii()
+  var faults = List<Text>()
+  if lost > 0 {
+    faults.push(lost.with_noun("High or Critical scan is", "High or Critical scans are") + " Dropped")
+  }
+
+  if confusable > 0 {
+    faults.push("{scans_are(confusable)} Confusable {condition}")
+  } else if unnoticed > 0 {
+    faults.push("{scans_are(unnoticed)} Unnoticed {condition}")
+  } else if close > 0 {
+    faults.push("{close.with_noun("scan is a Close call", "scans are Close calls")} {condition}")
+  }
+
+  if @unassigned > 0 { faults.push("{scans_are(@unassigned)} unassigned") }
+  "In the log, {faults.join(", and ")}."
+}
