@@ -8,7 +8,7 @@ import ./document
 import ./worker
 
 // The part of the page that asked for something to be played.
-pub type Source = editor | burst | comparison | blind_test
+pub type Source = editor | burst | comparison | blind_test | log
 
 pub table Speed | slowdown: Int | label: Str {
   full          | 1             | "1×"

@@ -19,6 +19,7 @@ pub var logs_opened = 0
 pub var refusal: Text? = none
 
 var assignments = Map<Text, Assignment>()
+var chosen_row: Int? = none
 
 pub live is_open = not @log.scans.is_empty()
 
@@ -30,6 +31,12 @@ pub live replayed = replay.replay(@log, @meanings, @signals)
 live findings = scan_result.judge_log(@replayed, worker.muted)
 pub live counts = List.filled_by(@signals.size, place => log_report.counts_for(place, @findings))
 pub live listed = log_report.listed(@findings, @signals)
+
+// A scan stays chosen once an edit has made it Clear, so that the cure can be seen and heard.
+pub live chosen = match @chosen_row {
+  some(row) => @findings.first_where(it => it.turn.scan.row == row)
+  none => none
+}
 
 live tiles = log_line.tiles(@replayed)
 
@@ -58,13 +65,15 @@ fn read_file(file: File) -> ScanLog {
 }
 
 pub fn close() {
-  (@log, @file_name, @refusal) = (no_log(), "", none)
+  (@log, @file_name, @refusal, @chosen_row) = (no_log(), "", none, none)
   @assignments.clear()
 }
 
+pub fn choose_scan(row: Int) { @chosen_row = row }
+
 pub fn assign(name: Str, assignment: Assignment?) {
   match assignment {
-    some(chosen) => @assignments[name] = chosen
+    some(wanted) => @assignments[name] = wanted
     none => _ = @assignments.swap_remove(name)
   }
 }

@@ -81,7 +81,7 @@ pub view LogList() {
     <data_table.Table table={@table} id="log-list" class="listed" label="Scans that aren't Clear">
       view cell(it, field) {
         match field {
-          "row" => "Row {it.row}"
+          "row" => <RowButton row={it.row}/>
           "result" => <ResultBadge result={it.result}/>
           else => "{@table.cell_text(it, field)}"
         }
@@ -89,4 +89,20 @@ pub view LogList() {
     </data_table.Table>
   }
   if @page.total > scans_per_page { <data_table.Footer table={@table} label="Pages of scans"/> }
+}
+
+view RowButton(row: Int) {
+  fn show_excerpt() {
+    shift.choose_scan(row)
+    Window.focus("excerpt")
+    Window.scroll_into_view("excerpt")
+  }
+
+  <button
+    class="link row-link"
+    aria-current={shift.chosen is some(it) and it.turn.scan.row == row}
+    on.click={show_excerpt()}
+  >
+    "Row {row}"
+  </button>
 }

@@ -7,6 +7,7 @@ import ../rules/scan_result { ScanResult }
 import ../rules/wording
 import ../state/shift
 import ../state/worker
+import ./log_excerpt { Excerpt }
 import ./log_list { LogList }
 import ./other_names { OtherNames }
 
@@ -44,6 +45,7 @@ pub view LogPanel() {
       <OtherNames key={shift.logs_opened}/>
       <h3>"Results: {wording.senses_left(worker.muted).lower_ascii()}"</h3>
       <Counts/>
+      if shift.chosen is some(finding) { <Excerpt finding={finding}/> }
       <LogList key={shift.logs_opened}/>
     } else {
       <p class="muted">

@@ -77,8 +77,9 @@ pub fn set_gap(tab: BrowserTab, ms: Int) { tab.type("Time between scans", "{ms}"
 pub fn drawn_times(tab: BrowserTab, panel: Str, shapes: Str) -> List<(Int, Int)> {
   ticks = css("{panel} .tick")
   centers = tab.bounding_boxes(ticks).map(box => box.x + box.width / 2.0)
-  step = tab.texts(ticks)[1].to_float() else panic("a tick is a number")
-  (zero, ms_per_pixel) = (centers[0], step / (centers[1] - centers[0]))
+  at = tab.texts(ticks).find("0") else panic("a ruler has a 0")
+  step = tab.texts(ticks)[at + 1].to_float() else panic("a tick is a number")
+  (zero, ms_per_pixel) = (centers[at], step / (centers[at + 1] - centers[at]))
   tab.bounding_boxes(css("{panel} {shapes}")).map(box => {
     (whole_ms((box.x - zero) * ms_per_pixel), whole_ms((box.x + box.width - zero) * ms_per_pixel))
   })

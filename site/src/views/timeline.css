@@ -78,6 +78,6 @@
 
 @media (width < 640px) {
   .timeline { --gutter: 54px }
-  .tick:nth-child(odd) { display: none }
+  .tick.is-minor { display: none }
   .lane .track-name { position: absolute; clip-path: inset(50%) }
 }

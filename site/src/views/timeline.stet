@@ -5,14 +5,18 @@ import ../rules/pulse { Pulse, Track }
 import ../rules/scale
 import ../state/player { Source }
 
-pub view Timeline(span: Int, children: view(), ...div) {
+// The ruler counts from `origin`, which has to fall on a tick.
+pub view Timeline(span: Int, children: view(), origin: Int = 0, ...div) {
   live step = scale.tick_step(span)
 
   <div class="timeline" style.--span={span} style.--step={@step} ...>
     <div class="ruler" aria-hidden="true">
       <span class="unit">"ms"</span>
       for tick in 0..span.ceil_div(@step) {
-        <span class="tick" style.--start={tick * @step}>"{tick * @step}"</span>
+        time = tick * @step - origin
+        <span class="tick" class.is-minor={time % (2 * @step) != 0} style.--start={tick * @step}>
+          "{time}"
+        </span>
       }
     </div>
     children()

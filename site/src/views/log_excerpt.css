@@ -1,0 +1,22 @@
+.excerpt {
+  --lane-height: 34px;
+
+  display: grid;
+  grid-template-columns: minmax(0, 1fr);
+  gap: 8px;
+  padding-block: 14px;
+  border-block: 1px solid var(--border);
+  outline: none;
+  scroll-margin-top: 16px;
+}
+
+h3 { margin: 0; font-size: 1rem; overflow-wrap: anywhere }
+.explanation { padding-bottom: 6px; color: var(--muted-foreground); overflow-wrap: anywhere }
+
+.band.scan-mark { bottom: 20px; border-left: 1px solid var(--foreground) }
+.band.scan-mark.is-dropped { border-left: 2px dotted var(--alarm) }
+
+.band.this-scan {
+  background: color-mix(in srgb, var(--safety-yellow) 22%, transparent);
+  font-weight: 700;
+}

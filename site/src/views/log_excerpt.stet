@@ -1,0 +1,95 @@
+// The scan that's chosen from a log, among the others on its device.
+import icons { Icon }
+import ../rules/excerpt { excerpt_ms, reach_ms }
+import ../rules/pulse { Track }
+import ../rules/report { noticeable_ms }
+import ../rules/scan_result { Finding }
+import ../state/player
+import ../state/shift
+import ../state/worker
+import ./controls { ResultBadge }
+import ./timeline { Band, Lane, Playhead, PulseBar, Timeline, TrackName }
+
+fn explanation(finding: Finding) -> Text {
+  other = if finding.other is some(place) { "“{shift.signals[place].name}”" } else { "" }
+  window = match finding.turn.fate {
+    :played(some(ms)) => "its window of {ms} ms"
+    else => "its window, which has no limit"
+  }
+
+  match finding.result {
+    :dropped => "It never played, since {other} did."
+    :confusable => "It matches {other} throughout {window}."
+    :unnoticed => "It gives nothing on an unmuted track in {window}."
+    :close => "It never differs from {other} for {noticeable_ms} ms without a break in {window}."
+    :clear => "It can be told from every other signal in {window}."
+  }
+}
+
+fn stop_playing() {
+  if player.source == :log { player.stop() }
+}
+
+pub view Excerpt(finding: Finding) {
+  live scan = finding.turn.scan
+  live plays = excerpt.plays_around(shift.replayed, @scan)
+  live pulses = excerpt.pulses_of(@plays)
+  live window_end = reach_ms + excerpt.time_held(finding.turn.fate, reach_ms)
+
+  // The playback mustn't outlast what's drawn.
+  task keep_playback_in_step {
+    restart on @plays
+
+    on_exit(() => stop_playing())
+    await until false
+  }
+
+  fn toggle_playing() {
+    if player.source == :log { player.stop() } else { player.perform(:log, @plays) }
+  }
+
+  <div id="excerpt" class="excerpt" role="group" aria-labelledby="excerpt-title" tabindex="-1">
+    <div class="row">
+      <h3 id="excerpt-title">"Row {@scan.row}: {shift.signals[finding.turn.signal].name}"</h3>
+      <ResultBadge result={finding.result}/>
+    </div>
+    <p class="explanation">
+      "Scanned at {@scan.written_time}"
+      if not @scan.device.is_empty() { " on {@scan.device}" }
+      ". {explanation(finding)}"
+    </p>
+    <Timeline
+      span={excerpt_ms}
+      origin={reach_ms}
+      role="img"
+      aria-label="The device's second before the scan, and its second after"
+    >
+      for track in Track.all {
+        <Lane is_muted={worker.muted.mutes(track)}>
+          view label() { <TrackName track={track}/> }
+          for index, pulse in @pulses.filter(it => it.cue.track == track) key index {
+            <PulseBar pulse={pulse}/>
+          }
+        </Lane>
+      }
+      for play in @plays key play.start {
+        if play.start < 0 { continue }
+        <Band class="scan-mark is-{play.outcome().name}" start={play.start} end={play.start}/>
+      }
+      <Band class="this-scan" start={reach_ms} end={@window_end}>"Row {@scan.row}"</Band>
+      <Playhead source={:log}/>
+    </Timeline>
+    <div class="row">
+      <button on.click={toggle_playing()}>
+        if player.source == :log {
+          <Icon name={icons.square}/>
+          "Stop the scans"
+        } else {
+          <Icon name={icons.play}/>
+          "Play these scans"
+        }
+      </button>
+      <p class="muted">"Each line is a scan, dotted if it's dropped. The window is shaded."</p>
+    </div>
+  </div>
+}
