@@ -16,7 +16,11 @@ h3 { margin: 0; font-size: 1rem; overflow-wrap: anywhere }
 .band.scan-mark { bottom: 20px; border-left: 1px solid var(--foreground) }
 .band.scan-mark.is-dropped { border-left: 2px dotted var(--alarm) }
 
-.band.this-scan {
-  background: color-mix(in srgb, var(--safety-yellow) 22%, transparent);
-  font-weight: 700;
+/* This keeps below the lanes, where it can't tint a light. */
+.band.this-scan { top: auto; border-top: 4px solid var(--foreground); font-weight: 700 }
+.this-scan :global(span) { padding-inline: 0; line-height: 17px }
+
+/* The handset floats at the top of a narrow screen, and shouldn't cover the lanes. */
+@media (width < 960px) {
+  .excerpt { scroll-margin-top: 130px }
 }

@@ -89,7 +89,9 @@ pub view Excerpt(finding: Finding) {
           "Play these scans"
         }
       </button>
-      <p class="muted">"Each line is a scan, dotted if it's dropped. The window is shaded."</p>
+      <p class="muted">
+        "Each line is a scan, dotted if it's dropped. The bar below is the window."
+      </p>
     </div>
   </div>
 }

@@ -87,5 +87,6 @@ test "on a phone, the panel fits, and a chosen scan comes into view" {
   tab.click("Row 20")
   box = tab.bounding_box(css("#excerpt"))
   expect box.y >= 0.0 and box.y + box.height < 701.0 and tab.is_focused(css("#excerpt"))
+  expect tab.bounding_box(css("#log-counts")).height < 350.0
   expect not tab.overflows_horizontally(css("html, #log, #log-names, #log-counts, #log-list"))
 }
