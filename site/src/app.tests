@@ -3,7 +3,7 @@ import test_tabs { css, open_blank_tab, open_tab, wait }
 import ./rules/profile { Profile, max_scans, max_signals }
 import ./rules/pulse { Cue, Pulse, max_length }
 import ./rules/signal { Signal, max_pulses }
-import ./views/steps { open_with }
+import ./views/steps { go_by_feel, log_color, log_counts, open_log, open_with, table_rows }
 
 with test_tabs
 
@@ -41,6 +41,82 @@ test "the largest profile has all of its pairs reported, and fits the screen" {
   expect not tab.overflows_horizontally(css("html"))
   tab.click("Export")
   expect not tab.overflows_horizontally(css("dialog, dialog .steps"))
+}
+
+test "50,000 scans are all counted and downloaded, and one more is refused" {
+  set_time_limit(120s)
+  tab = open_tab("/")
+  var text = "time,signal\n"
+  for index in 0..50_000 {
+    text.add("{index * 200},{if index % 10 == 9 { "Wrong item" } else { "Good scan" }}\n")
+  }
+
+  open_log(tab, text)
+  expect log_counts(tab)
+    == ["Good scan: 4,999 Dropped", "Good scan: 40,001 Clear", "Wrong item: 5,000 Clear"]
+  go_by_feel(tab)
+  by_feel: List<Text> = [
+    "Good scan: 4,999 Dropped",
+    "Good scan: 40,001 Confusable",
+    "Wrong item: 5,000 Clear",
+  ]
+  expect log_counts(tab) == by_feel
+  tab.click("Download the list")
+  file = tab.downloads()[0].text()
+  lines = file.lines()
+  expect lines.size == 1 + 45_000
+  expect lines[1] == "12,,2000,Good scan,Dropped,,Wrong item"
+  expect lines[5000] == "2,,0,Good scan,Confusable,200,Wrong item"
+  expect lines[5000..].all(line => line.ends_with(",Good scan,Confusable,200,Wrong item"))
+
+  open_log(tab, text + "10000000,Good scan")
+  expect tab.has_text(css("#log .alert"), "Row 50002 is one scan too many.")
+  expect log_counts(tab) == by_feel
+}
+
+// Its scans are in no order, on 40 devices. Each is for one of the largest profile's signals, or
+// else has a name of its own.
+fn largest_log(has_own_names: Bool) -> Text {
+  var text = "time,device,signal\n"
+  for index in 0..50_000 {
+    moment = Moment.from_ms(1_799_388_000_000 + index * 7919 % 50_000 * 3)
+    number = if has_own_names { 100 + index } else { index * index % 1009 % max_signals }
+    text.add("{moment},Handheld scanner {index * 31 % 997 % 40},Wrong warehouse aisle {number}\n")
+  }
+
+  text
+}
+
+// `stet profile site/src/app.tests --only follows` times these steps.
+test "the largest log follows every edit" {
+  set_time_limit(120s)
+  tab = open_with(largest_profile())
+  open_log(tab, largest_log(false))
+  expect log_color(tab) == "red"
+  tab.click("Gloves")
+  expect table_rows(tab, "#log-list").size == 10
+  tab.click(css("#log-list tbody tr:first-child button"))
+  expect log_color(tab) == "red"
+  tab.type("Priority", "Critical")
+  expect log_color(tab) == "red"
+  tab.point_at(css("#pulse-1"), 8.0, 8.0)
+  tab.pointer_down()
+  expect log_color(tab) == "red"
+  for step in 1..=10 {
+    tab.point_at(css("#lane-light"), 40.0 + 5.0 * F64(step), 8.0)
+  }
+
+  expect log_color(tab) == "red"
+  tab.pointer_up()
+  expect log_color(tab) == "red"
+  tab.click("Download the list")
+  expect log_color(tab) == "red"
+  open_log(tab, largest_log(true))
+  expect log_color(tab) == "amber"
+  tab.type("Signal for Wrong warehouse aisle 100", "No signal")
+  expect log_color(tab) == "amber"
+  tab.click("Undo")
+  expect log_color(tab) == "amber"
 }
 
 test "eleven droppable signals take little room on a phone, and the last can be reached" {
