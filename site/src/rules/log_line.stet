@@ -2,6 +2,7 @@
 import ./muting { Muting, conditions }
 import ./replay { Replay }
 import ./scan_result { judge_log }
+import ./signal { Priority }
 import ./wording
 
 pub type Color = red | amber | green
@@ -16,7 +17,23 @@ pub data LogOutlook {
   close: Int,
 }
 
+spec fn is_alarming(replay: Replay, muting: Muting) -> Bool {
+  any it in judge_log(replay, muting) {
+    it.result == :confusable
+      or (it.result == :dropped
+        and replay.signals[it.turn.signal].priority.rank >= Priority.high.rank)
+  }
+}
+
+spec fn is_doubtful(replay: Replay, muting: Muting) -> Bool {
+  any it in judge_log(replay, muting) { it.result is :unnoticed | :close }
+}
+
 pub fn outlook(replay: Replay, muting: Muting) -> LogOutlook {
+  claim result.muting == muting
+  claim (result.confusable > 0 or result.lost > 0) == is_alarming(replay, muting)
+  claim (result.unnoticed > 0 or result.close > 0) == is_doubtful(replay, muting)
+
   findings = judge_log(replay, muting)
   LogOutlook {
     muting,
@@ -30,6 +47,9 @@ pub fn outlook(replay: Replay, muting: Muting) -> LogOutlook {
 }
 
 pub fn tiles(replay: Replay) -> List<LogOutlook> {
+  claim result.size == conditions.size
+  claim every i, muting in conditions { result[i] == outlook(replay, muting) }
+
   conditions.map(muting => outlook(replay, muting))
 }
 
@@ -49,6 +69,24 @@ pub fn line(present: LogOutlook, others: [LogOutlook], unassigned: Size) -> LogL
   LogLine { color: if unassigned > 0 { :amber } else { :green }, outlook: present, unassigned }
 }
 
+// The line has the color that the scans call for, and "See why" a muting that gives that color.
+pub proof fn line_follows_the_scans(replay: Replay, present: Muting) {
+  spec shown = line(outlook(replay, present), tiles(replay), replay.unassigned)
+  spec has_alarm =
+    is_alarming(replay, present) or (any it in conditions { is_alarming(replay, it) })
+  spec has_doubt =
+    is_doubtful(replay, present) or (any it in conditions { is_doubtful(replay, it) })
+  claim (shown.color == :red) == has_alarm
+  claim (shown.color == :green) == (not has_alarm and not has_doubt and replay.unassigned == 0)
+  claim if has_alarm {
+    is_alarming(replay, shown.outlook.muting)
+  } else if has_doubt {
+    is_doubtful(replay, shown.outlook.muting)
+  } else {
+    shown.outlook.muting == present
+  }
+}
+
 fn scans_are(count: Int) -> Text { count.with_noun("scan is", "scans are") }
 
 pub fn LogLine.sentence(self) -> Text {
@@ -60,7 +98,9 @@ pub fn LogLine.sentence(self) -> Text {
   condition = wording.under(muting).lower_ascii()
   var faults = List<Text>()
   if lost > 0 {
-    faults.push(lost.with_noun("High or Critical scan is", "High or Critical scans are") + " Dropped")
+    faults.push(
+      lost.with_noun("High or Critical scan is", "High or Critical scans are") + " Dropped"
+    )
   }
 
   if confusable > 0 {

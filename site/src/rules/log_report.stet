@@ -4,19 +4,30 @@ import ./scan_result { Finding, ScanResult }
 import ./sheet { to_sheet }
 import ./signal { Signal }
 
-// How many of a signal's scans have each result, in ScanResult's order.
-pub fn counts_for(signal: Size, findings: [Finding]) -> List<Size> {
-  claim result.size == ScanResult.all.size
-  claim every i, kind in ScanResult.all {
-    result[i] == findings.count(it => it.turn.signal == signal and it.result == kind)
+// For each of the signals, how many of its scans have each result, in ScanResult's order.
+pub fn counts(findings: [Finding], signals: [Signal]) -> List<List<Size>> {
+  require every finding in findings { finding.turn.signal < signals.size }
+  claim are_counts_of(result, findings) and result.size == signals.size
+  claim result.sum(row => row.sum()) == findings.size
+
+  var rows = List.filled(signals.size, List<Size>.filled(ScanResult.all.size, 0))
+  for at, finding in findings {
+    invariant rows.size == signals.size and are_counts_of(rows, findings[..at])
+    invariant rows.sum(row => row.sum()) == at
+
+    rows[finding.turn.signal][Int(finding.result)] += 1
   }
 
-  var counts = List<Size>.filled(ScanResult.all.size, 0)
-  for finding in findings {
-    if finding.turn.signal == signal { counts[Int(finding.result)] += 1 }
-  }
+  rows
+}
 
-  counts
+spec fn are_counts_of(rows: [List<Size>], findings: [Finding]) -> Bool {
+  every place, row in rows {
+    row.size == ScanResult.all.size
+      and (every column, count in row {
+        count == findings.count(it => it.turn.signal == place and Int(it.result) == column)
+      })
+  }
 }
 
 spec fn listing_order(finding: Finding, signals: [Signal]) -> (Int, Int, Int) {
@@ -33,7 +44,9 @@ pub fn listed(findings: [Finding], signals: [Signal]) -> List<Finding> {
 
   findings
     .filter(it => it.result != :clear)
-    .sorted_by(it => (-signals[it.turn.signal].priority.rank, Int(it.result), Int(it.turn.scan.row)))
+    .sorted_by(
+      it => (-signals[it.turn.signal].priority.rank, Int(it.result), Int(it.turn.scan.row))
+    )
 }
 
 const csv_header: List<Text> = [

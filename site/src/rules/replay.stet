@@ -82,9 +82,28 @@ spec fn holds_off(holder: Turn, turn: Turn, signals: [Signal]) -> Bool {
     and (lead > 0 or (lead == 0 and elapsed == 0 and holder.scan.row >= turn.scan.row))
 }
 
+spec fn may_precede(a: Turn, b: Turn, signals: [Signal]) -> Bool {
+  lead = signals[a.signal].priority.rank - signals[b.signal].priority.rank
+  a.scan.device != b.scan.device
+    or a.scan.time < b.scan.time
+    or (a.scan.time == b.scan.time and (lead > 0 or (lead == 0 and a.scan.row >= b.scan.row)))
+}
+
+spec fn are_in_playing_order(turns: [Turn], signals: [Signal]) -> Bool {
+  every later in 0..turns.size {
+    every earlier in 0..later {
+      may_precede(turns[earlier], turns[later], signals)
+        and turns[earlier].scan.device <= turns[later].scan.device
+    }
+  }
+}
+
 // The scan whose signal would be left playing comes first in its millisecond, so that the others
 // can be dropped for it as they come.
 fn in_playing_order(take turns: List<Turn>, signals: [Signal]) -> List<Turn> {
+  proved require every turn in turns { turn.signal < signals.size }
+  claim is_permutation(result, old turns) and are_in_playing_order(result, signals)
+
   turns.sort_by(
     turn => (
       turn.scan.device[..],
@@ -96,20 +115,75 @@ fn in_playing_order(take turns: List<Turn>, signals: [Signal]) -> List<Turn> {
   turns
 }
 
+spec fn are_same_scans(after: [Turn], before: [Turn]) -> Bool {
+  after.size == before.size
+    and (every i in 0..after.size {
+      after[i].scan == before[i].scan and after[i].signal == before[i].signal
+    })
+}
+
+// Of the turns before `end`, each that plays on a device has a window that's over by the next.
+spec fn take_turns(turns: [Turn], end: Int) -> Bool {
+  every later in 0..min(end, turns.size) {
+    every earlier in 0..later {
+      (a, b) = (turns[earlier], turns[later])
+      if a.fate is :played(window) and b.fate is :played(_) and a.scan.device == b.scan.device {
+        window is some(ms) and 0 < ms <= b.scan.time - a.scan.time
+      }
+    }
+  }
+}
+
+// Whether the turn at `cause` is why the one at `at` was dropped, or why its window ended.
+spec fn explains(turns: [Turn], cause: Int, at: Int, signals: [Signal]) -> Bool {
+  match turns[at].fate {
+    :dropped(instead) =>
+      turns[cause].signal == instead and holds_off(turns[cause], turns[at], signals)
+    :played(some(window)) => window > 0 and takes_over(turns[cause], turns[at], window, signals)
+    :played(none) => true
+  }
+}
+
 fn settle_fates(take turns: List<Turn>, signals: [Signal]) -> List<Turn> {
+  proved require every turn in turns { turn.signal < signals.size and turn.fate == :played(none) }
+  proved require are_in_playing_order(turns, signals)
+  claim are_same_scans(result, old turns)
+  claim windows_are_free(result)
+  claim cuts_are_fair(result, signals)
+  claim drops_are_fair(result, signals)
+
+  if turns.is_empty() { return turns }
+
   // The last turn that wasn't dropped.
   var latest = 0
+  spec var causes = range_list(0, turns.size)
   for index in 1..turns.size {
+    invariant 0 <= latest < index and are_same_scans(turns, old turns)
+    invariant every i in index..turns.size { turns[i].fate == :played(none) }
+    invariant turns[latest].fate == :played(none)
+    invariant every i in latest + 1..index { turns[i].fate is :dropped(_) and causes[i] == latest }
+    invariant take_turns(turns, index)
+    invariant causes.size == turns.size
+    invariant every i in 0..index { 0 <= causes[i] <= latest }
+    invariant every i in index..turns.size { causes[i] == i }
+    invariant every i in 0..latest {
+      if turns[i].fate is :dropped(_) { causes[i] < latest }
+    }
+
+    invariant every i in 0..index { explains(turns, causes[i], i, signals) }
+
     if turns[index].scan.device == turns[latest].scan.device {
       elapsed = turns[index].scan.time - turns[latest].scan.time
       playing = signals[turns[latest].signal]
       outranks = playing.priority.rank > signals[turns[index].signal].priority.rank
       if elapsed == 0 or (outranks and elapsed < playing.length) {
         turns[index].fate = :dropped(turns[latest].signal)
+        spec causes[index] = latest
         continue
       }
 
       turns[latest].fate = :played(elapsed)
+      spec causes[latest] = index
     }
 
     latest = index
@@ -126,6 +200,17 @@ pub fn replay(log: ScanLog, meanings: [Meaning], signals: [Signal]) -> Replay {
   claim windows_are_free(result.turns)
   claim cuts_are_fair(result.turns, signals)
   claim drops_are_fair(result.turns, signals)
+
+  // The harm to rule out: while a signal still has the device, one of a lower priority starts.
+  claim every turn in result.turns {
+    every other in result.turns {
+      if turn.fate is :played(some(window))
+          and window < signals[turn.signal].length
+          and starts_within(other, turn.scan, window + 1) {
+        signals[other.signal].priority.rank >= signals[turn.signal].priority.rank
+      }
+    }
+  }
 
   // Each scan has one turn, with its own signal, or else is counted as silent or as unassigned.
   claim is_permutation(
@@ -146,10 +231,12 @@ pub fn replay(log: ScanLog, meanings: [Meaning], signals: [Signal]) -> Replay {
     }
   }
 
-  Replay {
-    signals,
-    turns: settle_fates(in_playing_order(turns, signals), signals),
-    silent,
-    unassigned,
-  }
+  spec called = turns.map(turn => turn.scan)
+  prove called == log.scans.filter(scan => meanings[scan.name].signal() is not none)
+  ordered = in_playing_order(turns, signals)
+  spec sorted = ordered.map(turn => turn.scan)
+  prove is_permutation(sorted, called)
+  settled = settle_fates(ordered, signals)
+  prove settled.map(turn => turn.scan) == sorted
+  Replay { signals, turns: settled, silent, unassigned }
 }

@@ -70,7 +70,25 @@ fn reaches(window: Window, time: Size?) -> Bool {
 }
 
 fn parting(a: Signal, b: Signal, muting: Muting) -> Parting {
+  claim every window: Window {
+    reaches(window, result.distinct_at) != match_throughout(a, b, muting, window)
+  }
+
+  claim every window: Window {
+    reaches(window, result.clear_at) == differ_for_50_ms(a, b, muting, window)
+  }
+
   spans = differences(a, b, muting)
+
+  // Spans don't touch, so an unbroken stretch lies within just one of them.
+  prove every span in spans { match_at(a, b, muting, span.end) }
+  prove every start: Size {
+    if (every time in start..start + 50 { not match_at(a, b, muting, time) }) {
+      not match_at(a, b, muting, start)
+        and (any span in spans { span.start <= start and start + 50 <= span.end })
+    }
+  }
+
   long = spans.first_where(span => span.end - span.start >= noticeable_ms)
   Parting {
     distinct_at: spans.first().map(span => span.start),
@@ -79,6 +97,10 @@ fn parting(a: Signal, b: Signal, muting: Muting) -> Parting {
 }
 
 fn noticed_at(signal: Signal, muting: Muting) -> Size? {
+  claim every window: Window {
+    reaches(window, result) != gives_nothing(signal, muting, window)
+  }
+
   signal.pulses.filter(pulse => not muting.mutes(pulse.cue.track)).map(pulse => pulse.start).min()
 }
 
@@ -109,6 +131,17 @@ pub fn judge_log(replay: Replay, muting: Muting) -> List<Finding> {
   claim result.size == replay.turns.size
   claim every i, finding in result {
     finding.turn == replay.turns[i] and is_true_to_turn(finding, replay.signals, muting)
+  }
+
+  // The harm to rule out: a worker gets just what another signal would give, and it isn't reported.
+  claim every finding in result {
+    every place, other in replay.signals {
+      if finding.turn.fate is :played(window)
+          and place != finding.turn.signal
+          and match_throughout(replay.signals[finding.turn.signal], other, muting, window) {
+        finding.result == :confusable
+      }
+    }
   }
 
   partings = replay.signals.map(a => replay.signals.map(b => parting(a, b, muting)))

@@ -29,7 +29,7 @@ pub live signals = document.saved.signals
 pub live meanings = log_names.meanings(@log.names, @signals, @assignments)
 pub live replayed = replay.replay(@log, @meanings, @signals)
 live findings = scan_result.judge_log(@replayed, worker.muted)
-pub live counts = List.filled_by(@signals.size, place => log_report.counts_for(place, @findings))
+pub live counts = log_report.counts(@findings, @signals)
 pub live listed = log_report.listed(@findings, @signals)
 
 // A scan stays chosen once an edit has made it Clear, so that the cure can be seen and heard.

@@ -70,7 +70,13 @@ view Counts() {
     + ScanResult.all.map(it => data_table.column(it.name, it.label, numeric: true, has_data: false))
   live table = data_table.table(@rows, row => row.signal, @columns)
 
-  <data_table.Table table={@table} id="log-counts" class="counts" cards={false} label="Results for each signal">
+  <data_table.Table
+    table={@table}
+    id="log-counts"
+    class="counts"
+    cards={false}
+    label="Results for each signal"
+  >
     view cell(row, field) {
       if ScanResult.from_name(field) is some(result) {
         count = row.counts[Int(result)]
