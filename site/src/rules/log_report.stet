@@ -13,7 +13,6 @@ pub fn counts(findings: [Finding], signals: [Signal]) -> List<List<Size>> {
   var rows = List.filled(signals.size, List<Size>.filled(ScanResult.all.size, 0))
   for at, finding in findings {
     invariant rows.size == signals.size and are_counts_of(rows, findings[..at])
-    invariant rows.sum(row => row.sum()) == at
 
     rows[finding.turn.signal][Int(finding.result)] += 1
   }

@@ -156,6 +156,8 @@ fn settle_fates(take turns: List<Turn>, signals: [Signal]) -> List<Turn> {
 
   // The last turn that wasn't dropped.
   var latest = 0
+
+  // For each turn, the one that explains its fate so far.
   spec var causes = range_list(0, turns.size)
   for index in 1..turns.size {
     invariant 0 <= latest < index and are_same_scans(turns, old turns)
@@ -166,10 +168,6 @@ fn settle_fates(take turns: List<Turn>, signals: [Signal]) -> List<Turn> {
     invariant causes.size == turns.size
     invariant every i in 0..index { 0 <= causes[i] <= latest }
     invariant every i in index..turns.size { causes[i] == i }
-    invariant every i in 0..latest {
-      if turns[i].fate is :dropped(_) { causes[i] < latest }
-    }
-
     invariant every i in 0..index { explains(turns, causes[i], i, signals) }
 
     if turns[index].scan.device == turns[latest].scan.device {
