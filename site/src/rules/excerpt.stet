@@ -1,6 +1,6 @@
 // What a device plays in the second before one of a log's scans, and in the second after.
 import ./burst { Play }
-import ./pulse { Pulse }
+import ./pulse { Pulse, Track }
 import ./replay { Fate, Replay }
 import ./scan_log { LogScan }
 
@@ -31,9 +31,32 @@ pub fn plays_around(replay: Replay, center: LogScan) -> List<Play> {
   plays
 }
 
-// As much of their pulses as falls within the excerpt, in its own times.
-pub fn pulses_of(plays: [Play]) -> List<Pulse> {
-  plays.flat_map(play => play.pulses().filter_map(it => {
-    Pulse.between(it.cue, max(play.start + it.start, 0), play.start + it.end)
-  }))
+// This is 2 or 3 pixels on the widest screen. Scans that come every millisecond would take seconds
+// to draw, so a sliver or a mark that starts this soon after the last is left out.
+const crowded_ms = 5
+
+// As much of a track's pulses as falls within the excerpt, in its own times.
+pub fn pulses_on(track: Track, plays: [Play]) -> List<Pulse> {
+  var drawn = List<Pulse>()
+  for play in plays {
+    for it in play.pulses().filter(it => it.cue.track == track).sorted_by(it => it.start) {
+      (start, end) = (max(play.start + it.start, 0), play.start + it.end)
+      pulse = Pulse.between(it.cue, start, end) else continue
+      is_crowded = drawn.last() is some(last) and end - last.start <= crowded_ms
+      if not is_crowded { drawn.push(pulse) }
+    }
+  }
+
+  drawn
+}
+
+// When the scans come that are dropped, or else those that play.
+pub fn marks(plays: [Play], are_dropped: Bool) -> List<Int> {
+  var times = List<Int>()
+  for play in plays {
+    if play.start < 0 or (play.outcome() == :dropped) != are_dropped { continue }
+    if times.last() is not some(last) or play.start - last >= crowded_ms { times.push(play.start) }
+  }
+
+  times
 }

@@ -33,7 +33,6 @@ fn stop_playing() {
 pub view Excerpt(finding: Finding) {
   live scan = finding.turn.scan
   live plays = excerpt.plays_around(shift.replayed, @scan)
-  live pulses = excerpt.pulses_of(@plays)
   live window_end = reach_ms + excerpt.time_held(finding.turn.fate, reach_ms)
 
   // The playback mustn't outlast what's drawn.
@@ -67,14 +66,15 @@ pub view Excerpt(finding: Finding) {
       for track in Track.all {
         <Lane is_muted={worker.muted.mutes(track)}>
           view label() { <TrackName track={track}/> }
-          for index, pulse in @pulses.filter(it => it.cue.track == track) key index {
+          for index, pulse in excerpt.pulses_on(track, @plays) key index {
             <PulseBar pulse={pulse}/>
           }
         </Lane>
       }
-      for play in @plays key play.start {
-        if play.start < 0 { continue }
-        <Band class="scan-mark is-{play.outcome().name}" start={play.start} end={play.start}/>
+      for is_dropped in [false, true] {
+        for time in excerpt.marks(@plays, is_dropped) {
+          <Band class="scan-mark" class.is-dropped={is_dropped} start={time} end={time}/>
+        }
       }
       <Band class="this-scan" start={reach_ms} end={@window_end}>"Row {@scan.row}"</Band>
       <Playhead source={:log}/>

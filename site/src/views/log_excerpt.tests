@@ -29,8 +29,8 @@ test "a chosen scan is drawn with its device's second before and after" {
   expect drawn_times(tab, "#excerpt", ".cue-strong")
     == [(-880, -700), (0, 100), (220, 320), (440, 620)]
   expect drawn_times(tab, "#excerpt", ".this-scan") == [(0, 220)]
-  expect drawn_times(tab, "#excerpt", ".scan-mark").map(it => it.0) == [-900, 0, 220]
-  expect tab.count(css("#excerpt .scan-mark.is-dropped")) == 1
+  expect drawn_times(tab, "#excerpt", ".scan-mark:not(.is-dropped)").map(it => it.0) == [0, 220]
+  expect drawn_times(tab, "#excerpt", ".scan-mark.is-dropped").map(it => it.0) == [-900]
 }
 
 test "the excerpt plays on the handset and the speaker, from partway through a signal" {
