@@ -78,9 +78,10 @@ test "the chosen scan follows edits, and goes with its log" {
   expect caption(tab) == []
 }
 
-test "on a phone, the panel fits, and a chosen scan comes into view" {
+test "on a narrow screen, the panel fits, and a chosen scan comes into view" {
+  set_time_limit(120s)
   tab = open_shift(scans)
-  tab.resize(each(320, 375), 700)
+  tab.resize(each(320, 375, 700, 1000), 700)
   long = "W".repeat(80)
   rows = List.filled_by(30, row => "2027-01-08T06:00:00.250Z,Wrong item,{long}\n0,{long}{row},\n")
   open_log(tab, "time,signal,device\n{rows.join("")}")

@@ -78,7 +78,7 @@ pub view LogList() {
     </button>
   </div>
   if @page.total > 0 {
-    <data_table.Table table={@table} id="log-list" class="listed" label="Scans that aren't Clear">
+    <data_table.Table table={@table} id="log-list" class="in-pane" label="Scans that aren't Clear">
       view cell(it, field) {
         match field {
           "row" => <RowButton row={it.row}/>

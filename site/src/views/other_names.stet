@@ -56,7 +56,7 @@ pub view OtherNames() {
 
   if @page.total > 0 {
     <h3>"{@page.total.with_noun("name isn't", "names aren't")} in the profile"</h3>
-    <data_table.Table table={@table} id="log-names" class="names" label="Other names">
+    <data_table.Table table={@table} id="log-names" label="Other names">
       view cell(row, field) {
         match field {
           "name" => <span class="name">{row.name}</span>
