@@ -131,3 +131,23 @@ test "the editor holds still during a press that makes the line longer" {
   wait(50ms)
   expect log_color(tab) == "red" and tab.bounding_box(css("#editor")).y > top
 }
+
+test "the results wait for the end of a drag" {
+  tab = open_shift(repeat_at(1220))
+  choose(tab, "Wrong item")
+  go_by_feel(tab)
+  before = log_counts(tab)
+
+  // The lanes span 700 ms.
+  lane = css("#lane-vibration")
+  pixels_per_ms = tab.bounding_box(lane).width / 700.0
+  tab.point_at(lane, 300.0 * pixels_per_ms, 23.0)
+  tab.pointer_down()
+  tab.point_at(lane, 190.0 * pixels_per_ms, 23.0)
+  expect tab.is_visible("strong buzz, 110 to 290 ms") and log_counts(tab) == before
+  tab.pointer_up()
+  wait(50ms)
+  expect log_counts(tab) == ["Good scan: 1 Clear", "Wrong item: 2 Clear"]
+    and log_counts(tab) != before
+  expect log_color(tab) == "green"
+}
