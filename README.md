@@ -62,6 +62,9 @@ High or Critical one is Dropped. Otherwise it's amber if any is Unnoticed, a Clo
 Otherwise it's green. Its **See why** sets the first muting that gives that color, trying the present
 one and then the tiles, and goes to the panel. Unassigned names alone leave the muting as it is.
 
+Results follow every edit and muting. A drag counts once it's released, so that it stays smooth. With
+the largest log and profile, an edit took about half a second.
+
 The log and its assignments last until you close it, open another or reload. They're no part of the
 profile, Save or Undo, and change no headline, tile, pair, burst or export.
 
@@ -89,6 +92,15 @@ profile, Save or Undo, and change no headline, tile, pair, burst or export.
   scrolls. This changes no tile, nor the headline.
 - A change of the pair, the muting, the pace, the playback speed or Sound drops the blind test's score
   and any open question.
+- A log has to be UTF-8. A UTC time has exactly three decimals, and no offset. Spaces around a heading,
+  a time or a device don't count, and if a heading comes twice, the first is used.
+- Devices that differ in case are different devices, and the scans that name none share one.
+- A log's other names are listed and assigned by their exact spelling, so `E17` and `e17` are two. An
+  assignment needs a signal of exactly the name that was chosen, and gives way to one that has the log's.
+- If a row is repeated, the first is Dropped for its own signal, since it's replaced in that millisecond.
+- If the line is amber both for unassigned names and for a result, **See why** goes to the result.
+- The list and its download give each time as the log wrote it. A chosen scan stays drawn once it's
+  Clear. Marks and slivers that are under 5 ms apart are drawn as one, though all are played.
 - A profile has up to 12 signals and 16 scans, and a signal has up to 30 pulses in 3 seconds.
 - A pulse may last just 1 ms, though the drawn handset may not show one that's shorter than a frame.
 - The exports are in no maker's format. Each step of a track has `state` (on or off), `cue`,
@@ -133,11 +145,32 @@ finish without a panic. The rest is proved for calls that return.
   "Clear", under the present muting and every tile's. The muting that it's about has the worst kind of
   fault that any of those has.
 
-**Exported on and off times add up exactly to each signal's length** (pulse_table.stet).
+**Exported on and off times add up exactly to each signal's length** (pulse_table.stet, sheet.stet).
 
 - That holds for each track's steps, which also give, at every millisecond, just what the signal does.
 - Read back, the JSON and the CSV both have every signal in order, with its own name, priority and
   length, and those steps under the right track.
+
+**In a log too, a lower-priority signal never cuts off a higher one** (replay.stet).
+
+- On each device, signals play one at a time, and a window ends just where the next one starts. If that
+  cuts a signal off, the next has the same or a higher priority.
+- A scan is dropped only for the signal that's playing on its device in that millisecond. That has a
+  higher priority, or else the same one and the same time, and no earlier a row.
+
+**A played scan that matches another signal throughout its window is always Confusable**
+(scan_result.stet, log_line.stet, log_report.stet).
+
+- Under any muting, each scan has the first result that fits, and names the right other signal.
+- The list has each scan that isn't Clear once, in the order given above.
+- The line is red, amber or green exactly when those results call for it, under the present muting and
+  every tile's. Its muting gives that color, or is the present one if only unassigned names do.
+
+**Every scan is counted exactly once** (log_names.stet, replay.stet, log_report.stet).
+
+- Each name means what the rules above say. Each scan that was read is replayed once, with its name's
+  signal, or else is counted once as "No signal" or as unassigned.
+- Each signal's count of each result is exact, and they add up to the scans that were replayed.
 
 **An edit does just what was asked** (signal.stet, profile.stet, gesture.stet).
 
@@ -159,6 +192,10 @@ These are only tested:
   the headline, the droppable signals, the marks on the tabs, the notes on unnoticed signals and the
   fate of each scan are compared with plain models, on generated profiles of up to six signals. The
   handset, the timelines, the downloads, the controls, Undo and saving have examples.
+- What the page shows of a log. Its counts, its download, the line's color and which muting **See why**
+  sets are compared with a plain model, on generated logs of up to ten scans. Reading the file, each
+  other name's count, the list's cells, the line's words and a chosen scan's drawing and playback have
+  examples. Speed was measured by hand, with `stet profile site/src/app.tests --only follows`.
 - Which notes go to the speaker. On generated bursts, they're compared with the signal that's playing.
   The patterns that go to a phone's motor have examples.
 - That the keyboard reaches each pulse's fields, and that a touch loses no entry or drag.
@@ -186,7 +223,7 @@ tooltips and shortcuts. It leaves out these:
 
 - zoomable, since a drag on a timeline draws a pulse, and can't also pan
 - panes, since the timelines scale to fit and the handset needs no more room
-- combobox, since a menu is enough for 12 signals
+- combobox, since a menu or a select is enough for 12 signals
 - code_view and diff_view, which are for text, where the exports are shown as tables and pairs are
   compared over time
 

@@ -2,8 +2,10 @@
 import widgets/dialog
 import widgets/shortcuts
 import ../rules/report { Verdict, noticeable_ms }
+import ../rules/scan_log { max_log_scans }
+import ../rules/scan_result { ScanResult }
 import ../state/commands
-import ./controls { VerdictBadge }
+import ./controls { ResultBadge, VerdictBadge }
 
 fn meaning(verdict: Verdict) -> Text {
   match verdict {
@@ -45,9 +47,11 @@ pub view Help(on.close) {
       "silence included. Each is listed under the tiles, with the longest signal that can hold it "
       "off. Priorities exist to drop things, so this changes no tile, nor the headline."
     </p>
+    <LogHelp/>
     <h3>"Your work"</h3>
     <p>
-      "It's kept in this browser. Open and “Restore the sample” ask first, if any would be lost."
+      "It's kept in this browser. Open and “Restore the sample” ask first, if any would be lost. "
+      "A log and its assignments aren't kept: they last until you close it, open another or reload."
     </p>
     <h3>"Keys"</h3>
     <p>
@@ -57,4 +61,40 @@ pub view Help(on.close) {
     <shortcuts.Sheet commands={commands.all}/>
     <footer><button on.click={on.close()}>"Close"</button></footer>
   </dialog.Dialog>
+}
+
+fn result_meaning(result: ScanResult) -> Text {
+  match result {
+    :dropped => "It never played, being held off, or replaced in the same millisecond."
+    :confusable => "It matches another signal throughout its window."
+    :unnoticed => "It gives nothing on an unmuted track in its window."
+    :close => "Against some other signal, its window has no unbroken {noticeable_ms} ms of difference."
+    :clear => "None of those."
+  }
+}
+
+view LogHelp() {
+  <h3>"The scan log"</h3>
+  <p>
+    "Open a CSV file of up to {max_log_scans.with_commas()} scans, with the headings time, signal "
+    "and, if you like, device. A time is whole milliseconds since 1970, or UTC like "
+    "2027-01-08T06:00:00.250Z. A name that doesn't read like any signal's plays nothing, unless you "
+    "assign it to one."
+  </p>
+  <p>
+    "Each device plays separately, by the burst's rules. A scan's window runs until the next signal "
+    "starts on its device. Each scan gets the first result that fits, under the present muting. "
+    "Choose a listed scan to see and play its second before and after."
+  </p>
+  <dl class="verdicts">
+    for result in ScanResult.all {
+      <dt><ResultBadge result={result}/></dt>
+      <dd>{result_meaning(result)}</dd>
+    }
+  </dl>
+  <p>
+    "The log's line in the overview covers every tile, and what's muted now. It's red if a scan is "
+    "Confusable, or a High or Critical one is Dropped. Otherwise it's amber if any is Unnoticed, a "
+    "Close call or unassigned."
+  </p>
 }
