@@ -68,7 +68,8 @@ fn result_meaning(result: ScanResult) -> Text {
     :dropped => "It never played, being held off, or replaced in the same millisecond."
     :confusable => "It matches another signal throughout its window."
     :unnoticed => "It gives nothing on an unmuted track in its window."
-    :close => "Against some other signal, its window has no unbroken {noticeable_ms} ms of difference."
+    :close =>
+      "Against some other signal, its window has no unbroken {noticeable_ms} ms of difference."
     :clear => "None of those."
   }
 }
