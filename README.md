@@ -19,7 +19,7 @@ The page opens on a sample in which a wrong item feels just like a good scan. **
    yourself in a blind test. The top of the page has the verdict for every mix of senses, and lists
    the signals that can be dropped.
 4. **Scan log.** Open a real shift's log, and see which scans would have misled a worker.
-5. **Export** the pulse tables as CSV or JSON.
+5. **Export** the pulse tables as CSV or JSON, in your scanner's own time step.
 
 Your work is kept in the browser. **Save** and **Open** move it through a file, and `?` lists the keys.
 What you type counts once you press Enter or leave the field. A tab that finds that it has missed
@@ -28,6 +28,25 @@ another's change shows that change, and says that yours wasn't made.
 Open and **Restore the sample** ask first, unless the present profile is the untouched sample or equals
 its replacement. Cancel or Escape changes nothing, and a bad file is refused without asking. If another
 tab changes the profile while the question is open, that change is kept, and the page says so.
+
+## The time step
+
+The export's **Time step** is 1, 5, 10, 20, 25 or 50 ms. It starts at 1, lasts until you reload, and is
+no part of the profile, Save or Undo.
+
+In the dialog's tables and both downloads, each pulse's start and end go to the nearest multiple of the
+step, and a tie goes to the later one. Times stay in milliseconds. Silence before a track's first pulse
+or after its last may round away. A signal can't be exported at a step if:
+
+1. its length isn't a whole number of steps,
+2. a pulse would shrink to nothing, or
+3. the silence between two pulses on a track would.
+
+The dialog names each such signal with the first of those reasons that fits, and shows no tables for
+it. Neither download is offered until they're all mended, or you pick a step that suits them.
+
+Only the export is rounded. The editor, the handset, the verdicts and the log go by the signals as
+they're drawn, so a pair that's "Clear" may be closer, or even the same, once it's rounded.
 
 ## The scan log
 
@@ -70,6 +89,9 @@ profile, Save or Undo, and change no headline, tile, pair, burst or export.
 
 ## Where the brief is silent
 
+- **A question for the owner:** should a length be rounded too? It isn't, since exported times have to
+  add up exactly to the signal's length, and each has to be a whole number of steps. No table can do
+  both for a signal of 150 ms at a step of 20, so that signal has to be mended. Two of the sample's do.
 - A scan cuts off a signal of the *same* priority, since the worker needs the latest answer. A signal
   of a lower priority is dropped, and not queued, since a late beep would seem to answer another scan.
 - So any signal can be cut off by the very next scan, and every pair is judged on the time between
@@ -98,13 +120,15 @@ profile, Save or Undo, and change no headline, tile, pair, burst or export.
 - A log's other names are listed and assigned by their exact spelling, so `E17` and `e17` are two. An
   assignment needs a signal of exactly the name that was chosen, and gives way to one that has the log's.
 - If a row is repeated, the first is Dropped for its own signal, since it's replaced in that millisecond.
+  A log can't tell it from a second scan.
 - If the line is amber both for unassigned names and for a result, **See why** goes to the result.
-- The list and its download give each time as the log wrote it. A chosen scan stays drawn once it's
-  Clear. Marks and slivers that are under 5 ms apart are drawn as one, though all are played.
+- The list has no filter. It and its download give each time as the log wrote it. A chosen scan stays
+  drawn once it's Clear. Marks and slivers that are under 5 ms apart are drawn as one, though all are
+  played.
 - A profile has up to 12 signals and 16 scans, and a signal has up to 30 pulses in 3 seconds.
 - A pulse may last just 1 ms, though the drawn handset may not show one that's shorter than a frame.
-- The exports are in no maker's format. Each step of a track has `state` (on or off), `cue`,
-  `start_ms` and `duration_ms`. Pulses that touch are two "on" steps in a row. In the CSV, a name
+- The exports are in no maker's format. Each row of a track has `state` (on or off), `cue`,
+  `start_ms` and `duration_ms`. Pulses that touch are two "on" rows, at any step. In the CSV, a name
   that a spreadsheet could run as a formula is marked with a `'`, which a reader has to take off.
 - A name is taken if it differs from another only in case, extra spaces, hidden characters or how
   an accent was typed. A profile that has two such names already still opens.
@@ -112,7 +136,7 @@ profile, Save or Undo, and change no headline, tile, pair, burst or export.
 ## The rules that it keeps
 
 The proofs are about the functions in site/src/rules. They stop where the page calls those functions
-and draws their answers. Working out the pairs, the tiles' counts and a track's steps is proved to
+and draws their answers. Working out the pairs, the tiles' counts and a track's rows is proved to
 finish without a panic. The rest is proved for calls that return.
 
 **A lower-priority signal never cuts off a higher one** (burst.stet, drops.stet, profile.stet).
@@ -147,9 +171,9 @@ finish without a panic. The rest is proved for calls that return.
 
 **Exported on and off times add up exactly to each signal's length** (pulse_table.stet, sheet.stet).
 
-- That holds for each track's steps, which also give, at every millisecond, just what the signal does.
+- That holds for each track's rows, which also give, at every millisecond, just what the signal does.
 - Read back, the JSON and the CSV both have every signal in order, with its own name, priority and
-  length, and those steps under the right track.
+  length, and those rows under the right track.
 
 **In a log too, a lower-priority signal never cuts off a higher one** (replay.stet).
 
