@@ -43,6 +43,25 @@ test "the largest profile has all of its pairs reported, and fits the screen" {
   expect not tab.overflows_horizontally(css("dialog, dialog .steps"))
 }
 
+test "on a phone, twelve signals that can't be exported are all named, and nothing is cut off" {
+  set_time_limit(120s)
+  var crowded = largest_profile()
+  for number, signal in copy crowded.signals {
+    var changed = copy signal
+    changed.name = "W".repeat(22) + number.zero_pad(2)
+    changed.replace_pulse(29, Pulse { cue: :strong, start: 2980, end: 2990 })
+    crowded.update_signal(changed)
+  }
+
+  tab = open_with(crowded)
+  tab.resize(320, 700)
+  tab.click("Export")
+  tab.type("Time step", "50 ms")
+  expect tab.texts(css(".obstacles strong")) == crowded.signals.map(signal => "{signal.name}:")
+  expect not tab.overflows_horizontally(css("dialog, .obstacles, .obstacles li, dialog .empty"))
+  expect 0.0 < tab.bounding_box(css(".obstacles li:first-child")).y < 350.0
+}
+
 test "50,000 scans are all counted and downloaded, and one more is refused" {
   set_time_limit(120s)
   tab = open_tab("/")

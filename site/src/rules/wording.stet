@@ -1,9 +1,10 @@
-// The report's findings, in words.
+// What the report and the export find, in words.
 import ./burst { Gap }
 import ./compare { differ_on, match_until }
 import ./muting { Muting }
 import ./pulse { Track }
 import ./report { Outlook, Pair, noticeable_ms }
+import ./rounding { Obstacle, TimeStep }
 import ./signal { Signal }
 
 table absence(track: Track) -> Str {
@@ -157,4 +158,16 @@ pub proof fn is_green_just_when_all_is_well(signals: [Signal], present: Muting, 
   }
 
   prove if pressing is some(chosen) { not report.is_all_well(signals, chosen.muting, gap) }
+}
+
+// A pulse or a silence that lasts a whole step always survives, wherever it starts.
+pub fn what_to_mend(obstacle: Obstacle, signal: Signal, step: TimeStep) -> Text {
+  match obstacle {
+    :uneven_length => "Its length, {signal.length} ms, isn't a whole number of steps. "
+      + "Make it a multiple of {step.ms}, such as {signal.length.ceil_div(step.ms) * step.ms} ms."
+    :lost_pulse(lost) => "The {lost.cue.label} from {lost.start} to {lost.end} ms would shrink to "
+      + "nothing. Make it last {step.ms} ms or more."
+    :lost_silence(track, start, end) => "The silence from {start} to {end} ms on the {track.name} "
+      + "track would vanish, so two pulses would run together. Make it last {step.ms} ms or more."
+  }
 }

@@ -6,25 +6,33 @@ import widgets/dialog
 import widgets/tabs
 import ../rules/pulse { Track }
 import ../rules/pulse_table { State, Step }
+import ../rules/rounding { TimeStep }
 import ../rules/signal { Signal }
+import ../rules/wording
 import ../state/document
+import ../state/scanner
 import ../state/selection
 import ./timeline { TrackName }
 
-fn download_csv() {
+fn download_csv(signals: [Signal]) {
   // Without this mark at its start, Excel garbles any accents in the names.
-  text = "\u{feff}{pulse_table.to_csv(document.current.signals)}"
+  text = "\u{feff}{pulse_table.to_csv(signals)}"
   Files.download(File([text], "pulse-tables.csv"))
 }
 
-fn download_json() {
-  Files.download(File([pulse_table.to_json(document.current.signals)], "pulse-tables.json"))
+fn download_json(signals: [Signal]) {
+  Files.download(File([pulse_table.to_json(signals)], "pulse-tables.json"))
 }
 
 pub view ExportDialog(on.close) {
+  live exported = rounding.all_rounded(document.current.signals, scanner.time_step)
+  live shown = rounding.rounded(selection.chosen, scanner.time_step)
+
   <dialog.Dialog class="export" aria-label="Pulse tables" on.close={on.close()}>
     <h2>"Pulse tables"</h2>
     <p class="muted">"A download has every signal in full, whatever is muted."</p>
+    <TimeStepField/>
+    if @exported is none { <Obstacles step={scanner.time_step}/> }
     <tabs.Tabs
       id="exported"
       class="signal-tabs"
@@ -36,16 +44,50 @@ pub view ExportDialog(on.close) {
       view label(id) { {document.current.find(id)?.name else ""} }
     </tabs.Tabs>
     <tabs.Panel id="exported" class="tracks">
-      for track in Track.all { <TrackTable signal={selection.chosen} track={track}/> }
+      if @shown is some(signal) {
+        for track in Track.all { <TrackTable signal={signal} track={track}/> }
+      } else {
+        <p class="empty">
+          "“{selection.chosen.name}” has no tables at {scanner.time_step.ms} ms, for the reason above."
+        </p>
+      }
     </tabs.Panel>
     <footer>
       <button class="ghost" on.click={on.close()}>"Close"</button>
-      <button on.click={download_json()}><Icon name={icons.download}/>"Download JSON"</button>
-      <button class="primary" on.click={download_csv()}>
-        <Icon name={icons.download}/>"Download CSV"
-      </button>
+      if @exported is some(signals) {
+        <button on.click={download_json(signals)}>
+          <Icon name={icons.download}/>"Download JSON"
+        </button>
+        <button class="primary" on.click={download_csv(signals)}>
+          <Icon name={icons.download}/>"Download CSV"
+        </button>
+      }
     </footer>
   </dialog.Dialog>
+}
+
+view TimeStepField() {
+  <div class="fields">
+    <label>
+      "Time step"
+      <select value={scanner.time_step} on.change={scanner.set_time_step(value)}>
+        for step in TimeStep.all { <option value={step.name}>"{step.ms} ms"</option> }
+      </select>
+    </label>
+    <span class="muted">"Each pulse starts and ends on the nearest step."</span>
+  </div>
+}
+
+view Obstacles(step: TimeStep) {
+  <div class="alert warning obstacles" role="alert">
+    <p>"There's no download at {step.ms} ms. Mend what's listed here, or pick another step."</p>
+    <ul>
+      for signal in document.current.signals {
+        obstacle = rounding.obstacle_to(signal, step) else continue
+        <li><strong>"{signal.name}:"</strong>" {wording.what_to_mend(obstacle, signal, step)}"</li>
+      }
+    </ul>
+  </div>
 }
 
 fn time_spent(steps: [Step], state: State) -> Int {

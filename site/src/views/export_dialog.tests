@@ -1,8 +1,10 @@
 import csv
 import json
-import test_tabs { css, open_tab }
-import ../rules/helpers { Sketches, sketched_profile }
+import test_tabs { BrowserTab, css, open_tab }
+import ../rules/helpers { Sketches, profile_of, signal_of, sketched_profile }
 import ../rules/muting { Muting }
+import ../rules/pulse { Cue }
+import ../rules/sample { sample_profile }
 import ./steps { choose, enter, go_by_feel, open_with }
 
 with test_tabs
@@ -52,4 +54,162 @@ test "the downloads are the proved texts, with signals of every priority and a s
   files = tab.downloads()
   expect files[0].body == "\u{feff}{pulse_table.to_csv(saved.signals)}".bytes
   expect files[1].text() == pulse_table.to_json(saved.signals)
+}
+
+fn export_at(tab: BrowserTab, ms: Int) {
+  tab.click("Export")
+  tab.type("Time step", "{ms} ms")
+}
+
+fn show(tab: BrowserTab, signal: Str) { tab.click(css("dialog [role=tab]", text: signal)) }
+
+// A track's rows, as in "high 75, off 75". The dialog, the CSV and the JSON have to agree on them,
+// and each row has to start where the last one ends.
+fn exported_rows(tab: BrowserTab, signal: Str, track: Track) -> Text {
+  show(tab, signal)
+  for button in ["Download CSV", "Download JSON"] { tab.click(button) }
+  files = tab.downloads().reversed()
+  expect files[1].name == "pulse-tables.csv" and files[0].name == "pulse-tables.json"
+  tables = json.decode<List<pulse_table.PulseTable>>(files[0].text())
+  table = tables.first_where(it => it.signal == signal) else panic("the JSON has every signal")
+  tracks = [table.light, table.tone, table.vibration]
+  rows = tracks[Int(track)]
+  for at, row in rows {
+    expect row.start_ms == rows[..at].sum(earlier => earlier.duration_ms)
+  }
+
+  in_json = rows.map(row => "{row.cue?.name else "off"} {row.start_ms} {row.duration_ms}")
+  in_csv = csv.rows(files[1].text(), ',')
+    .filter(row => row[0] == signal and row[3] == track.name)
+    .map(row => "{if row[4] == "on" { row[5] } else { row[4] }} {row[6]} {row[7]}")
+  expect in_csv == in_json
+  expect tab.texts(css("#table-{track.name} tbody tr:has(.swatch, .muted)")) == in_json
+  rows.map(row => "{row.cue?.name else "off"} {row.duration_ms}").join(", ")
+}
+
+fn open_with_tap(buzzes: [(Cue, Int, Int)]) -> BrowserTab {
+  good = sample_profile().signals[0]
+  open_with(profile_of([("Good scan", good), ("Tap", signal_of(buzzes, length: 200))]))
+}
+
+fn obstacles(tab: BrowserTab) -> List<Text> { tab.texts(css("dialog [role=alert] li")) }
+
+fn downloads_offered(tab: BrowserTab) -> Int {
+  tab.count("Download CSV") + tab.count("Download JSON")
+}
+
+test "the sample at 25 ms is rounded in the export, and not in the editor" {
+  set_time_limit(120s)
+  tab = open_tab("/")
+  export_at(tab, 25)
+  expect tab.texts(css("dialog option")) == ["1 ms", "5 ms", "10 ms", "20 ms", "25 ms", "50 ms"]
+  expect tab.count(css("dialog [role=alert]")) == 0
+  expect exported_rows(tab, "Wrong item", :light) == "red 400"
+  expect exported_rows(tab, "Wrong item", :tone) == "low 150, off 75, low 150, off 25"
+  expect exported_rows(tab, "Wrong item", :vibration) == "strong 100, off 125, strong 175"
+  expect tab.texts(css(".sum"))
+    == ["400 on + 0 off = 400 ms", "300 on + 100 off = 400 ms", "275 on + 125 off = 400 ms"]
+  expect exported_rows(tab, "Good scan", :tone) == "high 75, off 75"
+  tab.click("Close")
+  expect tab.is_visible("high beep, 0 to 80 ms")
+}
+
+test "the sample at 50 ms" {
+  tab = open_tab("/")
+  export_at(tab, 50)
+  expect exported_rows(tab, "Wrong item", :tone) == "low 150, off 50, low 200"
+  expect exported_rows(tab, "Already scanned", :vibration) == "soft 50, off 50, soft 100, off 150"
+  expect tab.texts(css("#table-vibration tbody tr:has(.swatch, .muted) td:nth-child(2)"))
+    == ["0", "50", "100", "200"]
+}
+
+test "a tie goes later, the outer silences may go, and pulses that touch stay two" {
+  set_time_limit(120s)
+  cases: List<(Int, List<(Cue, Int, Int)>, Text)> = [
+    (10, [(:strong, 15, 44)], "off 20, strong 20, off 160"),
+    (10, [(:strong, 15, 45)], "off 20, strong 30, off 150"),
+    (10, [(:strong, 4, 196)], "strong 200"),
+    (25, [(:strong, 0, 90), (:soft, 90, 200)], "strong 100, soft 100"),
+  ]
+  (ms, buzzes, expected) = cases[each(0..4)]
+  tab = open_with_tap(buzzes)
+  export_at(tab, ms)
+  expect exported_rows(tab, "Tap", :vibration) == expected
+}
+
+test "a pulse that would shrink to nothing stops both downloads, whichever signal is shown" {
+  tab = open_with_tap([(:strong, 90, 110)])
+  export_at(tab, 25)
+  for (signal, tables) in [("Good scan", 3), ("Tap", 0)] {
+    show(tab, signal)
+    expect obstacles(tab) == [
+      "Tap: The strong buzz from 90 to 110 ms would shrink to nothing. Make it last 25 ms or more.",
+    ]
+    expect tab.count(css("dialog table")) == tables and downloads_offered(tab) == 0
+  }
+
+  expect tab.is_visible("“Tap” has no tables at 25 ms, for the reason above.")
+  tab.type("Time step", "10 ms")
+  expect obstacles(tab) == [] and downloads_offered(tab) == 2
+  expect exported_rows(tab, "Tap", :vibration) == "off 90, strong 20, off 90"
+}
+
+test "so does a silence that would" {
+  tab = open_with_tap([(:strong, 0, 90), (:strong, 110, 200)])
+  export_at(tab, 50)
+  expect obstacles(tab) == [
+    "Tap: The silence from 90 to 110 ms on the vibration track would vanish, so two pulses would "
+      + "run together. Make it last 50 ms or more.",
+  ]
+  expect downloads_offered(tab) == 0
+  tab.type("Time step", "5 ms")
+  expect exported_rows(tab, "Tap", :vibration) == "strong 90, off 20, strong 90"
+}
+
+test "so does each length that isn't whole steps, until it's mended as the dialog says" {
+  tab = open_tab("/")
+  export_at(tab, 20)
+  advice = "isn't a whole number of steps. Make it a multiple of 20, such as"
+  expect obstacles(tab) == [
+    "Good scan: Its length, 150 ms, {advice} 160 ms.",
+    "Already scanned: Its length, 350 ms, {advice} 360 ms.",
+  ]
+  for (signal, length) in [("Good scan", "160"), ("Already scanned", "360")] {
+    expect downloads_offered(tab) == 0
+    tab.click("Close")
+    choose(tab, signal)
+    enter(tab, "Length", length)
+    tab.click("Export")
+  }
+
+  expect obstacles(tab) == []
+  expect exported_rows(tab, "Good scan", :light) == "green 160"
+}
+
+test "the time step lasts until a reload, and changes nothing that's saved, undone or reported" {
+  tab = open_tab("/")
+  reported = css(".headline, .conditions, .droppable, #editor, #burst, #report")
+  before = tab.texts(reported)
+  tab.click("Save")
+  export_at(tab, 25)
+  for button in ["Close", "Save"] { tab.click(button) }
+  expect tab.downloads()[1] == tab.downloads()[0]
+  expect tab.texts(reported) == before and tab.is_disabled("Undo")
+  expect tab.stored_keys(:local) + tab.stored_keys(:unsent) == []
+  tab.click("Export")
+  expect tab.texts(css("dialog option:checked")) == ["25 ms"]
+  expect exported_rows(tab, "Good scan", :tone) == "high 75, off 75"
+  tab.reload()
+  tab.click("Export")
+  expect tab.texts(css("dialog option:checked")) == ["1 ms"]
+  expect exported_rows(tab, "Good scan", :tone) == "high 80, off 70"
+}
+
+test "the tabs stay put between a signal that has tables and one that doesn't" {
+  tab = open_tab("/")
+  tab.resize(1280, 900)
+  export_at(tab, 20)
+  before = tab.bounding_box(css("dialog .signal-tabs"))
+  show(tab, "Wrong item")
+  expect tab.bounding_box(css("dialog .signal-tabs")) == before
 }
