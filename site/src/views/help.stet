@@ -48,6 +48,7 @@ pub view Help(on.close) {
       "off. Priorities exist to drop things, so this changes no tile, nor the headline."
     </p>
     <LogHelp/>
+    <ExportHelp/>
     <h3>"Your work"</h3>
     <p>
       "It's kept in this browser. Open and “Restore the sample” ask first, if any would be lost. "
@@ -97,5 +98,23 @@ view LogHelp() {
     "The log's line in the overview covers every tile, and what's muted now. It's red if a scan is "
     "Confusable, or a High or Critical one is Dropped. Otherwise it's amber if any is Unnoticed, a "
     "Close call or unassigned."
+  </p>
+}
+
+view ExportHelp() {
+  <h3>"The export's time step"</h3>
+  <p>
+    "If your scanner takes its times only in steps, choose its Time step in Export. Each pulse's "
+    "start and end go to the nearest step, and a tie goes to the later one. Silence before a track's "
+    "first pulse or after its last may round away. The step is back at 1 ms after a reload."
+  </p>
+  <p>
+    "A signal can't be exported if its length isn't a whole number of steps, or if a pulse, or the "
+    "silence between two on a track, would shrink to nothing. Export names each such signal, and "
+    "offers no download until you mend them or pick another step."
+  </p>
+  <p>
+    "Only the export is rounded. Pairs are judged as you drew them, and may be closer once they're "
+    "rounded."
   </p>
 }
