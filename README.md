@@ -175,6 +175,18 @@ finish without a panic. The rest is proved for calls that return.
 - Read back, the JSON and the CSV both have every signal in order, with its own name, priority and
   length, and those rows under the right track.
 
+**At any time step, a scanner can take every row, and no pulse is lost** (rounding.stet, pulse_table.stet).
+
+- Every row starts at and lasts a whole number of steps, and a track's rows still add up to the length
+  of the signal as it was drawn.
+- Each pulse is one "on" row with its own cue. Its start and end are the nearest steps, the later on a
+  tie, and so within half a step of where they were drawn. Pulses keep their order on a track, and two
+  touch just if they were drawn touching.
+- A signal is refused exactly when one of the three reasons above fits, and its reason is the first
+  that does. The pulse or silence that's named is really in the signal, and would really vanish.
+- There are signals to download exactly when none is refused, and then they're all there, in order.
+  At 1 ms none is refused, and they're the signals as drawn.
+
 **In a log too, a lower-priority signal never cuts off a higher one** (replay.stet).
 
 - On each device, signals play one at a time, and a window ends just where the next one starts. If that
@@ -229,6 +241,8 @@ These are only tested:
   wording.
 - That the page asks before it replaces a profile, and that the blind test starts over.
 - How the files spell their headings and values.
+- That the dialog and both downloads use the chosen time step, which signals the dialog names and in
+  what words, and how long the step lasts.
 - That a drag moves a pulse or draws one at all, and how far.
 
 No test checks how those notes really sound, how a phone really vibrates, or that work really outlasts

@@ -1,7 +1,7 @@
 // The on and off times that a scanner is configured with, and the files that carry them.
 import fields
 import json { Json }
-import ./pulse { Cue, Track }
+import ./pulse { Cue, Pulse, Track }
 import ./sheet { reads_back, to_sheet }
 import ./signal { Priority, Signal }
 
@@ -22,6 +22,10 @@ pub data PulseTable {
 pub Step is fields.Fields
 pub PulseTable is Json
 
+pub spec fn Step.is_for(self, pulse: Pulse) -> Bool {
+  @cue == pulse.cue and @start_ms == pulse.start and @start_ms + @duration_ms == pulse.end
+}
+
 pub fn steps_of(signal: Signal, track: Track) -> List<Step> {
   claim never panics
   claim terminates
@@ -41,8 +45,28 @@ pub fn steps_of(signal: Signal, track: Track) -> List<Step> {
     }
   }
 
+  // Each pulse is one row, even if it touches another like it, and nothing else splits a row.
+  claim every pulse in signal.pulses {
+    if pulse.cue.track == track {
+      any step in result { step.is_for(pulse) }
+    }
+  }
+
+  claim every step in result {
+    end = step.start_ms + step.duration_ms
+    (step.start_ms == 0 or signal.has_edge_at(track, step.start_ms))
+      and (end == signal.length or signal.has_edge_at(track, end))
+  }
+
   var steps = List<Step>(), start = 0
   while start < signal.length {
+    // No pulse is partly done, and each that's done has its row.
+    invariant every pulse in signal.pulses {
+      if pulse.cue.track == track and pulse.start < start {
+        pulse.end <= start and (any step in steps { step.is_for(pulse) })
+      }
+    }
+
     end = signal.next_change(track, start, signal.length)
     cue = signal.cue_at(track, start)
     state: State = if cue is none { :off } else { :on }

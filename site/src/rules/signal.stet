@@ -121,11 +121,23 @@ pub fn Signal.set_length(edit self, length: Length) {
   @length = length
 }
 
+pub spec fn Signal.has_edge_at(self, track: Track, time: Int) -> Bool {
+  any pulse in @pulses {
+    pulse.cue.track == track and (pulse.start == time or pulse.end == time)
+  }
+}
+
 // The next time at which a pulse on this track starts or ends, or `limit` if that comes first.
 pub fn Signal.next_change(self, track: Track, after: Int, limit: Int) -> Int {
   require after < limit
   claim after < result <= limit
   claim every time in after..result { @cue_at(track, time) == @cue_at(track, after) }
+  claim result == limit or @has_edge_at(track, result)
+  claim every pulse in @pulses {
+    if pulse.cue.track == track {
+      not (after < pulse.start < result) and not (after < pulse.end < result)
+    }
+  }
 
   var next = limit
   for pulse in @pulses {
