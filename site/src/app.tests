@@ -1,7 +1,9 @@
+import csv
 import json
 import test_tabs { css, open_blank_tab, open_tab, wait }
 import ./rules/profile { Profile, max_scans, max_signals }
 import ./rules/pulse { Cue, Pulse, max_length }
+import ./rules/pulse_table { PulseTable }
 import ./rules/signal { Signal, max_pulses }
 import ./views/steps { go_by_feel, log_color, log_counts, open_log, open_with, table_rows }
 
@@ -41,6 +43,22 @@ test "the largest profile has all of its pairs reported, and fits the screen" {
   expect not tab.overflows_horizontally(css("html"))
   tab.click("Export")
   expect not tab.overflows_horizontally(css("dialog, dialog .steps"))
+}
+
+test "the largest profile is downloaded in whole steps, with all of its pulses" {
+  set_time_limit(120s)
+  tab = open_with(largest_profile())
+  tab.click("Export")
+  tab.type("Time step", "25 ms")
+  for button in ["Download CSV", "Download JSON"] { tab.click(button) }
+  files = tab.downloads()
+  rows = csv.rows(files[0].text(), ',')[1..].map(row => "{row[4]} {row[7]}")
+  steps = json.decode<List<PulseTable>>(files[1].text())
+    .flat_map(table => table.light + table.tone + table.vibration)
+  expect rows == steps.map(step => "{step.state.name} {step.duration_ms}")
+  expect steps.count(step => step.state == :on) == max_signals * max_pulses
+  expect steps.all(step => step.duration_ms % 25 == 0)
+  expect steps.sum(step => step.duration_ms) == max_signals * 3 * max_length
 }
 
 test "on a phone, twelve signals that can't be exported are all named, and nothing is cut off" {
