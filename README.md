@@ -91,7 +91,7 @@ profile, Save or Undo, and change no headline, tile, pair, burst or export.
 
 - **A question for the owner:** should a length be rounded too? It isn't, since exported times have to
   add up exactly to the signal's length, and each has to be a whole number of steps. No table can do
-  both for a signal of 150 ms at a step of 20, so that signal has to be mended. Two of the sample's do.
+  both for a signal of 150 ms at a step of 20, so it's refused. At 20 ms, two of the sample's are.
 - A scan cuts off a signal of the *same* priority, since the worker needs the latest answer. A signal
   of a lower priority is dropped, and not queued, since a late beep would seem to answer another scan.
 - So any signal can be cut off by the very next scan, and every pair is judged on the time between
@@ -171,7 +171,8 @@ finish without a panic. The rest is proved for calls that return.
 
 **Exported on and off times add up exactly to each signal's length** (pulse_table.stet, sheet.stet).
 
-- That holds for each track's rows, which also give, at every millisecond, just what the signal does.
+- That holds for each track's rows, which also give, at every millisecond, just what the signal does
+  once it's rounded to the time step.
 - Read back, the JSON and the CSV both have every signal in order, with its own name, priority and
   length, and those rows under the right track.
 
