@@ -46,7 +46,8 @@ The dialog names each such signal with the first of those reasons that fits, and
 it. Neither download is offered until they're all mended, or you pick a step that suits them.
 
 Only the export is rounded. The editor, the handset, the verdicts and the log go by the signals as
-they're drawn, so a pair that's "Clear" may be closer, or even the same, once it's rounded.
+they're drawn. Once it's rounded, a "Clear" pair may be a close call, a close call may be the same, and
+a signal may go unnoticed. The dialog doesn't warn of that.
 
 ## The scan log
 
@@ -135,9 +136,15 @@ profile, Save or Undo, and change no headline, tile, pair, burst or export.
 
 ## The rules that it keeps
 
-The proofs are about the functions in site/src/rules. They stop where the page calls those functions
-and draws their answers. Working out the pairs, the tiles' counts and a track's rows is proved to
-finish without a panic. The rest is proved for calls that return.
+The points under each rule below are proved, within these limits:
+
+- The proofs cover the functions in site/src/rules. What the page passes to them, and how it shows
+  their answers, is only tested.
+- Verdicts are proved for the signals as they're drawn, at the pace that's set or a log's own times.
+  They don't cover faster scanning, or an export that's rounded to a time step.
+- Which names read alike is only tested, both in the editor and in a log.
+- Working out the pairs, the tiles' counts and a track's rows is proved to finish without a panic. For
+  the rest, what's proved is that any answer is right.
 
 **A lower-priority signal never cuts off a higher one** (burst.stet, drops.stet, profile.stet).
 
@@ -145,8 +152,7 @@ finish without a panic. The rest is proved for calls that return.
 - In any burst, signals play one at a time. One stops early only where another of the same or a
   higher priority starts, and one is dropped only while a higher one is playing. A signal that
   outranks all the rest plays in full.
-- The signal that's found for the handset is the right one at every millisecond, including the one
-  at which it cuts in.
+- At every millisecond, the handset is given the signal that's playing then.
 - A signal is listed as droppable exactly when some burst at this pace would drop it. They're in the
   list's order, and each is named with the longest signal that holds it off, the first on a tie.
 
@@ -157,7 +163,8 @@ finish without a panic. The rest is proved for calls that return.
   when the two match until the next scan. No burst at that pace can cut off a signal that still
   matches another without that pair being called confusable.
 - In every pair, "Distinct after" is the first millisecond at which they differ, "Differs for" is
-  how many differ before the next scan, and the longest stretch is the most of those in a row.
+  how long in all they differ before the next scan, and the longest stretch is the longest unbroken
+  part of that.
 - A pair is "Clear" exactly when it differs for 50 ms unbroken before the next scan. Any other pair
   that differs by then is a close call.
 - There's a tile for every mix of senses, and its counts of confusable pairs, close calls and
@@ -165,63 +172,67 @@ finish without a panic. The rest is proved for calls that return.
   just when all three counts are 0.
 - If any two signals match, under the present muting or any tile's, there's a warning for the
   headline, and the pair that it names is confusable.
-- The headline has no warning, and so is green, exactly when every signal is noticed and every pair is
-  "Clear", under the present muting and every tile's. The muting that it's about has the worst kind of
-  fault that any of those has.
+- The headline is green exactly when every signal is noticed and every pair is "Clear", under the
+  present muting and every tile's. A signal counts as noticed if it gives even 1 ms on an unmuted track
+  before the next scan.
+- Otherwise the headline is about a muting with the worst fault: a confusable pair, then an unnoticed
+  signal, then a close call.
 
 **Exported on and off times add up exactly to each signal's length** (pulse_table.stet, sheet.stet).
 
-- That holds for each track's rows, which also give, at every millisecond, just what the signal does
-  once it's rounded to the time step.
+- Each track's rows add up to the signal's length. At every millisecond, they give just what the
+  signal does once it's rounded to the time step.
 - Read back, the JSON and the CSV both have every signal in order, with its own name, priority and
-  length, and those rows under the right track.
+  length, and those rows under the right track. The CSV's reader has to take off any `'` that stops a
+  name from running as a formula.
 
-**At any time step, a scanner can take every row, and no pulse is lost** (rounding.stet, pulse_table.stet).
+**Every exported time is a whole number of steps, and no pulse is lost** (rounding.stet, pulse_table.stet).
 
 - Every row starts at and lasts a whole number of steps, and a track's rows still add up to the length
   of the signal as it was drawn.
 - Each pulse is one "on" row with its own cue. Its start and end are the nearest steps, the later on a
   tie, and so within half a step of where they were drawn. Pulses keep their order on a track, and two
   touch just if they were drawn touching.
-- A signal is refused exactly when one of the three reasons above fits, and its reason is the first
-  that does. The pulse or silence that's named is really in the signal, and would really vanish.
-- There are signals to download exactly when none is refused, and then they're all there, in order.
-  At 1 ms none is refused, and they're the signals as drawn.
+- A signal is refused exactly when one of the three reasons in "The time step" fits, and it's given the
+  first that does. The pulse or silence that's named is really in the signal, and would really vanish.
+- There's a download exactly when no signal is refused, and it has them all, in order. At 1 ms none is
+  refused, and no time changes.
 
 **In a log too, a lower-priority signal never cuts off a higher one** (replay.stet).
 
 - On each device, signals play one at a time, and a window ends just where the next one starts. If that
   cuts a signal off, the next has the same or a higher priority.
-- A scan is dropped only for the signal that's playing on its device in that millisecond. That has a
-  higher priority, or else the same one and the same time, and no earlier a row.
+- A scan is dropped only for the signal that's playing on its device in that millisecond. That signal
+  has a higher priority, or else has the same priority and time and comes no earlier in the file.
 
 **A played scan that matches another signal throughout its window is always Confusable**
 (scan_result.stet, log_line.stet, log_report.stet).
 
 - Under any muting, each scan has the first result that fits, and names the right other signal.
-- The list has each scan that isn't Clear once, in the order given above.
-- The line is red, amber or green exactly when those results call for it, under the present muting and
-  every tile's. Its muting gives that color, or is the present one if only unassigned names do.
+- The list has each scan that isn't Clear once, by priority, then result, then row.
+- The overview's line has the color that "The scan log" gives for those results. The muting for
+  **See why** gives that color too, or is the present one if the only fault is unassigned names.
 
 **Every scan is counted exactly once** (log_names.stet, replay.stet, log_report.stet).
 
-- Each name means what the rules above say. Each scan that was read is replayed once, with its name's
-  signal, or else is counted once as "No signal" or as unassigned.
+- Each name is matched to a signal as "The scan log" says.
+- Each scan that was read is replayed once, with its name's signal, or else is counted once as "No
+  signal" or as unassigned. That every row of the file is read, with the right time, is only tested.
 - Each signal's count of each result is exact, and they add up to the scans that were replayed.
 
 **An edit does just what was asked** (signal.stet, profile.stet, gesture.stet).
 
 - No edit can make pulses overlap on a track or outlast their signal, give two signals exactly the
   same name, or leave a scan without its signal.
-- No signal is given a name that reads like another's. Which names read alike is only tested.
+- No edit gives a signal a name that reads like another's, though an opened file may have two.
 - An edit is refused just when it would break one of those rules or a limit, or its signal has gone,
   and then nothing changes. Otherwise it leaves all else alone, except that a signal grows to hold a
   pulse, a new signal gets a name that's free, and a deleted one takes its scans with it.
 - A pulse that's dragged, or drawn from an empty spot, stays clear of its neighbors. So does one
-  that's added by +, which finds it a place unless the track is full.
+  that's added by +, which finds it a place unless the track is full or the signal has 30 pulses.
 
-A profile that's read from a file or from the browser is checked against the first of those as the
-page runs, and refused if it fails.
+A profile from a file or from the browser is checked as it's read. It's refused if pulses overlap or
+outlast their signal, two signals have exactly the same name, or a scan has no signal.
 
 These are only tested:
 
@@ -236,7 +247,7 @@ These are only tested:
 - Which notes go to the speaker. On generated bursts, they're compared with the signal that's playing.
   The patterns that go to a phone's motor have examples.
 - That the keyboard reaches each pulse's fields, and that a touch loses no entry or drag.
-- The figures that the claims share with the code: a profile's limits.
+- The figures that the claims share with the code: a profile's limits, and the sizes of the time steps.
 - "First difference", the order of pairs that have the same verdict, which of two equally bad tiles
   heads the page, what an amber headline names, the reason given for a refusal, and the rest of the
   wording.
