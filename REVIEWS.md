@@ -59,3 +59,71 @@ These follow the rules as they're written, but could hurt a user.
    silent, and with no buzz at all it would be amber.
 4. **Should lengths be rounded?** README.md's question still stands. At 20 ms the untouched sample
    can't be exported, though the dialog says plainly what to mend.
+
+## 2027-01-08, a second review, of 6e4c985
+
+I found no wrong verdict or export under the written rules, and no panic. There are three bugs, of
+which only the first is likely to be met often, and two more questions. The code is as the first
+review had it, so its bugs and questions still stand.
+
+### What I tried
+
+I drove the built page in headless Chromium, by mouse, touch and keys. Touch, key repeat and high
+contrast were emulated. I couldn't try a loudspeaker or a real motor.
+
+- The sound, recorded from the page's audio output: a signal, a pair, the burst and a log's excerpt, at
+  1× and ¼×, and with Stop, a muting or a change of speed partway. Pitches and times were right, as
+  were the burst's patterns for the motor. In 2 of 4 tries, though, the first buzz after loading the
+  page was 20 ms short. I can't tell whether that's the page or the recording.
+- About 1,000 random clicks, drags, keys and entries with a log open, on a desktop and a phone. The
+  editor and the count of droppable signals kept in step with what was stored, and Undo led back to
+  the sample.
+- Storage that's full, blocked or damaged, each of which gets a warning, and going Back to the page
+  after another tab's edit.
+- Odd numbers in fields, an entry that's ended by a drag or a button, shortcuts within menus and
+  dialogs, reordering scans, and tables that shrink while a late page is shown.
+- Row numbers after blank rows and cells of several lines, times from year 1 to 2^53 − 1, and names
+  such as `__proto__` and `a;=1+1`. A log of 209 MB was refused in 18 s.
+- Dark mode, high contrast, and Export on a phone that's on its side.
+
+### Bugs
+
+1. **Holding an arrow key on a pulse freezes the page while a large log is open.** With the sample,
+   open the log that this prints, click the green pulse of "Good scan", and hold → for 2 seconds (60
+   repeats).
+
+       print("time,signal,device")
+       for i in range(50000):
+           print(f"{1799388000000 + i * 500},{'Wrong item' if i % 7 == 6 else 'Good scan'},D{i % 20}")
+
+   The pulse should keep up, or be in place within a second of the release. The log's ticket asks for
+   results "within a second at the largest sizes", and a drag of about that distance takes 1 s in all.
+   Instead it takes 12 s, with nothing drawn for 10 of them, so she can't see when to let go. With
+   signals, devices and gaps chosen at random it took 23 s, and 34 s with 12 signals. With the processor
+   slowed four times, those two took 2 minutes and nearly 3. The pulse does end in the right place. A log
+   of 5,000 scans on one device causes no delay.
+2. **If a touch on the pace slider is cancelled, the pace is shown but not kept.** On a phone, with the
+   sample, drag the slider from 200 to 780, and have the system cancel the touch before the finger
+   lifts (a `touchcancel`, as for an incoming call). The page should keep 780, or go back to 200 at
+   once, as it does for a pulse's drag. It goes on showing 780 with a green headline, and Save writes
+   780. But a reload, or her next edit, such as a rename, puts it back to 200 and red without a word.
+3. **In high contrast, the pulses can't be seen.** Open the sample with `forced-colors: active`, which
+   a Windows contrast theme sets. Each pulse should still show where it starts and ends. The editor,
+   the burst, the pair and a log's excerpt have no bars, only words such as "green". The "Differ" lane
+   is empty, which looks like a pair that never differs. With a light theme, the chosen tile also loses
+   its name.
+
+### For the owner to decide
+
+1. **Should the page say when it hasn't found a log's devices?** Both of these follow the rules, and
+   turn the sample's red line green with no warning.
+   - A heading such as `device_id` is ignored, so all the scans share one device. Take Wrong item at 0
+     on B, and Good scan at 100 and 200 on A. Under `device`, a scan is Confusable. Under `device_id`,
+     both Good scans are Dropped, and the line is green.
+   - A row with more cells than there are headings is accepted. Under `time,signal,aisle,device`, take
+     `0,Wrong item,4, north,A` and `100,Wrong item,4,A`. The first is put on a device called "north".
+     Without that comma, it's Confusable.
+2. **Should scrolling from the pace slider change the pace?** On a phone 390 pixels wide, swipe up from
+   the middle of the slider. The page scrolls, but the pace also jumps from 200 to 780 and is saved, so
+   the sample's headline turns green. That's how Chromium's sliders behave, and Undo brings it back, but
+   this one spans the first screen, and every tile and pair rests on it.
