@@ -5,7 +5,7 @@ import ../rules/helpers { Sketches, profile_of, signal_of, sketched_profile }
 import ../rules/muting { Muting }
 import ../rules/pulse { Cue }
 import ../rules/sample { sample_profile }
-import ./steps { choose, enter, go_by_feel, open_with }
+import ./steps { choose, enter, go_by_feel, headline_color, open_with, set_gap }
 
 with test_tabs
 
@@ -212,4 +212,66 @@ test "the tabs stay put between a signal that has tables and one that doesn't" {
   before = tab.bounding_box(css("dialog .signal-tabs"))
   show(tab, "Wrong item")
   expect tab.bounding_box(css("dialog .signal-tabs")) == before
+}
+
+// Two signals that are easy to tell apart by eye and by ear, with one buzz each.
+fn open_with_buzzes(first: (Int, Int), second: (Int, Int)) -> BrowserTab {
+  a = signal_of([(:green, 0, 300), (:high, 0, 200), (:strong, first.0, first.1)])
+  b = signal_of([(:red, 0, 300), (:low, 0, 200), (:strong, second.0, second.1)])
+  open_with(profile_of([("A", a), ("B", b)]))
+}
+
+fn warnings(tab: BrowserTab) -> List<Text> { tab.texts(css("dialog .setbacks li")) }
+
+test "two buzzes that round to the same are warned of, and still downloaded" {
+  tab = open_with_buzzes((0, 80), (0, 120))
+  export_at(tab, 50)
+  for signal in ["A", "B"] {
+    expect exported_rows(tab, signal, :vibration) == "strong 100, off 200"
+    expect warnings(tab) == ["By feel alone, “A” and “B” could be confused."]
+  }
+
+  expect headline_color(tab) == "amber"
+  tab.type("Time step", "10 ms")
+  expect tab.count(css("dialog [role=alert]")) == 0
+}
+
+test "so is a Clear pair that rounds to a close call" {
+  tab = open_with_buzzes((0, 110), (0, 160))
+  export_at(tab, 20)
+  expect warnings(tab) == ["By feel alone, “A” and “B” are a close call."]
+  expect headline_color(tab) == "green"
+  tab.type("Time step", "10 ms")
+  expect tab.count(css("dialog [role=alert]")) == 0
+}
+
+test "so is a buzz that rounds to the next scan, at the pace that's set" {
+  tab = open_with_buzzes((0, 100), (180, 300))
+  export_at(tab, 50)
+  expect warnings(tab) == ["By feel alone, “B” could go unnoticed."]
+  tab.click("Close")
+  set_gap(tab, 210)
+  tab.click("Export")
+  expect tab.count(css("dialog [role=alert]")) == 0
+}
+
+test "no step that suits the sample makes it worse" {
+  tab = open_tab("/")
+  tab.click("Export")
+  for ms in [1, 5, 10, 25, 50] {
+    tab.type("Time step", "{ms} ms")
+    expect tab.count(css("dialog [role=alert]")) == 0 and downloads_offered(tab) == 2
+  }
+}
+
+test "while a signal is refused, there's only that refusal" {
+  tab = open_with_buzzes((0, 80), (0, 120))
+  tab.click("Add a signal")
+  enter(tab, "Length", "310")
+  export_at(tab, 50)
+  expect tab.count(css("dialog [role=alert]")) == 1 and warnings(tab) == []
+  tab.click("Close")
+  enter(tab, "Length", "300")
+  tab.click("Export")
+  expect warnings(tab) == ["By feel alone, “A” and “B” could be confused."]
 }
