@@ -46,8 +46,18 @@ The dialog names each such signal with the first of those reasons that fits, and
 it. Neither download is offered until they're all mended, or you pick a step that suits them.
 
 Only the export is rounded. The editor, the handset, the verdicts and the log go by the signals as
-they're drawn. Once it's rounded, a "Clear" pair may be a close call, a close call may be the same, and
-a signal may go unnoticed. The dialog doesn't warn of that.
+they're drawn. So the dialog warns of whatever the step makes worse, at the pace that's set, under any
+tile's muting:
+
+- A pair is worse if it goes from "Clear" to a close call, or from either to confusable. It's named
+  once, with the worst verdict that it falls to, and the senses of the first tile where it does.
+- A signal is worse if it's noticed as drawn and unnoticed once rounded. It's named once, with the
+  senses of the first such tile.
+
+Confusable pairs come first, then unnoticed signals, then close calls. Each go in the order of the
+signals' list, and pairs by their first signal and then their second. A long list scrolls. The warning
+shows whichever signal is chosen, and changes neither download. While any signal is refused, there's
+only that refusal.
 
 ## The scan log
 

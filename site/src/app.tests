@@ -1,6 +1,7 @@
 import csv
 import json
 import test_tabs { css, open_blank_tab, open_tab, wait }
+import ./rules/helpers { profile_of, signal_of }
 import ./rules/profile { Profile, max_scans, max_signals }
 import ./rules/pulse { Cue, Pulse, max_length }
 import ./rules/pulse_table { PulseTable }
@@ -78,6 +79,26 @@ test "on a phone, twelve signals that can't be exported are all named, and nothi
   expect tab.texts(css(".obstacles strong")) == crowded.signals.map(signal => "{signal.name}:")
   expect not tab.overflows_horizontally(css("dialog, .obstacles, .obstacles li, dialog .empty"))
   expect 0.0 < tab.bounding_box(css(".obstacles li:first-child")).y < 350.0
+}
+
+test "on a phone, a warning of all 66 pairs fits, and its last line can be reached" {
+  set_time_limit(120s)
+  names = List.filled_by(max_signals, number => "W".repeat(22) + number.zero_pad(2))
+  var signals = List<(Str, Signal)>()
+  for number, name in names {
+    signals.push((name, signal_of([(:strong, 0, 90 + number)], length: 300)))
+  }
+
+  tab = open_with(profile_of(signals))
+  tab.resize(320, 700)
+  tab.click("Export")
+  tab.type("Time step", "50 ms")
+  expect tab.count(css(".setbacks li")) == 66
+  expect not tab.overflows_horizontally(css("dialog, .setbacks, .setbacks ul"))
+  tab.scroll_by(css(".setbacks ul"), 0.0, 10_000.0)
+  (warning, last) =
+    (tab.bounding_box(css(".setbacks")), tab.bounding_box(css(".setbacks li:last-child")))
+  expect 0.0 < warning.y < last.y and last.y + last.height < warning.y + warning.height < 700.0
 }
 
 test "50,000 scans are all counted and downloaded, and one more is refused" {

@@ -49,11 +49,11 @@ spec fn has_stretch(a: Signal, b: Signal, muting: Muting, end: Int, length: Int)
   any start in 0..=end - length { differ_throughout(a, b, muting, start, start + length) }
 }
 
-spec fn is_clear(a: Signal, b: Signal, muting: Muting, gap: Gap) -> Bool {
+pub spec fn is_clear(a: Signal, b: Signal, muting: Muting, gap: Gap) -> Bool {
   has_stretch(a, b, muting, gap, 50)
 }
 
-spec fn is_close(a: Signal, b: Signal, muting: Muting, gap: Gap) -> Bool {
+pub spec fn is_close(a: Signal, b: Signal, muting: Muting, gap: Gap) -> Bool {
   opaque
 
   not match_until(a, b, muting, gap) and not is_clear(a, b, muting, gap)
@@ -253,7 +253,7 @@ pub proof fn no_burst_hides_a_pair(scans: [Signal], other: Signal, muting: Mutin
   }
 }
 
-spec fn gives_nothing(signal: Signal, muting: Muting, gap: Gap) -> Bool {
+pub spec fn gives_nothing(signal: Signal, muting: Muting, gap: Gap) -> Bool {
   every time in 0..gap {
     (muting.light or signal.cue_at(:light, time) is none)
       and (muting.tone or signal.cue_at(:tone, time) is none)

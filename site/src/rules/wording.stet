@@ -5,6 +5,7 @@ import ./muting { Muting }
 import ./pulse { Track }
 import ./report { Outlook, Pair, noticeable_ms }
 import ./rounding { Obstacle, TimeStep }
+import ./setbacks { Setback }
 import ./signal { Signal }
 
 table absence(track: Track) -> Str {
@@ -169,5 +170,16 @@ pub fn what_to_mend(obstacle: Obstacle, signal: Signal, step: TimeStep) -> Text 
       + "nothing. Make it last {step.ms} ms or more."
     :lost_silence(track, start, end) => "The silence from {start} to {end} ms on the {track.name} "
       + "track would vanish, so two pulses would run together. Make it last {step.ms} ms or more."
+  }
+}
+
+// A setback as a sentence, in the headline's words.
+pub fn what_worsens(setback: Setback, signals: [Signal]) -> Text {
+  match setback {
+    :confusable(a, b, tile) =>
+      "{under(tile)}, “{signals[a].name}” and “{signals[b].name}” could be confused."
+    :unnoticed(a, tile) => "{under(tile)}, “{signals[a].name}” could go unnoticed."
+    :close(a, b, tile) =>
+      "{under(tile)}, “{signals[a].name}” and “{signals[b].name}” are a close call."
   }
 }

@@ -1,6 +1,7 @@
 // All that the page reports, against a plain model that looks at every millisecond. The model is
 // written from README.md, and mustn't call the report's own code.
 import json
+import random
 import test_tabs { BrowserTab, css }
 import ../rules/burst { Gap }
 import ../rules/helpers {
@@ -316,18 +317,15 @@ fn plain_warnings(drawn: Profile, exported: Profile) -> List<Text> {
 // Rounding brings some of these together, parts others, and moves the last two to the next scan.
 const spans = [(0, 80), (0, 110), (0, 120), (0, 160), (20, 129), (180, 240), (190, 240)]
 
-type SpanPick = Int where 0 <= it <= 6
-
-test "Export names just what the model finds worse in the download" (
-  picks: [[SpanPick; 3]; 4],
-  muted: Muting,
-) {
+// The dialog needs Chromium, where a run takes seconds. So this draws just 24 profiles.
+test "Export names just what the model finds worse in the download" {
   set_time_limit(120s)
+  var rng = random.new(each(0..24))
   var signals = List<(Str, Signal)>()
-  for index, name in ["D", "A", "C", "B"] {
+  for name in ["D", "A", "C", "B"] {
     var pulses = List<(Cue, Int, Int)>()
-    for track, cue in [Cue.green, :high, :strong] {
-      (start, end) = spans[picks[index][track]]
+    for cue in [Cue.green, :high, :strong] {
+      (start, end) = spans[rng.below(spans.size)]
       pulses.push((cue, start, end))
     }
 
@@ -335,7 +333,7 @@ test "Export names just what the model finds worse in the download" (
   }
 
   drawn = profile_of(signals)
-  tab = open_with(drawn, muted: muted)
+  tab = open_with(drawn, muted: tiles[rng.below(tiles.size)].1)
   tab.click("Export")
   for ms in [20, 50] {
     tab.type("Time step", "{ms} ms")

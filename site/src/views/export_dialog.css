@@ -1,9 +1,10 @@
 .export { width: min(60rem, 100vw - 24px); max-width: none }
 .export select { width: auto }
 
-.obstacles { display: grid; gap: 8px; overflow-wrap: anywhere }
-.obstacles p { margin: 0; font-weight: 600 }
-.obstacles ul { display: grid; gap: 8px; margin: 0; padding: 0; color: var(--foreground); list-style: none }
+.alert { display: grid; gap: 8px; overflow-wrap: anywhere }
+.alert p { margin: 0; font-weight: 600 }
+.alert ul { display: grid; gap: 8px; margin: 0; padding: 0; color: var(--foreground); list-style: none }
+.setbacks ul { max-height: 40dvh; overflow-y: auto }
 
 .signal-tabs { flex-wrap: wrap; row-gap: 0 }
 

@@ -7,6 +7,7 @@ import widgets/tabs
 import ../rules/pulse { Track }
 import ../rules/pulse_table { State, Step }
 import ../rules/rounding { TimeStep }
+import ../rules/setbacks { setbacks }
 import ../rules/signal { Signal }
 import ../rules/wording
 import ../state/document
@@ -32,7 +33,10 @@ pub view ExportDialog(on.close) {
     <h2>"Pulse tables"</h2>
     <p class="muted">"A download has every signal in full, whatever is muted."</p>
     <TimeStepField/>
-    if @exported is none { <Obstacles step={scanner.time_step}/> }
+    match @exported {
+      some(signals) => <Setbacks exported={signals}/>
+      none => <Obstacles step={scanner.time_step}/>
+    }
     <tabs.Tabs
       id="exported"
       class="signal-tabs"
@@ -88,6 +92,25 @@ view Obstacles(step: TimeStep) {
       }
     </ul>
   </div>
+}
+
+view Setbacks(exported: List<Signal>) {
+  live found = setbacks(document.current.signals, exported, document.current.gap)
+
+  if not @found.is_empty() {
+    <div class="alert warning setbacks" role="alert">
+      <p id="setbacks-title">
+        "Rounding to {scanner.time_step.ms} ms makes these worse, "
+        "with a scan every {document.current.gap} ms."
+      </p>
+      // A long list scrolls, so the keyboard has to reach it.
+      <ul aria-labelledby="setbacks-title" tabindex="0">
+        for index, setback in @found key index {
+          <li>{wording.what_worsens(setback, exported)}</li>
+        }
+      </ul>
+    </div>
+  }
 }
 
 fn time_spent(steps: [Step], state: State) -> Int {

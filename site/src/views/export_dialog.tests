@@ -92,7 +92,9 @@ fn open_with_tap(buzzes: [(Cue, Int, Int)]) -> BrowserTab {
   open_with(profile_of([("Good scan", good), ("Tap", signal_of(buzzes, length: 200))]))
 }
 
-fn obstacles(tab: BrowserTab) -> List<Text> { tab.texts(css("dialog [role=alert] li")) }
+fn obstacles(tab: BrowserTab) -> List<Text> { tab.texts(css("dialog .obstacles[role=alert] li")) }
+
+fn warnings(tab: BrowserTab) -> List<Text> { tab.texts(css("dialog .setbacks[role=alert] li")) }
 
 fn downloads_offered(tab: BrowserTab) -> Int {
   tab.count("Download CSV") + tab.count("Download JSON")
@@ -184,6 +186,7 @@ test "so does each length that isn't whole steps, until it's mended as the dialo
 
   expect obstacles(tab) == []
   expect exported_rows(tab, "Good scan", :light) == "green 160"
+  expect warnings(tab) == ["By eye and feel, “Good scan” and “Order complete” are a close call."]
 }
 
 test "the time step lasts until a reload, and changes nothing that's saved, undone or reported" {
@@ -220,8 +223,6 @@ fn open_with_buzzes(first: (Int, Int), second: (Int, Int)) -> BrowserTab {
   b = signal_of([(:red, 0, 300), (:low, 0, 200), (:strong, second.0, second.1)])
   open_with(profile_of([("A", a), ("B", b)]))
 }
-
-fn warnings(tab: BrowserTab) -> List<Text> { tab.texts(css("dialog .setbacks li")) }
 
 test "two buzzes that round to the same are warned of, and still downloaded" {
   tab = open_with_buzzes((0, 80), (0, 120))

@@ -114,7 +114,8 @@ view ExportHelp() {
     "offers no download until you mend them or pick another step."
   </p>
   <p>
-    "Only the export is rounded. Pairs are judged as you drew them, and may be closer once they're "
-    "rounded."
+    "Only the export is rounded, and the rest of the page goes by the signals as you drew them. So "
+    "Export warns of each pair that the step makes confusable or a close call, and each signal that "
+    "it leaves unnoticed, on any tile at the pace that's set. You can still download them."
   </p>
 }
