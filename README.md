@@ -151,7 +151,7 @@ The points under each rule below are proved, within these limits:
 - The proofs cover the functions in site/src/rules. What the page passes to them, and how it shows
   their answers, is only tested.
 - Verdicts are proved for the signals as they're drawn, at the pace that's set or a log's own times.
-  They don't cover faster scanning, or an export that's rounded to a time step.
+  They don't cover faster scanning. Of a rounded export, they cover just what the step makes worse.
 - Which names read alike is only tested, both in the editor and in a log.
 - Working out the pairs, the tiles' counts and a track's rows is proved to finish without a panic. For
   the rest, what's proved is that any answer is right.
@@ -208,6 +208,12 @@ The points under each rule below are proved, within these limits:
 - There's a download exactly when no signal is refused, and it has them all, in order. At 1 ms none is
   refused, and no time changes.
 
+**The export dialog names exactly the pairs and signals that rounding makes worse** (setbacks.stet).
+
+- Given the signals as drawn and as exported, a pair or a signal is listed exactly when "The time step"
+  calls it worse. It's listed once, with that verdict and tile, and in that order.
+- If a tile calls a pair "Clear", and it isn't so once it's exported, the pair is listed.
+
 **In a log too, a lower-priority signal never cuts off a higher one** (replay.stet).
 
 - On each device, signals play one at a time, and a window ends just where the next one starts. If that
@@ -263,8 +269,9 @@ These are only tested:
   wording.
 - That the page asks before it replaces a profile, and that the blind test starts over.
 - How the files spell their headings and values.
-- That the dialog and both downloads use the chosen time step, which signals the dialog names and in
-  what words, and how long the step lasts.
+- That the dialog and both downloads use the chosen time step, which refused signals the dialog names
+  and in what words, and how long the step lasts. Its warning's sentences are compared with a plain
+  model's verdicts on the downloaded JSON, for 24 drawn profiles of four signals.
 - That a drag moves a pulse or draws one at all, and how far.
 
 No test checks how those notes really sound, how a phone really vibrates, or that work really outlasts

@@ -62,18 +62,56 @@ spec fn listing_order(setback: Setback) -> (Int, Int, Int) {
   }
 }
 
+// Whether `list` has, in order, just the warnings of one kind that are due and come before `end`.
+spec fn has_all_before(
+  list: [Setback],
+  end: (Int, Int, Int),
+  drawn: [Signal],
+  exported: [Signal],
+  gap: Gap,
+) -> Bool {
+  (every it: Setback {
+    list.has(it)
+      == (listing_order(it).0 == end.0
+        and listing_order(it) < end
+        and is_due(it, drawn, exported, gap))
+  }) and (every i in 1..list.size { listing_order(list[i - 1]) < listing_order(list[i]) })
+}
+
 pub fn setbacks(drawn: [Signal], exported: [Signal], gap: Gap) -> List<Setback> {
   require exported.size == drawn.size
   claim every it: Setback { result.has(it) == is_due(it, drawn, exported, gap) }
   claim every i in 1..result.size { listing_order(result[i - 1]) < listing_order(result[i]) }
 
+  // The harm to rule out: a tile calls a pair Clear, that worker can't clearly tell the two apart
+  // on the scanner, and the dialog doesn't name them.
+  claim every b in 0..drawn.size {
+    every a in 0..b {
+      every worker in conditions {
+        if is_clear(drawn[a], drawn[b], worker, gap)
+            and not is_clear(exported[a], exported[b], worker, gap) {
+          any tile: Muting {
+            result.has(:confusable(a, b, tile)) or result.has(:close(a, b, tile))
+          }
+        }
+      }
+    }
+  }
+
   var confusable = List<Setback>(), unnoticed = List<Setback>(), close = List<Setback>()
   for a in 0..drawn.size {
+    invariant has_all_before(confusable, (0, a, 0), drawn, exported, gap)
+    invariant has_all_before(unnoticed, (1, a, 0), drawn, exported, gap)
+    invariant has_all_before(close, (2, a, 0), drawn, exported, gap)
+
     if first_unnoticed(drawn[a], exported[a], gap) is some(tile) {
       unnoticed.push(:unnoticed(a, tile))
     }
 
     for b in a + 1..drawn.size {
+      invariant has_all_before(confusable, (0, a, b), drawn, exported, gap)
+      invariant has_all_before(close, (2, a, b), drawn, exported, gap)
+
       if first_confusable(drawn[a], drawn[b], exported[a], exported[b], gap) is some(tile) {
         confusable.push(:confusable(a, b, tile))
       } else if first_close(drawn[a], drawn[b], exported[a], exported[b], gap) is some(tile) {
