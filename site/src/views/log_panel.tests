@@ -1,6 +1,6 @@
-import test_tabs { css, open_tab }
+import test_tabs { BrowserTab, css, open_tab }
 import ../rules/helpers { log_text }
-import ./steps { go_by_feel, log_counts, open_log, open_shift }
+import ./steps { go_by_feel, log_color, log_counts, open_log, open_shift }
 
 with test_tabs
 
@@ -30,6 +30,34 @@ test "a scan is held off only by its own device" {
   expect log_counts(tab) == ["Good scan: 2 Clear", "Wrong item: 1 Clear"]
   open_log(tab, rows.map(row => "{row.0},{row.2}").join("\r\n"))
   expect log_counts(tab) == ["Good scan: 1 Dropped", "Good scan: 1 Clear", "Wrong item: 1 Clear"]
+}
+
+// Whether the overview's line and the panel each say that the scans share a device.
+fn says_one_device(tab: BrowserTab) -> [Bool; 2] {
+  note = "No scan names a device, so all the scans were taken as one device's."
+  [tab.has_text(css(".log-line"), note), tab.has_text(css("#log"), note)]
+}
+
+test "the page says when a heading that it doesn't know has put every scan on one device" {
+  tab = open_tab("/")
+  rows = "0,Wrong item,B\n100,Good scan,A\n200,Good scan,A"
+  open_log(tab, "time,signal,device_id\n{rows}")
+  expect log_color(tab) == "green" and says_one_device(tab) == [true, true]
+  open_log(tab, "time,signal,device\n{rows}")
+  expect log_color(tab) == "red" and says_one_device(tab) == [false, false]
+}
+
+test "a row whose device is shifted by an unquoted comma is refused" {
+  tab = open_shift(quick_repeat)
+  headings = "time,signal,aisle,device"
+  open_log(tab, "{headings}\n0,Wrong item,4, north,A\n100,Wrong item,4,A")
+  expect tab.texts(css("#log [role=alert]")) == [
+    "shift.csv wasn't opened. Row 2 has more cells than there are headings. "
+      + "Put quotes round any cell that has a comma in it.",
+  ]
+  expect log_counts(tab) == ["Good scan: 1 Clear", "Wrong item: 2 Clear"]
+  open_log(tab, "{headings}\n0,Wrong item,\"4, north\",A\n100,Wrong item,4,A,,")
+  expect log_counts(tab) == ["Wrong item: 2 Clear"] and log_color(tab) == "red"
 }
 
 test "a bad file is refused with its reason, and the previous log stays" {
