@@ -80,3 +80,34 @@ test "any scans that are written read back" (scans: List<(u32, Text)>) {
   expect found.size == scans.size + 1
   for index, (ms, name) in scans { expect found[index] == (index + 2, "", Int(ms), "{name}.") }
 }
+
+table Cell | written: Str | commas: Int {
+  empty    | ""           | 0
+  spaces   | " \u{a0}"    | 0
+  word     | "north"      | 0
+  quoted   | `"4, north"` | 0
+  unquoted | "4, north"   | 1
+}
+
+type Columns = Int where 0 <= it <= 3
+
+test "a log is read just if all that it says is under a heading" (
+  others: Columns,
+  rows: List<List<Cell>>,
+) {
+  var text = "time,signal{each(",note", ",").repeat(others)}\n0,A\n"
+  for cells in rows {
+    text.add("0,A{cells.map(cell => ",{cell.written}").join("")}\n")
+  }
+
+  first_bad = rows.find_where(cells => {
+    last = cells.find_last_where(cell => cell is not :empty | :spaces) else return false
+    cells[..=last].sum(cell => 1 + cell.commas) > others
+  })
+
+  outcome = "{read_log(text).scans.size} scans" catch flaw { flaw.reason() }
+  expect outcome.starts_with(match first_bad {
+    some(at) => "Row {at + 3} has more cells than there are headings."
+    none => "{rows.size + 1} scans"
+  })
+}

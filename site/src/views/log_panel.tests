@@ -47,6 +47,26 @@ test "the page says when a heading that it doesn't know has put every scan on on
   expect log_color(tab) == "red" and says_one_device(tab) == [false, false]
 }
 
+test "it says so just when no scan names a device, whatever the line's color" {
+  set_time_limit(120s)
+  tab = open_tab("/")
+  (color, gap) = each(("red", 220), ("amber", 221), ("green", 270))
+  for (heading, first, last, is_named) in [
+    ("device", "A", "A", true),
+    ("scanner", "A", "B", false),
+    (" Device ", "", "B", true),
+    ("device", "", " ", false),
+    ("device", "B", "", true),
+  ] {
+    open_log(
+      tab,
+      "time,signal,{heading}\n0,Good scan,{first}\n"
+        + "1000,Wrong item,{last}\n{1000 + gap},Wrong item,{last}",
+    )
+    expect log_color(tab) == color and says_one_device(tab) == [not is_named; 2]
+  }
+}
+
 test "a row whose device is shifted by an unquoted comma is refused" {
   tab = open_shift(quick_repeat)
   headings = "time,signal,aisle,device"
