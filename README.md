@@ -64,8 +64,12 @@ only that refusal.
 **The file** is CSV, with up to 50,000 scans. Its headings are `time`, `signal` and optionally `device`,
 in any order or case. Other columns and blank rows are ignored. A time is whole milliseconds since
 1970, or UTC like `2027-01-08T06:00:00.250Z`, where the T may be a space and the Z left out. A file with
-a missing heading, a bad time, an empty signal, or no or too many scans is refused. The page gives the
-reason and the first bad row, as a spreadsheet numbers it, and keeps the previous log.
+a missing heading, a bad time, an empty signal, or no or too many scans is refused. So is one where a
+row has anything but blank cells beyond the heading row's last cell, even if that heading is blank. The
+page gives the reason and the first bad row, as a spreadsheet numbers it, and keeps the previous log.
+
+Whenever no scan names a device, the overview's line and the panel both say that all the scans were
+taken as one device's. That doesn't change the line's color.
 
 **A name** in the log means the signal of exactly that name, or else the first that reads alike. You
 assign each other name to a signal's name or to "No signal". An assignment lapses while no signal has
@@ -257,9 +261,10 @@ These are only tested:
   fate of each scan are compared with plain models, on generated profiles of up to six signals. The
   handset, the timelines, the downloads, the controls, Undo and saving have examples.
 - What the page shows of a log. Its counts, its download, the line's color and which muting **See why**
-  sets are compared with a plain model, on generated logs of up to ten scans. Reading the file, each
-  other name's count, the list's cells, the line's words and a chosen scan's drawing and playback have
-  examples. Speed was measured by hand, with `stet profile site/src/app.tests --only follows`.
+  sets are compared with a plain model, on generated logs of up to ten scans. Rows of any width are
+  generated too. The rest of reading the file, the note that no device is named, each other name's
+  count, the list's cells, the line's words and a chosen scan's drawing and playback have examples.
+  Speed was measured by hand, with `stet profile site/src/app.tests --only follows`.
 - Which notes go to the speaker. On generated bursts, they're compared with the signal that's playing.
   The patterns that go to a phone's motor have examples.
 - That the keyboard reaches each pulse's fields, and that a touch loses no entry or drag.

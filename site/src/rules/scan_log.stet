@@ -24,11 +24,15 @@ pub data LogName { text: Text, reading: Text, scans: Size } where reading == as_
 pub data ScanLog { scans: List<LogScan>, names: List<LogName> }
   where scans.all(scan => scan.name < names.size)
 
+// If so, the devices may be under some other heading, such as `device_id`.
+pub fn ScanLog.names_no_device(self) -> Bool { @scans.all(scan => scan.device.is_empty()) }
+
 // Why a file was refused.
 pub type Flaw =
   | not_text
   | not_csv(row: Int, kind: csv.ErrorKind)
   | no_heading(Text)
+  | extra_cells(row: Int)
   | bad_time(row: Int)
   | no_signal(row: Int)
   | no_scans
@@ -39,6 +43,8 @@ pub fn Flaw.reason(self) -> Text {
     :not_text => "It isn't UTF-8 text."
     :not_csv(row, kind) => "Row {row} isn't valid CSV: {kind.message()}."
     :no_heading(name) => "It has no “{name}” heading."
+    :extra_cells(row) => "Row {row} has more cells than there are headings. "
+      + "Put quotes round any cell that has a comma in it."
     :bad_time(row) => "Row {row} has a bad time. A time is whole milliseconds since 1970, "
       + "or UTC like 2027-01-08T06:00:00.250Z."
     :no_signal(row) => "Row {row} has an empty signal."
@@ -57,12 +63,14 @@ fn read_time(written: Str) -> SafeInt? {
   (try time.Date.parse(utc[..10])).at(try time.TimeOfDay.parse(utc[11..])).ms()
 }
 
+fn are_blank(cells: [Text]) -> Bool { cells.all(cell => unicode.trim(cell).is_empty()) }
+
 // Moves to the next row that isn't blank, or returns false if there's none.
 fn advance(edit reader: csv.Reader) -> Bool {
   loop {
     has_row = reader.next() catch problem { fail Flaw.not_csv(reader.row_number, problem.kind) }
     if not has_row { return false }
-    if reader.row.any(cell => not unicode.trim(cell).is_empty()) { return true }
+    if not are_blank(reader.row) { return true }
   }
 }
 
@@ -85,6 +93,10 @@ pub fn read_log(text: Str) -> ScanLog fails Flaw {
   while advance(edit reader) {
     row = reader.row_number
     if scans.size == max_log_scans { fail Flaw.too_many_scans(row) }
+    if reader.row.size > headings.size and not are_blank(reader.row[headings.size..]) {
+      fail Flaw.extra_cells(row)
+    }
+
     written_time = unicode.trim(cell_at(reader.row, time_column))
     ms = read_time(written_time) else fail Flaw.bad_time(row)
     spelling = cell_at(reader.row, signal_column)

@@ -19,8 +19,7 @@ test "headings come in any order or case, among other columns" {
 }
 
 test "rows are numbered as a spreadsheet does, whatever is blank or runs over two lines" {
-  text =
-    "\n,\n time ,SIGNAL,note\n5,A,\"two\nlines\"\n\n , ,\n 6 ,\"B \"\"2\"\"\"\n7,A,5\" pipe,more\n"
+  text = "\n,\n time ,SIGNAL,note\n5,A,\"two\nlines\"\n\n , ,\n 6 ,\"B \"\"2\"\"\"\n7,A,5\" pipe,\n"
   expect scans_of(text) == [(4, "", 5, "A"), (7, "", 6, `B "2"`), (8, "", 7, "A")]
   expect read_log(text + "x,A") fails Flaw.bad_time(9)
   expect read_log(text + "\n8,\"A\n9,B") fails Flaw.not_csv(10, :unclosed_quote)

@@ -23,6 +23,12 @@ var chosen_row: Int? = none
 
 pub live is_open = not @log.scans.is_empty()
 
+pub live device_note: Text? = if @is_open and @log.names_no_device() {
+  "No scan names a device, so all the scans were taken as one device's."
+} else {
+  none
+}
+
 // This ignores a drag's draft, since a large log can't be replayed in the time of a frame.
 pub live signals = document.saved.signals
 

@@ -84,6 +84,10 @@ view LogHelp() {
     "assign it to one."
   </p>
   <p>
+    "If no scan names a device, they're all taken as one device's, and the page says so. A file is "
+    "refused if a row has anything beyond the last heading, so put quotes round a cell with a comma."
+  </p>
+  <p>
     "Each device plays separately, by the burst's rules. A scan's window runs until the next signal "
     "starts on its device. Each scan gets the first result that fits, under the present muting. "
     "Choose a listed scan to see and play its second before and after."

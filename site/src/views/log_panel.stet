@@ -41,6 +41,9 @@ pub view LogPanel() {
       }
     </header>
     if shift.refusal is some(reason) { <p class="alert danger" role="alert">{reason}</p> }
+    if shift.device_note is some(note) {
+      <p class="muted">"{note} To tell devices apart, name them under the heading “device”."</p>
+    }
     if shift.is_open {
       <OtherNames key={shift.logs_opened}/>
       <h3>"Results: {wording.senses_left(worker.muted).lower_ascii()}"</h3>

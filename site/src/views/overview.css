@@ -15,6 +15,8 @@
 }
 
 :is(.headline, .log-line) p { flex: 1; margin: 0; color: var(--foreground); font-size: 15px; font-weight: 600 }
+#log-verdict { flex: 1 }
+#log-verdict .device-note { font-size: 13px; font-weight: 400 }
 :is(.headline, .log-line) button { flex: none; background: var(--mood); color: var(--card) }
 
 .conditions { display: flex; flex-wrap: wrap; gap: 8px }

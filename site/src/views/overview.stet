@@ -89,7 +89,10 @@ view LogVerdict(line: LogLine) {
       :amber => <Icon name={icons.circle_alert}/>
       :green => <Icon name={icons.circle_check}/>
     }
-    <p id="log-verdict" role="status">{line.sentence()}</p>
+    <div id="log-verdict" role="status">
+      <p>{line.sentence()}</p>
+      if shift.device_note is some(note) { <p class="device-note">{note}</p> }
+    </div>
     if line.color != :green {
       <button class="small" aria-describedby="log-verdict" on.click={show_why_in_log()}>
         "See why"
