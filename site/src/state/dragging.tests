@@ -175,3 +175,17 @@ test "whatever two fingers are shown to have done is saved, whichever lifts firs
   tab.reload()
   for text in shown { expect tab.is_visible(text) }
 }
+
+test "a cancelled touch leaves the pace, whatever another finger does" {
+  set_time_limit(120s)
+  tab = open_tab("/")
+  other = each(Slide.draw_light, Slide.move_buzz)
+  for index, wanted in each([other, :speed_up], [:speed_up, other]) {
+    expect tab.is_visible(slide(tab, wanted, index + 1))
+  }
+
+  tab.cancel_touch()
+  expect tab.value("Time between scans") == "200"
+  tab.reload()
+  expect tab.value("Time between scans") == "200"
+}

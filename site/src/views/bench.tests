@@ -1,4 +1,6 @@
+import json
 import test_tabs { BrowserTab, css, open_tab, role, wait }
+import ../rules/profile { Profile }
 import ./steps { handset_output, headline_color, set_gap }
 
 with test_tabs
@@ -65,6 +67,43 @@ test "a drag that's finished sets the pace, as one step" {
   tab.click("Redo")
   tab.reload()
   expect shown_pace(tab) == "950"
+}
+
+fn expect_kept(tab: BrowserTab, pace: Int) {
+  stored = tab.stored(:unsent, "profile").map(text => json.decode<Profile>(text).gap)
+  expect shown_pace(tab) == "{pace}" and (stored else 200) == pace
+}
+
+test "however a touch goes, the pace that's shown is kept, and only a finished one changes it" {
+  set_time_limit(120s)
+
+  // The points that the finger goes to, and the pace if it then lifts.
+  paths: List<(List<(F64, F64)>, Int)> = [
+    ([], 780),
+    ([(215.0, 8.0)], 950),
+    ([(215.0, 8.0), (215.0, -100.0)], 950),
+    ([(43.0, 8.0)], 200),
+    ([(175.0, -100.0)], 200),
+    ([(175.0, -100.0), (300.0, -100.0)], 200),
+    // This one both scrolls the page and moves the thumb.
+    ([(335.0, -152.0)], 200),
+  ]
+  (points, lifted) = paths[each(0..7)]
+  is_cancelled = each(false, true)
+  tab = touch_slider()
+  for (x, y) in points { tab.finger_move(slider, x, y) }
+  if is_cancelled { tab.cancel_touch() } else { tab.finger_up() }
+  pace = if is_cancelled { 200 } else { lifted }
+  expect_kept(tab, pace)
+  expect tab.is_disabled("Undo") == (pace == 200)
+
+  // The keys, a tap and Undo all still work.
+  tab.press_in(slider, "right")
+  expect_kept(tab, pace + 10)
+  tab.tap(slider)
+  expect_kept(tab, 780)
+  tab.click("Undo")
+  expect_kept(tab, pace + 10)
 }
 
 test "the keyboard brings up the note on Sound, as the mouse does" {
