@@ -25,6 +25,10 @@ Your work is kept in the browser. **Save** and **Open** move it through a file, 
 What you type counts once you press Enter or leave the field. A tab that finds that it has missed
 another's change shows that change, and says that yours wasn't made.
 
+A tap, a finished drag or a key on the pace slider sets the pace. A touch that's cancelled, or that
+scrolls the page, leaves it as it was. So once your finger is off the slider, the pace that's shown is
+the one that's kept.
+
 Open and **Restore the sample** ask first, unless the present profile is the untouched sample or equals
 its replacement. Cancel or Escape changes nothing, and a bad file is refused without asking. If another
 tab changes the profile while the question is open, that change is kept, and the page says so.
@@ -265,6 +269,7 @@ These are only tested:
   generated too. The rest of reading the file, the note that no device is named, each other name's
   count, the list's cells, the line's words and a chosen scan's drawing and playback have examples.
   Speed was measured by hand, with `stet profile site/src/app.tests --only follows`.
+- That the pace that's shown is the one that's kept, however a touch on the slider goes or ends.
 - Which notes go to the speaker. On generated bursts, they're compared with the signal that's playing.
   The patterns that go to a phone's motor have examples.
 - That the keyboard reaches each pulse's fields, and that a touch loses no entry or drag.

@@ -94,28 +94,40 @@ view Gear() {
   </div>
 }
 
-fn try_gap(ms: Int) {
-  gap = Gap.of(ms) else return
+fn keep_gap() {
+  // Otherwise the change would discard another finger's drag.
   dragging.settle()
-  document.begin_draft()
-  document.revise_draft(profile => profile.gap = gap)
+  document.keep_gap()
 }
 
 view Pace() {
   live gap: Int = document.current.gap
 
+  // A cancelled touch gets a new slider. The browser's old one may go on following the finger as
+  // the page scrolls, or else ignore the next tap.
+  var cancellations = 0
+
+  fn cancel() {
+    @cancellations += 1
+    document.discard_gap()
+  }
+
   <label class="pace">
     <span>"A scan every " <strong>"{@gap} ms"</strong></span>
     <span class="aside">"{(1000.0 / F64(@gap)).to_fixed(1)} a second"</span>
     <input
+      key={@cancellations}
       type="range"
       aria-label="Time between scans"
       min={min_gap}
       max={max_gap}
       step="10"
       value={@gap}
-      on.input={try_gap(value)}
-      on.change={document.keep_draft()}
+      on.input={if Gap.of(value) is some(tried) { document.try_gap(tried) }}
+      on.change={keep_gap()}
+      // There's no change if the thumb has come back to where it began.
+      on.pointerup={keep_gap()}
+      on.pointercancel={cancel()}
     />
   </label>
 }

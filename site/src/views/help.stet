@@ -54,6 +54,10 @@ pub view Help(on.close) {
       "It's kept in this browser. Open and “Restore the sample” ask first, if any would be lost. "
       "A log and its assignments aren't kept: they last until you close it, open another or reload."
     </p>
+    <p>
+      "The pace is kept once you let go of its slider. A touch that scrolls the page, or is "
+      "interrupted, leaves it as it was."
+    </p>
     <h3>"Keys"</h3>
     <p>
       "On a pulse, ← and → move it, or stretch it with Shift. "
