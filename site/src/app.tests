@@ -132,6 +132,29 @@ test "50,000 scans are all counted and downloaded, and one more is refused" {
   expect log_counts(tab) == by_feel
 }
 
+test "a pulse follows a held key while 50,000 scans are open" {
+  set_time_limit(120s)
+  tab = open_tab("/")
+  var text = "time,signal,device\n"
+  for index in 0..50_000 {
+    name = if index % 7 == 6 { "Wrong item" } else { "Good scan" }
+    text.add("{1_799_388_000_000 + 500 * index},{name},{index % 20}\n")
+  }
+
+  open_log(tab, text)
+  tab.click("green light, 0 to 150 ms")
+  for step in 1..=60 {
+    if step == 1 { tab.key_down("right") } else { tab.key_repeat("right") }
+    expect tab.name_of(css("#pulse-0")) == "green light, {step * 10} to {step * 10 + 150} ms"
+    wait(33ms)
+  }
+
+  tab.key_up("right")
+  wait(1s)
+  expect log_counts(tab) == ["Good scan: 42,858 Clear", "Wrong item: 7,142 Clear"]
+  expect log_color(tab) == "green"
+}
+
 // Its scans are in no order, on 40 devices. Each is for one of the largest profile's signals, or
 // else has a name of its own.
 fn largest_log(has_own_names: Bool) -> Text {

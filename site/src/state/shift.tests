@@ -151,3 +151,27 @@ test "the results wait for the end of a drag" {
     and log_counts(tab) != before
   expect log_color(tab) == "green"
 }
+
+// The key is still down afterward.
+fn hold_key(tab: BrowserTab, key: Str, steps: Int, after_each: fn()) {
+  for step in 0..steps {
+    if step == 0 { tab.key_down(key) } else { tab.key_repeat(key) }
+    wait(33ms)
+    after_each()
+  }
+}
+
+test "the results wait for an arrow key's release, while the pulse moves" {
+  tab = open_shift(repeat_at(1220))
+  choose(tab, "Wrong item")
+  go_by_feel(tab)
+  before = log_counts(tab)
+  tab.focus("strong buzz, 220 to 400 ms")
+  hold_key(tab, "left", 11, () => { expect log_counts(tab) == before })
+  expect tab.is_visible("strong buzz, 110 to 290 ms")
+  tab.key_up("left")
+  wait(200ms)
+  expect log_counts(tab) == ["Good scan: 1 Clear", "Wrong item: 2 Clear"]
+    and log_counts(tab) != before
+  expect log_color(tab) == "green"
+}
