@@ -175,3 +175,44 @@ test "the results wait for an arrow key's release, while the pulse moves" {
     and log_counts(tab) != before
   expect log_color(tab) == "green"
 }
+
+test "whichever held key repeats an edit, each is saved, and the results follow once it stops" {
+  set_time_limit(120s)
+  scans = repeat_at(1220)
+  tab = open_shift(scans)
+  choose(tab, "Wrong item")
+  go_by_feel(tab)
+  tab.focus("strong buzz, 220 to 400 ms")
+  (modifiers, key, times) = each(
+    ("", "left", "110 to 290"),
+    ("shift", "right", "0 to 210"),
+    ("ctrl", "z", "220 to 400"),
+    ("ctrl shift", "z", "110 to 290"),
+  )
+  if key == "right" { tab.focus("strong buzz, 0 to 100 ms") }
+  if key == "z" {
+    for _ in 0..11 { tab.press("left") }
+  }
+
+  if modifiers == "ctrl shift" {
+    for _ in 0..11 { tab.press("ctrl+z") }
+  }
+
+  wait(1s)
+
+  for modifier in modifiers.words() { tab.key_down(modifier) }
+  var shown = Set<List<Text>>(), stored = Set<Text?>()
+  hold_key(tab, key, 11, () => {
+    _ = shown.add(log_counts(tab))
+    _ = stored.add(tab.stored(:unsent, "profile"))
+  })
+
+  expect shown.size == 1 and stored.size == 11 and tab.is_visible("strong buzz, {times} ms")
+
+  // A key that's let go in another window is never reported.
+  if each(true, false) { tab.key_up(key) }
+  wait(700ms)
+  settled = log_counts(tab)
+  open_log(tab, log_text(scans))
+  expect log_counts(tab) == settled and not shown.has(settled)
+}
