@@ -100,8 +100,11 @@ High or Critical one is Dropped. Otherwise it's amber if any is Unnoticed, a Clo
 Otherwise it's green. Its **See why** sets the first muting that gives that color, trying the present
 one and then the tiles, and goes to the panel. Unassigned names alone leave the muting as it is.
 
-Results follow every edit and muting. A drag counts once it's released, so that it stays smooth. With
-the largest log and profile, an edit took about half a second.
+Results follow every edit and muting. They wait for the release of a drag, an arrow key on a pulse, or
+any key that's repeating, so that the editor keeps up. Each repeat is still saved, as a step of its own.
+With the largest log and the sample, the results followed a key's release in 0.3 s. With the largest
+profile too, an edit took about half a second. That profile's own pairs take about 55 ms a step, log or
+no log, so there a key that's held for two seconds ends over a second behind.
 
 The log and its assignments last until you close it, open another or reload. They're no part of the
 profile, Save or Undo, and change no headline, tile, pair, burst or export.

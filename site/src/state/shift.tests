@@ -1,6 +1,5 @@
 import test_tabs { BrowserTab, css, wait }
 import ../rules/helpers { good_and_wrong, log_text }
-import ../rules/muting { Muting }
 import ../views/steps {
   choose, enter, go_by_feel, headline_color, log_color, log_counts, muting_of, open_log, open_shift,
   open_with, table_rows,
@@ -215,4 +214,15 @@ test "whichever held key repeats an edit, each is saved, and the results follow 
   settled = log_counts(tab)
   open_log(tab, log_text(scans))
   expect log_counts(tab) == settled and not shown.has(settled)
+}
+
+test "so they do for a key that mutes a track" {
+  tab = open_shift(repeat_at(1220))
+  tab.click("Looking away")
+  before = log_counts(tab)
+  hold_key(tab, "e", 4, () => { expect log_counts(tab) != before })
+  expect muting_of(tab) == Muting { light: true }
+  tab.key_up("e")
+  wait(200ms)
+  expect log_counts(tab) == before
 }

@@ -94,7 +94,8 @@ view LogHelp() {
   <p>
     "Each device plays separately, by the burst's rules. A scan's window runs until the next signal "
     "starts on its device. Each scan gets the first result that fits, under the present muting. "
-    "Choose a listed scan to see and play its second before and after."
+    "Choose a listed scan to see and play its second before and after. While you drag a pulse or "
+    "hold a key, the results wait until you let go."
   </p>
   <dl class="verdicts">
     for result in ScanResult.all {

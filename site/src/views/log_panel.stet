@@ -6,7 +6,6 @@ import extra/data_table
 import ../rules/scan_result { ScanResult }
 import ../rules/wording
 import ../state/shift
-import ../state/worker
 import ./log_excerpt { Excerpt }
 import ./log_list { LogList }
 import ./other_names { OtherNames }
@@ -46,7 +45,7 @@ pub view LogPanel() {
     }
     if shift.is_open {
       <OtherNames key={shift.logs_opened}/>
-      <h3>"Results: {wording.senses_left(worker.muted).lower_ascii()}"</h3>
+      <h3>"Results: {wording.senses_left(shift.muted).lower_ascii()}"</h3>
       <Counts/>
       if shift.chosen is some(finding) { <Excerpt finding={finding}/> }
       <LogList key={shift.logs_opened}/>

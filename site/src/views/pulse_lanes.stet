@@ -7,6 +7,7 @@ import ../rules/scale
 import ../state/document
 import ../state/dragging
 import ../state/selection
+import ../state/shift
 import ../state/worker
 import ./controls { IconButton }
 import ./timeline { Band, Lane, Playhead, PulseBar, Timeline, TrackName }
@@ -29,6 +30,7 @@ fn append_pulse(track: Track) {
 
 fn nudge(grip: Grip, by_ms: Int) {
   held = selection.chosen_pulse else return
+  shift.hold_for_key()
   selection.replace_pulse(gesture.dragged(selection.chosen, held, grip, by_ms))
 }
 
