@@ -1,4 +1,4 @@
-import test_tabs { open_tab, role }
+import test_tabs { css, open_tab, role }
 import ./steps { choose, enter, signal_names }
 
 with test_tabs
@@ -32,6 +32,26 @@ test "a name that's left half typed goes to the signal that it was typed for" {
   tab.type("Name", "Picked")
   choose(tab, "Wrong item")
   expect signal_names(tab)[..2] == ["Picked", "Wrong item"] and tab.value("Name") == "Wrong item"
+}
+
+test "so it does when the new name moves the tab that's pressed" {
+  set_time_limit(120s)
+  tab = open_tab("/")
+  tab.resize(1400, 900)
+  name = each("OK", "Good scan, item accepted")
+  tab.type("Name", name)
+  wanted = css("#editor [role=tab]", text: "Wrong item")
+  box = tab.bounding_box(wanted)
+  if each(true, false) {
+    tab.point_at(wanted, box.width / 2.0, box.height / 2.0)
+    tab.pointer_down()
+    tab.pointer_up()
+  } else {
+    tab.tap(wanted)
+  }
+
+  expect signal_names(tab)[..2] == [name, "Wrong item"] and tab.value("Name") == "Wrong item"
+  expect tab.is_focused(wanted)
 }
 
 test "duplicating and deleting can be undone and redone" {
