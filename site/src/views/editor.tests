@@ -1,4 +1,4 @@
-import test_tabs { css, open_tab, role }
+import test_tabs { BrowserTab, css, open_tab, role, wait }
 import ./steps { choose, enter, signal_names }
 
 with test_tabs
@@ -34,6 +34,14 @@ test "a name that's left half typed goes to the signal that it was typed for" {
   expect signal_names(tab)[..2] == ["Picked", "Wrong item"] and tab.value("Name") == "Wrong item"
 }
 
+// The release is at the same point of the window as the press, whatever has moved.
+fn press_slowly(tab: BrowserTab, target: Str) {
+  tab.hover(target)
+  tab.pointer_down()
+  wait(100ms)
+  tab.pointer_up()
+}
+
 test "so it does when the new name moves the tab that's pressed" {
   set_time_limit(120s)
   tab = open_tab("/")
@@ -41,15 +49,7 @@ test "so it does when the new name moves the tab that's pressed" {
   name = each("OK", "Good scan, item accepted")
   tab.type("Name", name)
   wanted = css("#editor [role=tab]", text: "Wrong item")
-  box = tab.bounding_box(wanted)
-  if each(true, false) {
-    tab.point_at(wanted, box.width / 2.0, box.height / 2.0)
-    tab.pointer_down()
-    tab.pointer_up()
-  } else {
-    tab.tap(wanted)
-  }
-
+  if each(true, false) { press_slowly(tab, wanted) } else { tab.tap(wanted) }
   expect signal_names(tab)[..2] == [name, "Wrong item"] and tab.value("Name") == "Wrong item"
   expect tab.is_focused(wanted)
 }
@@ -87,4 +87,35 @@ test "a name that looks like another's is turned down" {
   tab = open_tab("/")
   enter(tab, "Name", "Wrong  item")
   expect tab.is_visible("Another signal has that name.") and tab.value("Name") == "Good scan"
+}
+
+type Press = entered_first | click | tap
+
+// On a phone, each of these entries moves much of the page: the first by wrapping the tabs, and the
+// second by changing the headline and the order of the pairs.
+test "whichever button ends an entry, the result is as if Enter had been pressed first" {
+  set_time_limit(120s)
+  (field, typed) = each(("Name", "Good scan, item accepted"), ("Lasts", "30"))
+  button = each(
+    css("#editor [role=tab]", text: "Order complete"),
+    css(".condition", showing: "Ear alone"),
+    css("[aria-label='Duplicate signal']"),
+    css("#pulse-1"),
+    css("#pulse-fields button", text: "soft"),
+    css("[aria-label='Remove scan 2']"),
+    css(".pair-name", text: "Wrong item / Low battery"),
+  )
+  var results = List<Text>()
+  for press in Press.all {
+    tab = open_tab("/", browser: press.name)
+    tab.resize(390, 800)
+    tab.focus("strong buzz, 0 to 100 ms")
+    tab.type(field, typed)
+    if press == :entered_first { tab.press("enter") }
+    if press == :tap { tab.tap(button) } else { press_slowly(tab, button) }
+    wait(50ms)
+    results.push(tab.screen())
+  }
+
+  expect results[1] == results[0] and results[2] == results[0]
 }
