@@ -22,8 +22,9 @@ The page opens on a sample in which a wrong item feels just like a good scan. **
 5. **Export** the pulse tables as CSV or JSON, in your scanner's own time step.
 
 Your work is kept in the browser. **Save** and **Open** move it through a file, and `?` lists the keys.
-What you type counts once you press Enter or leave the field. A tab that finds that it has missed
-another's change shows that change, and says that yours wasn't made.
+What you type counts once you press Enter or leave the field. If you leave it by a click or a tap, that
+does its own job too. A tab that finds that it has missed another's change shows that change, and says
+that yours wasn't made.
 
 A tap, a finished drag or a key on the pace slider sets the pace. A touch that's cancelled, or that
 scrolls the page, leaves it as it was. So once your finger is off the slider, the pace that's shown is
@@ -275,7 +276,8 @@ These are only tested:
 - That the pace that's shown is the one that's kept, however a touch on the slider goes or ends.
 - Which notes go to the speaker. On generated bursts, they're compared with the signal that's playing.
   The patterns that go to a phone's motor have examples.
-- That the keyboard reaches each pulse's fields, and that a touch loses no entry or drag.
+- That the keyboard reaches each pulse's fields, that a touch loses no entry or drag, and that an entry
+  loses no click or tap.
 - The figures that the claims share with the code: a profile's limits, and the sizes of the time steps.
 - "First difference", the order of pairs that have the same verdict, which of two equally bad tiles
   heads the page, what an amber headline names, the reason given for a refusal, and the rest of the

@@ -4,6 +4,7 @@ import widgets/tooltips
 import ./speaker { BrowserSpeaker, Speaker }
 import ./state/commands
 import ./state/document
+import ./state/entries
 import ./state/shift
 import ./views/bench { Bench }
 import ./views/burst_panel { BurstPanel }
@@ -16,7 +17,12 @@ import ./views/toolbar { Toolbar }
 with Speaker = BrowserSpeaker {}
 
 view Page() {
-  <div class="app" on.keydown={commands.press(event)} on.keyup={shift.release_key()}>
+  <div
+    class="app"
+    on.mount={entries.wait_for_clicks()}
+    on.keydown={commands.press(event)}
+    on.keyup={shift.release_key()}
+  >
     <header class="masthead">
       <hgroup>
         <h1>"Scanner Beep and Buzz"</h1>

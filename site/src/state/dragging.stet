@@ -11,6 +11,7 @@ pub type Aim = reshape(index: Int, grip: Grip) | draw(track: Track, from: Int)
 data Drag { aim: Aim, original: Signal, pointer: Int, from_x: F64 }
 
 var drag: Drag? = none
+var has_ended_entry = false
 
 pub live is_under_way = @drag is not none
 
@@ -18,8 +19,15 @@ pub live is_under_way = @drag is not none
 // replaces that field, or its value.
 fn leave_field() {
   field = window.document.query_selector("input:focus") else return
+  before = copy document.saved
   field.blur()
   await next_draw()
+  @has_ended_entry = document.saved != before
+}
+
+// The entry may have moved the lanes, so a tap's click would go to whatever is there now.
+pub fn end_touch(event: BasicEvent) {
+  if replace(edit @has_ended_entry, false) { event.prevent_default() }
 }
 
 pub action begin(aim: Aim, event: PointerEvent) {

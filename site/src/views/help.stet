@@ -55,8 +55,8 @@ pub view Help(on.close) {
       "A log and its assignments aren't kept: they last until you close it, open another or reload."
     </p>
     <p>
-      "The pace is kept once you let go of its slider. A touch that scrolls the page, or is "
-      "interrupted, leaves it as it was."
+      "What you type is kept once you press Enter or click elsewhere, and the pace once you let go "
+      "of its slider. A touch that scrolls the page, or is interrupted, leaves the pace as it was."
     </p>
     <h3>"Keys"</h3>
     <p>

@@ -105,6 +105,7 @@ view TrackLane(track: Track) {
     on.pointermove={dragging.follow(event, F64(@span) / event.width)}
     on.pointerup={dragging.finish(event)}
     on.pointercancel={dragging.cancel()}
+    on.touchend={dragging.end_touch(event)}
   >
     view label() {
       <TrackName track={track}/>
