@@ -110,11 +110,18 @@ no log, so there a key that's held for two seconds ends over a second behind.
 The log and its assignments last until you close it, open another or reload. They're no part of the
 profile, Save or Undo, and change no headline, tile, pair, burst or export.
 
+## Limits
+
+- Lengths aren't rounded, since exported times have to add up exactly to the signal's length. So a
+  signal of 150 ms is refused at a step of 20. At that step, two of the sample's are.
+- A signal counts as noticed if it gives just 1 ms on an unmuted track before the next scan.
+- A log's numbers are always read as milliseconds, even if they were meant as seconds or microseconds.
+- In a log, two ditto marks (") quote the rows between them, so those aren't read as scans.
+- A long name without spaces can widen the page on a phone.
+- High contrast hides the pulses.
+
 ## Where the brief is silent
 
-- **A question for the owner:** should a length be rounded too? It isn't, since exported times have to
-  add up exactly to the signal's length, and each has to be a whole number of steps. No table can do
-  both for a signal of 150 ms at a step of 20, so it's refused. At 20 ms, two of the sample's are.
 - A scan cuts off a signal of the *same* priority, since the worker needs the latest answer. A signal
   of a lower priority is dropped, and not queued, since a late beep would seem to answer another scan.
 - So any signal can be cut off by the very next scan, and every pair is judged on the time between

@@ -58,6 +58,7 @@ pub view Help(on.close) {
       "What you type is kept once you press Enter or click elsewhere, and the pace once you let go "
       "of its slider. A touch that scrolls the page, or is interrupted, leaves the pace as it was."
     </p>
+    <Limits/>
     <h3>"Keys"</h3>
     <p>
       "On a pulse, ← and → move it, or stretch it with Shift. "
@@ -127,4 +128,19 @@ view ExportHelp() {
     "Export warns of each pair that the step makes confusable or a close call, and each signal that "
     "it leaves unnoticed, on any tile at the pace that's set. You can still download them."
   </p>
+}
+
+view Limits() {
+  <h3>"Limits"</h3>
+  <ul>
+    <li>"Export doesn't round a signal's length."</li>
+    <li>"A signal that gives just 1 ms counts as noticed."</li>
+    <li>
+      "A log's numbers are always read as milliseconds, and two ditto marks (\") quote the rows "
+      "between them."
+    </li>
+    <li>
+      "A long name without spaces can widen the page on a phone, and high contrast hides the pulses."
+    </li>
+  </ul>
 }
