@@ -59,10 +59,10 @@ tile's muting:
 - A signal is worse if it's noticed as drawn and unnoticed once rounded. It's named once, with the
   senses of the first such tile.
 
-Confusable pairs come first, then unnoticed signals, then close calls. Each go in the order of the
-signals' list, and pairs by their first signal and then their second. A long list scrolls. The warning
-shows whichever signal is chosen, and changes neither download. While any signal is refused, there's
-only that refusal.
+Confusable pairs come first, then unnoticed signals, then close calls. Each kind is in the order of the
+signals' list, with pairs by their first signal and then their second. The warning counts them, and a
+long list scrolls. It shows whichever signal is chosen, and changes neither download. While any signal
+is refused, there's only that refusal.
 
 ## The scan log
 
@@ -293,7 +293,7 @@ These are only tested:
 - How the files spell their headings and values.
 - That the dialog and both downloads use the chosen time step, which refused signals the dialog names
   and in what words, and how long the step lasts. Its warning's sentences are compared with a plain
-  model's verdicts on the downloaded JSON, for 24 drawn profiles of four signals.
+  model's verdicts on the downloaded JSON, for 24 random profiles of four signals.
 - That a drag moves a pulse or draws one at all, and how far.
 
 No test checks how those notes really sound, how a phone really vibrates, or that work really outlasts

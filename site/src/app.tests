@@ -94,6 +94,7 @@ test "on a phone, a warning of all 66 pairs fits, and its last line can be reach
   tab.click("Export")
   tab.type("Time step", "50 ms")
   expect tab.count(css(".setbacks li")) == 66
+  expect tab.is_visible("Rounding to 50 ms makes 66 things worse, with a scan every 200 ms.")
   expect not tab.overflows_horizontally(css("dialog, .setbacks, .setbacks ul"))
   tab.scroll_by(css(".setbacks ul"), 0.0, 10_000.0)
   (warning, last) =

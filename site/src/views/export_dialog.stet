@@ -100,7 +100,7 @@ view Setbacks(exported: List<Signal>) {
   if not @found.is_empty() {
     <div class="alert warning setbacks" role="alert">
       <p id="setbacks-title">
-        "Rounding to {scanner.time_step.ms} ms makes these worse, "
+        "Rounding to {scanner.time_step.ms} ms makes {@found.size.with_noun("thing", "things")} worse, "
         "with a scan every {document.current.gap} ms."
       </p>
       // A long list scrolls, so the keyboard has to reach it.
