@@ -179,6 +179,7 @@ test "whatever two fingers are shown to have done is saved, whichever lifts firs
 test "a cancelled touch leaves the pace, whatever another finger does" {
   set_time_limit(120s)
   tab = open_tab("/")
+  if each(false, true) { tab.focus("Time between scans") }
   other = each(Slide.draw_light, Slide.move_buzz)
   for index, wanted in each([other, :speed_up], [:speed_up, other]) {
     expect tab.is_visible(slide(tab, wanted, index + 1))
