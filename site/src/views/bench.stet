@@ -106,8 +106,15 @@ view Pace() {
   // A cancelled touch gets a new slider. The browser's old one may go on following the finger as
   // the page scrolls, or else ignore the next tap.
   var cancellations = 0
+  var is_touched = false
+
+  fn release() {
+    @is_touched = false
+    keep_gap()
+  }
 
   fn cancel() {
+    @is_touched = false
     @cancellations += 1
     document.discard_gap()
   }
@@ -124,9 +131,11 @@ view Pace() {
       step="10"
       value={@gap}
       on.input={if Gap.of(value) is some(tried) { document.try_gap(tried) }}
-      on.change={keep_gap()}
-      // There's no change if the thumb has come back to where it began.
-      on.pointerup={keep_gap()}
+      // A change also comes if the focus leaves mid-touch, and not if the thumb ends where it
+      // began.
+      on.change={if not @is_touched { keep_gap() }}
+      on.pointerdown={@is_touched = event.touch}
+      on.pointerup={release()}
       on.pointercancel={cancel()}
     />
   </label>
