@@ -1,7 +1,7 @@
 import json
 import test_tabs { BrowserTab, css, open_tab, role, wait }
 import ../rules/profile { Profile }
-import ./steps { handset_output, headline_color, set_gap }
+import ./steps { enter, handset_output, headline_color, set_gap }
 
 with test_tabs
 
@@ -112,4 +112,31 @@ test "the keyboard brings up the note on Sound, as the mouse does" {
   if each(true, false) { tab.hover(role(:checkbox, "Sound")) } else { tab.press("tab") }
   wait(1s)
   expect tab.is_visible("Beeps through your speaker, with a low hum for each buzz")
+}
+
+test "a mouse that's released beyond the slider sets the pace, as one step" {
+  tab = open_tab("/")
+  tab.resize(1400, 900)
+  tab.hover(slider)
+  tab.pointer_down()
+  tab.point_at(css("#editor"), 100.0, 10.0)
+  tab.pointer_up()
+  expect_kept(tab, 1500)
+  tab.click("Undo")
+  expect shown_pace(tab) == "200" and tab.is_disabled("Undo")
+  tab.click("Redo")
+  tab.reload()
+  expect_kept(tab, 1500)
+}
+
+test "a change in another tab drops the pace that a finger is trying, and is kept" {
+  other = open_tab("/")
+  tab = touch_slider()
+  tab.finger_move(slider, 215.0, 8.0)
+  expect shown_pace(tab) == "950"
+  enter(other, "Name", "Picked")
+  expect tab.texts(css(".pace strong")) == ["200 ms"]
+  tab.finger_up()
+  expect_kept(tab, 200)
+  expect tab.value("Name") == "Picked"
 }

@@ -119,3 +119,38 @@ test "whichever button ends an entry, the result is as if Enter had been pressed
 
   expect results[1] == results[0] and results[2] == results[0]
 }
+
+test "a click on a tab chooses it, though the name that it enters is turned down" {
+  tab = open_tab("/")
+  tab.resize(1400, 900)
+  before = signal_names(tab)
+  tab.type("Name", "wrong item")
+  choose(tab, "Low battery")
+  expect tab.is_visible("Another signal has that name.") and tab.value("Name") == "Low battery"
+  expect signal_names(tab) == before and tab.is_disabled("Undo")
+}
+
+test "a click on Export shows the length that it enters" {
+  tab = open_tab("/")
+  tab.resize(1400, 900)
+  tab.type("Length", "160")
+  tab.click("Export")
+  expect tab.texts(css(".sum"))
+    == ["150 on + 10 off = 160 ms", "80 on + 80 off = 160 ms", "100 on + 60 off = 160 ms"]
+}
+
+test "a tap on the pace slider leaves an entry open, and each is a step of its own" {
+  slider = "Time between scans"
+  tab = open_tab("/")
+  tab.resize(390, 800)
+  tab.type("Name", "Mine")
+  tab.tap(slider)
+  expect tab.value(slider) == "780" and tab.value("Name") == "Mine"
+  expect signal_names(tab)[0] == "Good scan"
+  tab.tap(css("#editor [role=tab]", text: "Wrong item"))
+  expect tab.value("Name") == "Wrong item" and signal_names(tab)[0] == "Mine"
+  tab.click("Undo")
+  expect signal_names(tab)[0] == "Good scan" and tab.value(slider) == "780"
+  tab.click("Undo")
+  expect tab.value(slider) == "200"
+}

@@ -276,3 +276,30 @@ test "while a signal is refused, there's only that refusal" {
   tab.click("Export")
   expect warnings(tab) == ["By feel alone, “A” and “B” could be confused."]
 }
+
+test "the sample, once it's mended for 20 ms, has one thing worse, and both downloads" {
+  tab = open_tab("/")
+  enter(tab, "Length", "160")
+  choose(tab, "Already scanned")
+  enter(tab, "Length", "360")
+  export_at(tab, 20)
+  expect tab.is_visible("Rounding to 20 ms makes 1 thing worse, with a scan every 200 ms.")
+  expect warnings(tab) == ["By eye and feel, “Good scan” and “Order complete” are a close call."]
+  expect downloads_offered(tab) == 2
+}
+
+test "Export warns of a confusable pair, then an unnoticed signal, and then a close call" {
+  buzzes = [("A", 0, 110), ("B", 0, 160), ("C", 0, 120), ("D", 190, 300)]
+  tab = open_with(
+    profile_of(
+      buzzes.map(((name, start, end)) => (name, signal_of([(:strong, start, end)], length: 300)))
+    )
+  )
+  export_at(tab, 20)
+  expect tab.is_visible("Rounding to 20 ms makes 3 things worse, with a scan every 200 ms.")
+  expect warnings(tab) == [
+    "By all senses, “A” and “C” could be confused.",
+    "By all senses, “D” could go unnoticed.",
+    "By all senses, “A” and “B” are a close call.",
+  ]
+}

@@ -1,7 +1,7 @@
 import test_tabs { BrowserTab, css, open_tab }
 import ../rules/helpers { good_and_wrong, log_text }
 import ./steps {
-  choose, enter, go_by_feel, log_counts, open_log, open_shift, open_with, table_rows,
+  choose, enter, go_by_feel, log_color, log_counts, open_log, open_shift, open_with, table_rows,
 }
 
 with test_tabs
@@ -91,4 +91,24 @@ test "a long list comes in pages, none of which is stranded, and is downloaded w
   tab.click(css("#log [aria-label='Next page']"))
   tab.click("Gloves")
   expect listed(tab) == ["Row 3|–|1|Good scan|Dropped|–|Wrong item"]
+}
+
+test "the line, the list, its download and the excerpt agree on a repeated warning" {
+  tab = open_tab("/")
+  open_log(tab, "time,signal,device\n0,Wrong item,A\n0,Wrong item,A\n100,Wrong item,A\n900,E17,A")
+  go_by_feel(tab)
+  expect log_color(tab) == "red"
+  expect tab.texts(css(".log-line p")) == [
+    "In the log, 1 High or Critical scan is Dropped, and 1 scan is Confusable by feel alone, "
+      + "and 1 scan is unassigned.",
+  ]
+  expect listed(tab) == [
+    "Row 2|A|0|Wrong item|Dropped|–|Wrong item",
+    "Row 3|A|0|Wrong item|Confusable|100 ms|Good scan",
+  ]
+  expect downloaded(tab)[1..]
+    == ["2,A,0,Wrong item,Dropped,,Wrong item", "3,A,0,Wrong item,Confusable,100,Good scan"]
+  tab.click("Row 3")
+  expect tab.texts(css("#excerpt .explanation"))
+    == ["Scanned at 0 on A. It matches “Good scan” throughout its window of 100 ms."]
 }
