@@ -2,20 +2,16 @@
 import storage
 import extra/undo { History }
 import widgets/toasts
-import ../rules/burst { Gap }
 import ../rules/profile { Profile, Refusal }
 import ../rules/sample { sample_profile }
 import ../rules/signal { Misfit }
+import ./pace
 
 var history = History<Profile>.new()
 
 // What a drag that's under way would make of the profile. The whole page shows it, but it isn't
 // saved until the drag ends, and any other change discards it.
 var draft: Profile? = none
-
-// The pace on the slider while it's held. It's no part of the draft, or another finger's drag would
-// save it, though its own touch might yet be cancelled.
-var tried_gap: Gap? = none
 
 // The area `:unsent` is the one that outlasts a crash.
 live slot =
@@ -27,20 +23,16 @@ live former_slot = storage.slot("profile", sample_profile())
 live uses_former = @slot.found is none and not @slot.is_unreadable
 
 pub live saved = if @uses_former { @former_slot.value } else { @slot.value }
-pub live current = with_tried_gap(@draft else @saved)
+pub live current = pace.as_tried(@draft else @saved)
 pub live is_unreadable = if @uses_former { @former_slot.is_unreadable } else { @slot.is_unreadable }
 pub live can_undo = @history.can_undo()
 pub live can_redo = @history.can_redo()
 
-fn with_tried_gap(take shown: Profile) -> Profile {
-  if @tried_gap is some(gap) { shown.gap = gap }
-  shown
-}
-
 // Neither Undo nor a drag may erase what another tab has done.
 fn forget_own_changes() {
   @history.clear()
-  (@draft, @tried_gap) = (none, none)
+  @draft = none
+  pace.discard()
 }
 
 // A tab may not have heard of another's save yet, so this catches up. If the profile is then no
@@ -101,15 +93,6 @@ pub fn keep_draft() {
 }
 
 pub fn discard_draft() { @draft = none }
-
-pub fn try_gap(gap: Gap) { @tried_gap = gap }
-
-pub fn keep_gap() {
-  gap = @tried_gap.take() else return
-  change(profile => profile.gap = gap)
-}
-
-pub fn discard_gap() { @tried_gap = none }
 
 pub fn step_back() {
   if was_behind() { return }

@@ -1,9 +1,9 @@
 // The test bench, which stays in view: the handset, and the conditions that it's used in.
 import icons { Icon }
-import ../rules/burst { Gap, max_gap, min_gap }
+import ../rules/burst { max_gap, min_gap }
 import ../rules/pulse { Track }
 import ../state/document
-import ../state/dragging
+import ../state/pace
 import ../state/player { Speed }
 import ../state/worker
 import ./handset { Handset }
@@ -94,49 +94,25 @@ view Gear() {
   </div>
 }
 
-fn keep_gap() {
-  // Otherwise the change would discard another finger's drag.
-  dragging.settle()
-  document.keep_gap()
-}
-
 view Pace() {
   live gap: Int = document.current.gap
-
-  // A cancelled touch gets a new slider. The browser's old one may go on following the finger as
-  // the page scrolls, or else ignore the next tap.
-  var cancellations = 0
-  var is_touched = false
-
-  fn release() {
-    @is_touched = false
-    keep_gap()
-  }
-
-  fn cancel() {
-    @is_touched = false
-    @cancellations += 1
-    document.discard_gap()
-  }
 
   <label class="pace">
     <span>"A scan every " <strong>"{@gap} ms"</strong></span>
     <span class="aside">"{(1000.0 / F64(@gap)).to_fixed(1)} a second"</span>
     <input
-      key={@cancellations}
+      key={pace.cancellations}
       type="range"
       aria-label="Time between scans"
       min={min_gap}
       max={max_gap}
       step="10"
       value={@gap}
-      on.input={if Gap.of(value) is some(tried) { document.try_gap(tried) }}
-      // A change also comes if the focus leaves mid-touch, and not if the thumb ends where it
-      // began.
-      on.change={if not @is_touched { keep_gap() }}
-      on.pointerdown={@is_touched = event.touch}
-      on.pointerup={release()}
-      on.pointercancel={cancel()}
+      on.pointerdown={pace.press(event)}
+      on.input={pace.slide_to(value)}
+      on.change={pace.keep_unless_touched()}
+      on.pointerup={pace.release()}
+      on.pointercancel={pace.cancel()}
     />
   </label>
 }
