@@ -1,9 +1,9 @@
 // The pointer's drag on a lane, from its press to its release.
-import browser
 import ../rules/gesture { Grip }
 import ../rules/pulse { Track }
 import ../rules/signal { Signal }
 import ./document
+import ./entries
 import ./selection
 
 pub type Aim = reshape(index: Int, grip: Grip) | draw(track: Track, from: Int)
@@ -11,30 +11,14 @@ pub type Aim = reshape(index: Int, grip: Grip) | draw(track: Track, from: Int)
 data Drag { aim: Aim, original: Signal, pointer: Int, from_x: F64 }
 
 var drag: Drag? = none
-var has_ended_entry = false
 
 pub live is_under_way = @drag is not none
-
-// Unlike a mouse, a finger leaves the focus in a field. Its entry has to be taken before the drag
-// replaces that field, or its value.
-fn leave_field() {
-  field = window.document.query_selector("input:focus") else return
-  before = copy document.saved
-  field.blur()
-  await next_draw()
-  @has_ended_entry = document.saved != before
-}
-
-// The entry may have moved the lanes, so a tap's click would go to whatever is there now.
-pub fn end_touch(event: BasicEvent) {
-  if replace(edit @has_ended_entry, false) { event.prevent_default() }
-}
 
 pub action begin(aim: Aim, event: PointerEvent) {
   queue if running
 
   if event.button != 0 { return }
-  if event.touch or event.pen { await leave_field() }
+  if event.touch or event.pen { await entries.end_for_finger() }
 
   // There's only one draft, and another finger may have it.
   document.keep_draft()

@@ -1,12 +1,7 @@
 import test_tabs { BrowserTab, css, open_tab }
-import ../views/steps { choose, enter }
+import ../views/steps { choose, enter, x_of }
 
 with test_tabs
-
-// The sample's lanes span 700 ms.
-fn x_of(tab: BrowserTab, ms: F64) -> F64 {
-  tab.bounding_box(css("#lane-vibration")).width * ms / 700.0
-}
 
 fn point(tab: BrowserTab, ms: F64) { tab.point_at(css("#lane-vibration"), x_of(tab, ms), 23.0) }
 
@@ -92,48 +87,6 @@ test "the keys work on a pulse that has just been drawn, but not while it's held
   tab.pointer_up()
   tab.press("right")
   expect tab.is_visible("strong buzz, 210 to 310 ms")
-}
-
-test "a time that's just been typed is kept when a finger taps another pulse" {
-  tab = open_tab("/")
-  tab.tap("high beep, 0 to 80 ms")
-  tab.type("Lasts", "60")
-  tab.tap("strong buzz, 0 to 100 ms")
-  expect tab.is_visible("high beep, 0 to 60 ms") and tab.value("Lasts") == "100"
-}
-
-type Touch = tap_pulse | tap_lane | tap_tab | move_pulse | draw_pulse
-
-fn touch(tab: BrowserTab, wanted: Touch) {
-  lane = css("#lane-vibration")
-  match wanted {
-    :tap_pulse => tab.tap("strong buzz, 0 to 100 ms")
-    :tap_lane => tab.tap(lane)
-    :tap_tab => tab.tap(css("#editor [role=tab]", text: "Wrong item"))
-    :move_pulse | :draw_pulse => {
-      tab.finger_down(lane, x_of(tab, if wanted == :move_pulse { 50.0 } else { 200.0 }), 23.0)
-      tab.finger_move(lane, x_of(tab, 350.0), 23.0)
-      tab.finger_up()
-    }
-  }
-}
-
-test "whatever is touched after typing, the result is as if Enter had been pressed first" {
-  set_time_limit(120s)
-  (field, typed) = each(("Name", "Picked"), ("Length", "500"), ("Starts at", "20"), ("Lasts", "60"))
-  wanted = Touch.all[each(0..Touch.all.size)]
-  var results = List<Text>()
-  for presses_enter in [true, false] {
-    tab = open_tab("/", browser: "{presses_enter}")
-    tab.tap("high beep, 0 to 80 ms")
-    tab.type(field, typed)
-    if presses_enter { tab.press("enter") }
-    touch(tab, wanted)
-    tab.click("Save")
-    results.push(tab.downloads()[0].text())
-  }
-
-  expect results[1] == results[0]
 }
 
 test "a stroke is kept when a second finger brushes another lane" {

@@ -116,21 +116,6 @@ test "a close call under the present muting comes before an unnoticed scan on a 
   expect sentence(tab) == "In the log, 3 scans are Confusable with every track muted."
 }
 
-test "the editor holds still during a press that makes the line longer" {
-  tab = open_shift([(0, "Good scan"), (1000, "Pick"), (1000, "Pick"), (5000, "E17")])
-  tab.resize(375, 2000)
-  choose(tab, "Wrong item")
-  tab.type("Name", "Pick")
-  top = tab.bounding_box(css("#editor")).y
-  tab.point_at(css("#editor h2"), 5.0, 5.0)
-  tab.pointer_down()
-  wait(150ms)
-  expect tab.bounding_box(css("#editor")).y == top
-  tab.pointer_up()
-  wait(50ms)
-  expect log_color(tab) == "red" and tab.bounding_box(css("#editor")).y > top
-}
-
 test "the results wait for the end of a drag" {
   tab = open_shift(repeat_at(1220))
   choose(tab, "Wrong item")

@@ -4,6 +4,7 @@ import ../rules/drops { Droppable }
 import ../rules/log_line { LogLine }
 import ../rules/wording
 import ../state/document
+import ../state/entries
 import ../state/findings
 import ../state/shift
 import ../state/worker
@@ -17,25 +18,10 @@ fn show_why() {
   Window.scroll_to("report")
 }
 
-// A select doesn't count, since its menu can swallow the release.
-fn is_panel_pressed() -> Bool {
-  not Window.find("main:active:not(:has(select:active))", "id").is_empty()
-}
-
 pub view Overview() {
   live is_alarming = findings.most_pressing is some(outlook) and outlook.confusable > 0
-
-  var droppable = findings.droppable
-  var line = shift.line
-
-  // A press can end an entry or start a drag, and so change these. That waits for the release, or
-  // the controls below would move from under the pointer, and the click would be lost.
-  task follow_after_press {
-    restart on findings.droppable, shift.line
-
-    while is_panel_pressed() { _ = await Window.next_frame() }
-    (@droppable, @line) = (findings.droppable, shift.line)
-  }
+  live droppable = entries.held_during_press(findings.droppable)
+  live line = entries.held_during_press(shift.line)
 
   <section id="overview" class="overview" aria-label="Overview">
     <div
@@ -68,8 +54,8 @@ pub view Overview() {
         </button>
       }
     </div>
-    if not @droppable.is_empty() { <DroppableList listed={@droppable}/> }
-    if @line is some(line) { <LogVerdict line={line}/> }
+    if not @droppable.shown.is_empty() { <DroppableList listed={@droppable.shown}/> }
+    if @line.shown is some(line) { <LogVerdict line={line}/> }
   </section>
 }
 

@@ -1,6 +1,6 @@
-import test_tabs { BrowserTab, becomes_true, css, open_tab, wait }
+import test_tabs { BrowserTab, css, open_tab }
 import ../rules/helpers { good_and_wrong, profile_of, signal_of }
-import ./steps { enter, go_by_feel, headline_color, open_with, set_gap }
+import ./steps { droppable, enter, go_by_feel, headline_color, open_with, set_gap }
 
 with test_tabs
 
@@ -104,8 +104,6 @@ test "a lone signal is green until every track is muted" {
   expect headline_color(tab) == "amber"
 }
 
-fn droppable(tab: BrowserTab) -> List<Text> { tab.texts(css("#overview .droppable li")) }
-
 test "a warning that silence can hold off is listed, though the burst is empty" {
   tab = open_with(good_and_wrong(150))
   tab.type("Priority", "Critical")
@@ -132,45 +130,4 @@ test "fewer of the sample's signals can be dropped as the scans slow down" {
     expect headline(tab) == "Every pair differs within {gap} ms, by any one sense."
     expect tab.texts(css(".condition strong")) == List<Text>.filled(7, "Clear")
   }
-}
-
-test "a click isn't lost when the entry that it ends makes the list appear above it" {
-  tab = open_with(good_and_wrong(150))
-  tab.type("Priority", "Critical")
-  tab.type("Length", "201")
-  tab.point_at("Duplicate signal", 10.0, 10.0)
-  tab.pointer_down()
-  wait(150ms)
-  tab.pointer_up()
-  expect tab.value("Name") == "Good scan 2"
-  wait(50ms)
-  expect droppable(tab) == ["Wrong item, held off by Good scan"]
-}
-
-test "the editor holds still during a press, whether the list comes or goes" {
-  set_time_limit(120s)
-  tab = open_with(good_and_wrong(150))
-  tab.resize(each(375, 1280), 2000)
-  tab.type("Priority", "Critical")
-  (from, to) = each((150, 201), (201, 150))
-  enter(tab, "Length", "{from}")
-  tab.type("Length", "{to}")
-  top = tab.bounding_box(css("#editor")).y
-  tab.point_at(css(each("#editor h2", "#lane-tone")), 5.0, 5.0)
-  tab.pointer_down()
-  wait(150ms)
-  expect tab.bounding_box(css("#editor")).y == top
-  tab.pointer_up()
-  wait(50ms)
-  expect droppable(tab).is_empty() == (to == 150)
-  expect (tab.bounding_box(css("#editor")).y - top) * F64(to - from) > 0.0
-}
-
-test "a tap isn't lost when the entry that it ends makes the list appear above it" {
-  tab = open_with(good_and_wrong(150))
-  tab.type("Priority", "Critical")
-  tab.type("Length", "201")
-  tab.tap("Duplicate signal")
-  expect tab.value("Name") == "Good scan 2" and tab.value("Length") == "201"
-  expect becomes_true(10s, () => droppable(tab) == ["Wrong item, held off by Good scan"])
 }

@@ -6,6 +6,7 @@ import ../rules/pulse { Pulse, Track }
 import ../rules/scale
 import ../state/document
 import ../state/dragging
+import ../state/entries
 import ../state/selection
 import ../state/shift
 import ../state/worker
@@ -105,7 +106,7 @@ view TrackLane(track: Track) {
     on.pointermove={dragging.follow(event, F64(@span) / event.width)}
     on.pointerup={dragging.finish(event)}
     on.pointercancel={dragging.cancel()}
-    on.touchend={dragging.end_touch(event)}
+    on.touchend={entries.drop_stray_click(event)}
   >
     view label() {
       <TrackName track={track}/>

@@ -60,14 +60,6 @@ test "the keys move, stretch and delete the pulse that has the focus" {
   expect tab.count(css("#editor .pulse")) == 4 and tab.is_visible("low beep, 220 to 380 ms")
 }
 
-test "a time that's left half typed goes to the pulse that it was typed for" {
-  tab = open_tab("/")
-  tab.click("high beep, 0 to 80 ms")
-  tab.type("Lasts", "60")
-  tab.click("strong buzz, 0 to 100 ms")
-  expect tab.is_visible("high beep, 0 to 60 ms") and tab.value("Lasts") == "100"
-}
-
 test "the keyboard alone can recolor a light that has other pulses after it" {
   tab = open_tab("/")
   tab.press_in("green light, 0 to 150 ms", "enter")

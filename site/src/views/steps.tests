@@ -63,6 +63,8 @@ pub fn log_color(tab: BrowserTab) -> Text {
   if tab.count(css(".log-line.is-doubtful")) > 0 { "amber" } else { "green" }
 }
 
+pub fn droppable(tab: BrowserTab) -> List<Text> { tab.texts(css("#overview .droppable li")) }
+
 pub fn muting_of(tab: BrowserTab) -> Muting {
   Muting {
     light: tab.is_checked("Looking away"),
@@ -72,6 +74,11 @@ pub fn muting_of(tab: BrowserTab) -> Muting {
 }
 
 pub fn set_gap(tab: BrowserTab, ms: Int) { tab.type("Time between scans", "{ms}") }
+
+// Where a time is along one of the sample's lanes, which span 700 ms.
+pub fn x_of(tab: BrowserTab, ms: F64) -> F64 {
+  tab.bounding_box(css("#lane-vibration")).width * ms / 700.0
+}
 
 // The times that the matching shapes cover on a timeline, as measured against its ruler.
 pub fn drawn_times(tab: BrowserTab, panel: Str, shapes: Str) -> List<(Int, Int)> {
