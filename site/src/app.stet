@@ -5,7 +5,7 @@ import ./speaker { BrowserSpeaker, Speaker }
 import ./state/commands
 import ./state/document
 import ./state/entries
-import ./state/shift
+import ./state/held_keys
 import ./views/bench { Bench }
 import ./views/burst_panel { BurstPanel }
 import ./views/editor { Editor }
@@ -20,8 +20,11 @@ view Page() {
   <div
     class="app"
     on.mount={entries.wait_for_clicks()}
-    on.keydown={commands.press(event)}
-    on.keyup={shift.release_key()}
+    on.keydown={
+      held_keys.press(event)
+      commands.press(event)
+    }
+    on.keyup={held_keys.release()}
   >
     <header class="masthead">
       <hgroup>

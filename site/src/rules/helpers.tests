@@ -88,6 +88,11 @@ pub fn log_text(scans: [(Int, Str)]) -> Text {
   "time,signal\n" + scans.map(((time, name)) => "{time},{name}\n").join("")
 }
 
+// A good scan, a wrong item a second later, and another wrong item at this time.
+pub fn repeat_at(time: Int) -> List<(Int, Str)> {
+  [(0, "Good scan"), (1000, "Wrong item"), (time, "Wrong item")]
+}
+
 // In these, "E17" is unassigned, and "Idle" is assigned to "No signal".
 pub fn replayed(text: Str, signals: [Signal]) -> Replay {
   log = read_log(text) catch _ { panic("the test's log is refused") }

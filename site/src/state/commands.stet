@@ -4,7 +4,6 @@ import ../rules/pulse { Track }
 import ./document
 import ./player
 import ./selection
-import ./shift
 import ./worker
 
 pub type Action = play_signal | play_burst | mute(Track) | undo | redo | help
@@ -26,7 +25,6 @@ var listener = shortcuts.Listener()
 pub fn set_help(is_shown: Bool) { @shows_help = is_shown }
 
 pub fn press(event: KeyEvent) {
-  if event.repeat { shift.hold_for_key() }
   pressed = @listener.press(event, all) else return
   match pressed {
     :play_signal => player.play_whole(selection.chosen)

@@ -3,15 +3,10 @@ import browser
 import ../rules/log_line { LogLine }
 import ../rules/log_names { Assignment }
 import ../rules/log_report
-import ../rules/muting { Muting }
 import ../rules/replay
 import ../rules/scan_log { ScanLog }
 import ../rules/scan_result
-import ../rules/signal { Signal }
-import ./document
-import ./worker
-
-data Snapshot { signals: List<Signal>, muted: Muting }
+import ./held_keys
 
 fn no_log() -> ScanLog { ScanLog { scans: [], names: [] } }
 
@@ -24,7 +19,6 @@ pub var refusal: Text? = none
 
 var assignments = Map<Text, Assignment>()
 var chosen_row: Int? = none
-var before_key: Snapshot? = none
 
 pub live is_open = not @log.scans.is_empty()
 
@@ -34,10 +28,9 @@ pub live device_note: Text? = if @is_open and @log.names_no_device() {
   none
 }
 
-// A large log can't be replayed in the time of a frame. So these ignore a drag's draft, and what a
-// key does while it's held.
-pub live signals = @before_key?.signals else document.saved.signals
-pub live muted = @before_key?.muted else worker.muted
+// What the results were worked out from, which may be behind the editor.
+pub live signals = held_keys.signals
+pub live muted = held_keys.muted
 
 pub live meanings = log_names.meanings(@log.names, @signals, @assignments)
 pub live replayed = replay.replay(@log, @meanings, @signals)
@@ -57,23 +50,6 @@ pub live line: LogLine? = if @is_open {
   log_line.line(log_line.outlook(@replayed, @muted), @tiles, @replayed.unassigned)
 } else {
   none
-}
-
-// This outlasts the usual pause before a key repeats. It has to end by itself, since a key that's
-// let go in another window is never reported.
-pub fn hold_for_key() { hold_results(600ms) }
-
-// The next of several quick presses comes within this time.
-pub fn release_key() {
-  if hold_results.running { hold_results(150ms) }
-}
-
-action hold_results(time: Duration) {
-  restart if running
-
-  @before_key = Snapshot { signals: @signals, muted: @muted }
-  await sleep(time)
-  @before_key = none
 }
 
 pub action open(file: File) {

@@ -1,12 +1,10 @@
 import test_tabs { BrowserTab, css, open_tab }
-import ../rules/helpers { log_text }
+import ../rules/helpers { log_text, repeat_at }
 import ./steps { go_by_feel, log_color, log_counts, open_log, open_shift }
 
 with test_tabs
 
-const quick_repeat: List<(Int, Str)> = [
-  (0, "Good scan"), (1000, "Wrong item"), (1220, "Wrong item"),
-]
+const quick_repeat = repeat_at(1220)
 
 test "each signal's results are counted, under the present muting" {
   tab = open_shift(quick_repeat)

@@ -7,8 +7,8 @@ import ../rules/scale
 import ../state/document
 import ../state/dragging
 import ../state/entries
+import ../state/held_keys
 import ../state/selection
-import ../state/shift
 import ../state/worker
 import ./controls { IconButton }
 import ./timeline { Band, Lane, Playhead, PulseBar, Timeline, TrackName }
@@ -31,7 +31,7 @@ fn append_pulse(track: Track) {
 
 fn nudge(grip: Grip, by_ms: Int) {
   held = selection.chosen_pulse else return
-  shift.hold_for_key()
+  held_keys.hold()
   selection.replace_pulse(gesture.dragged(selection.chosen, held, grip, by_ms))
 }
 
