@@ -1,5 +1,4 @@
 // What a log's findings come to.
-import ./replay { Turn }
 import ./scan_result { Finding, ScanResult }
 import ./sheet { to_sheet }
 import ./signal { Signal }
@@ -53,17 +52,10 @@ const csv_header: List<Text> = [
 ]
 
 fn csv_row(finding: Finding, signals: [Signal]) -> List<Text> {
-  Turn { scan, signal, fate } = finding.turn
-  window = match fate {
-    :played(some(ms)) => "{ms}"
-    :played(none) => "no limit"
-    :dropped(_) => ""
-  }
-
-  other = if finding.other is some(place) { "{signals[place].name}" } else { "" }
+  scan = finding.turn.scan
   [
-    "{scan.row}", scan.device, scan.written_time, signals[signal].name,
-    finding.result.label, window, other,
+    "{scan.row}", scan.device, scan.written_time, finding.signal_name(signals),
+    finding.result.label, finding.window_cell("") else "", finding.other_name(signals) else "",
   ]
 }
 

@@ -17,6 +17,21 @@ pub table ScanResult | label: Str {
 // `other` is the signal that played instead, or the first that it's confusable with or close to.
 pub data Finding { turn: Turn, result: ScanResult, other: Size? }
 
+pub fn Finding.signal_name(self, signals: [Signal]) -> Text { signals[@turn.signal].name }
+
+pub fn Finding.other_name(self, signals: [Signal]) -> Text? { signals[try @other].name }
+
+// This is none if the window has no limit, or the scan never played.
+pub fn Finding.window_ms(self) -> Int? {
+  if @turn.fate is :played(window) { window } else { none }
+}
+
+// The window as a table's cell, with `unit` after its number. A dropped scan has none.
+pub fn Finding.window_cell(self, unit: Str) -> Text? {
+  if @result == :dropped { return none }
+  if @window_ms() is some(ms) { "{ms}{unit}" } else { "no limit" }
+}
+
 pub spec fn match_throughout(a: Signal, b: Signal, muting: Muting, window: Window) -> Bool {
   every time: Int {
     if is_within(time, window) { match_at(a, b, muting, time) }

@@ -11,17 +11,17 @@ import ./controls { ResultBadge }
 import ./timeline { Band, Lane, Playhead, PulseBar, Timeline, TrackName }
 
 fn explanation(finding: Finding) -> Text {
-  other = if finding.other is some(place) { "“{shift.signals[place].name}”" } else { "" }
-  window = match finding.turn.fate {
-    :played(some(ms)) => "its window of {ms} ms"
-    else => "its window, which has no limit"
+  other = finding.other_name(shift.signals) else ""
+  window = match finding.window_ms() {
+    some(ms) => "its window of {ms} ms"
+    none => "its window, which has no limit"
   }
 
   match finding.result {
-    :dropped => "It never played, since {other} did."
-    :confusable => "It matches {other} throughout {window}."
+    :dropped => "It never played, since “{other}” did."
+    :confusable => "It matches “{other}” throughout {window}."
     :unnoticed => "It gives nothing on an unmuted track in {window}."
-    :close => "It never differs from {other} for {noticeable_ms} ms without a break in {window}."
+    :close => "It never differs from “{other}” for {noticeable_ms} ms without a break in {window}."
     :clear => "It can be told from every other signal in {window}."
   }
 }
@@ -49,7 +49,7 @@ pub view Excerpt(finding: Finding) {
 
   <div id="excerpt" class="excerpt" role="group" aria-labelledby="excerpt-title" tabindex="-1">
     <div class="row">
-      <h3 id="excerpt-title">"Row {@scan.row}: {shift.signals[finding.turn.signal].name}"</h3>
+      <h3 id="excerpt-title">"Row {@scan.row}: {finding.signal_name(shift.signals)}"</h3>
       <ResultBadge result={finding.result}/>
     </div>
     <p class="explanation">

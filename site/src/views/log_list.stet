@@ -28,14 +28,10 @@ fn row_for(finding: Finding) -> ScanRow {
     row: scan.row,
     device: if scan.device.is_empty() { "–" } else { scan.device },
     time: scan.written_time,
-    signal: shift.signals[finding.turn.signal].name,
+    signal: finding.signal_name(shift.signals),
     result: finding.result,
-    window: match finding.turn.fate {
-      :played(some(ms)) => "{ms} ms"
-      :played(none) => "no limit"
-      :dropped(_) => "–"
-    },
-    other: if finding.other is some(place) { shift.signals[place].name } else { "–" },
+    window: finding.window_cell(" ms") else "–",
+    other: finding.other_name(shift.signals) else "–",
   }
 }
 
