@@ -6,12 +6,13 @@ import widgets/toasts
 import ../rules/profile { Profile }
 import ../rules/sample { sample_profile }
 import ./document
+import ./downloads
 
 // The largest profile is a small fraction of this, so a bigger file isn't worth reading.
 const max_file_bytes = 1_000_000
 
 pub fn save() {
-  Files.download(File([json.encode(document.current)], "scanner-profile.json"))
+  downloads.offer("scanner-profile.json", json.encode(document.current))
 }
 
 pub action open(file: File) {

@@ -1,5 +1,4 @@
 // The pulse tables, to read and to download.
-import browser
 import icons { Icon }
 import extra/data_table
 import widgets/dialog
@@ -11,18 +10,17 @@ import ../rules/setbacks { setbacks }
 import ../rules/signal { Signal }
 import ../rules/wording
 import ../state/document
+import ../state/downloads
 import ../state/scanner
 import ../state/selection
 import ./timeline { TrackName }
 
 fn download_csv(signals: [Signal]) {
-  // Without this mark at its start, Excel garbles any accents in the names.
-  text = "\u{feff}{pulse_table.to_csv(signals)}"
-  Files.download(File([text], "pulse-tables.csv"))
+  downloads.offer_csv("pulse-tables.csv", pulse_table.to_csv(signals))
 }
 
 fn download_json(signals: [Signal]) {
-  Files.download(File([pulse_table.to_json(signals)], "pulse-tables.json"))
+  downloads.offer("pulse-tables.json", pulse_table.to_json(signals))
 }
 
 pub view ExportDialog(on.close) {

@@ -1,10 +1,10 @@
 // The log's scans that aren't Clear.
-import browser
 import fields
 import icons { Icon }
 import extra/data_table { Query }
 import ../rules/log_report
 import ../rules/scan_result { Finding, ScanResult }
+import ../state/downloads
 import ../state/shift
 import ./controls { ResultBadge }
 
@@ -36,9 +36,7 @@ fn row_for(finding: Finding) -> ScanRow {
 }
 
 fn download() {
-  // Without this mark at its start, Excel garbles any accents in the names.
-  text = "\u{feff}{log_report.to_csv(shift.listed, shift.signals)}"
-  Files.download(File([text], "scan-results.csv"))
+  downloads.offer_csv("scan-results.csv", log_report.to_csv(shift.listed, shift.signals))
 }
 
 pub view LogList() {
