@@ -54,13 +54,13 @@ pub fn dragged(signal: Signal, held: Pulse, grip: Grip, by_ms: Int) -> Pulse {
   }
 
   (low, high) = room_around(signal, held.cue.track, held.start, held.end)
-  shift = snapped(by_ms)
+  offset = snapped(by_ms)
   shortest = min(snap_ms, held.duration())
   match grip {
-    :start => Pulse { ..held, start: (held.start + shift).clamp(low, held.end - shortest) }
-    :end => Pulse { ..held, end: (held.end + shift).clamp(held.start + shortest, high) }
+    :start => Pulse { ..held, start: (held.start + offset).clamp(low, held.end - shortest) }
+    :end => Pulse { ..held, end: (held.end + offset).clamp(held.start + shortest, high) }
     :whole => {
-      start = (held.start + shift).clamp(low, high - held.duration())
+      start = (held.start + offset).clamp(low, high - held.duration())
       Pulse { ..held, start, end: start + held.duration() }
     }
   }

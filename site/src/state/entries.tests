@@ -1,7 +1,7 @@
 import test_tabs { BrowserTab, becomes_true, css, open_tab, wait }
 import ../rules/helpers { good_and_wrong }
 import ../views/steps {
-  choose, droppable, enter, log_color, open_shift, open_with, signal_names, x_of,
+  choose, droppable, enter, log_color, open_with_log, open_with, signal_names, x_of,
 }
 
 with test_tabs
@@ -191,7 +191,7 @@ test "a tap isn't lost when the entry that it ends makes the list appear above i
 }
 
 test "the editor holds still during a press that makes the line longer" {
-  tab = open_shift([(0, "Good scan"), (1000, "Pick"), (1000, "Pick"), (5000, "E17")])
+  tab = open_with_log([(0, "Good scan"), (1000, "Pick"), (1000, "Pick"), (5000, "E17")])
   tab.resize(375, 2000)
   choose(tab, "Wrong item")
   tab.type("Name", "Pick")

@@ -1,11 +1,13 @@
 import test_tabs { BrowserTab, css, wait }
 import ../rules/helpers { log_text, repeat_at }
-import ../views/steps { choose, go_by_feel, log_color, log_counts, muting_of, open_log, open_shift }
+import ../views/steps {
+  choose, go_by_feel, log_color, log_counts, muting_of, open_log, open_with_log,
+}
 
 with test_tabs
 
 test "a log's results wait for the end of a drag" {
-  tab = open_shift(repeat_at(1220))
+  tab = open_with_log(repeat_at(1220))
   choose(tab, "Wrong item")
   go_by_feel(tab)
   before = log_counts(tab)
@@ -34,7 +36,7 @@ fn hold_key(tab: BrowserTab, key: Str, steps: Int, after_each: fn()) {
 }
 
 test "a log's results wait for an arrow key's release, while the pulse moves" {
-  tab = open_shift(repeat_at(1220))
+  tab = open_with_log(repeat_at(1220))
   choose(tab, "Wrong item")
   go_by_feel(tab)
   before = log_counts(tab)
@@ -51,7 +53,7 @@ test "a log's results wait for an arrow key's release, while the pulse moves" {
 test "whichever held key repeats an edit, each is saved, and the results follow once it stops" {
   set_time_limit(120s)
   scans = repeat_at(1220)
-  tab = open_shift(scans)
+  tab = open_with_log(scans)
   choose(tab, "Wrong item")
   go_by_feel(tab)
   tab.focus("strong buzz, 220 to 400 ms")
@@ -90,7 +92,7 @@ test "whichever held key repeats an edit, each is saved, and the results follow 
 }
 
 test "a log's results wait for a held key that mutes a track" {
-  tab = open_shift(repeat_at(1220))
+  tab = open_with_log(repeat_at(1220))
   tab.click("Looking away")
   before = log_counts(tab)
   hold_key(tab, "e", 4, () => { expect log_counts(tab) != before })

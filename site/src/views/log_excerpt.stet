@@ -4,14 +4,14 @@ import ../rules/excerpt { excerpt_ms, reach_ms }
 import ../rules/pulse { Track }
 import ../rules/report { noticeable_ms }
 import ../rules/scan_result { Finding }
+import ../state/log
 import ../state/player
-import ../state/shift
 import ../state/worker
 import ./controls { ResultBadge }
 import ./timeline { Band, Lane, Playhead, PulseBar, Timeline, TrackName }
 
 fn explanation(finding: Finding) -> Text {
-  other = finding.other_name(shift.signals) else ""
+  other = finding.other_name(log.signals) else ""
   window = match finding.window_ms() {
     some(ms) => "its window of {ms} ms"
     none => "its window, which has no limit"
@@ -32,7 +32,7 @@ fn stop_playing() {
 
 pub view Excerpt(finding: Finding) {
   live scan = finding.turn.scan
-  live plays = excerpt.plays_around(shift.replayed, @scan)
+  live plays = excerpt.plays_around(log.replayed, @scan)
   live window_end = reach_ms + excerpt.time_held(finding.turn.fate, reach_ms)
 
   // The playback mustn't outlast what's drawn.
@@ -49,7 +49,7 @@ pub view Excerpt(finding: Finding) {
 
   <div id="excerpt" class="excerpt" role="group" aria-labelledby="excerpt-title" tabindex="-1">
     <div class="row">
-      <h3 id="excerpt-title">"Row {@scan.row}: {finding.signal_name(shift.signals)}"</h3>
+      <h3 id="excerpt-title">"Row {@scan.row}: {finding.signal_name(log.signals)}"</h3>
       <ResultBadge result={finding.result}/>
     </div>
     <p class="explanation">

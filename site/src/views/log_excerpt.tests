@@ -1,7 +1,7 @@
 import test_tabs { BrowserTab, css, wait }
 import ../rules/helpers { log_text }
 import ../speaker { Speaker }
-import ./steps { QuietSpeaker, drawn_times, go_by_feel, handset_output, open_log, open_shift }
+import ./steps { QuietSpeaker, drawn_times, go_by_feel, handset_output, open_log, open_with_log }
 
 with test_tabs, Speaker = QuietSpeaker {}
 
@@ -15,7 +15,7 @@ fn caption(tab: BrowserTab) -> List<Text> {
 }
 
 test "a chosen scan is drawn with its device's second before and after" {
-  tab = open_shift(scans)
+  tab = open_with_log(scans)
   go_by_feel(tab)
   expect caption(tab) == []
   tab.click("Row 4")
@@ -34,7 +34,7 @@ test "a chosen scan is drawn with its device's second before and after" {
 }
 
 test "the excerpt plays on the handset and the speaker, from partway through a signal" {
-  tab = open_shift(scans)
+  tab = open_with_log(scans)
   go_by_feel(tab)
   for button in ["Row 4", "Play these scans"] { tab.click(button) }
   for (pause, output) in [
@@ -54,7 +54,7 @@ test "the excerpt plays on the handset and the speaker, from partway through a s
 }
 
 test "the playback stops once it's no longer what's drawn" {
-  tab = open_shift(scans)
+  tab = open_with_log(scans)
   go_by_feel(tab)
   for button in ["Row 4", "Play these scans"] { tab.click(button) }
   wait(200ms)
@@ -65,7 +65,7 @@ test "the playback stops once it's no longer what's drawn" {
 }
 
 test "the chosen scan follows edits, and goes with its log" {
-  tab = open_shift(scans)
+  tab = open_with_log(scans)
   tab.click("Row 3")
   expect caption(tab)[2] == "Scanned at 2100. It never played, since “Wrong item” did."
   tab.type("Priority", "High")
@@ -80,7 +80,7 @@ test "the chosen scan follows edits, and goes with its log" {
 
 test "on a narrow screen, the panel fits, and a chosen scan comes into view" {
   set_time_limit(120s)
-  tab = open_shift(scans)
+  tab = open_with_log(scans)
   tab.resize(each(320, 375, 700, 1000), 700)
   long = "W".repeat(80)
   rows = List.filled_by(30, row => "2027-01-08T06:00:00.250Z,Wrong item,{long}\n0,{long}{row},\n")

@@ -5,7 +5,7 @@ import extra/data_table { Query }
 import ../rules/log_report
 import ../rules/scan_result { Finding, ScanResult }
 import ../state/downloads
-import ../state/shift
+import ../state/log
 import ./controls { ResultBadge }
 
 const scans_per_page = 10
@@ -28,15 +28,15 @@ fn row_for(finding: Finding) -> ScanRow {
     row: scan.row,
     device: if scan.device.is_empty() { "–" } else { scan.device },
     time: scan.written_time,
-    signal: finding.signal_name(shift.signals),
+    signal: finding.signal_name(log.signals),
     result: finding.result,
     window: finding.window_cell(" ms") else "–",
-    other: finding.other_name(shift.signals) else "–",
+    other: finding.other_name(log.signals) else "–",
   }
 }
 
 fn download() {
-  downloads.offer_csv("scan-results.csv", log_report.to_csv(shift.listed, shift.signals))
+  downloads.offer_csv("scan-results.csv", log_report.to_csv(log.listed, log.signals))
 }
 
 pub view LogList() {
@@ -44,7 +44,7 @@ pub view LogList() {
 
   // The table is given a page at a time, as if by a server, so that an edit doesn't remake every
   // row.
-  live page = @query.page_of(shift.listed)
+  live page = @query.page_of(log.listed)
   live rows = @page.rows.map(finding => row_for(finding))
   live columns = [
     data_table.column("row", "Row", sortable: false),
@@ -87,14 +87,14 @@ pub view LogList() {
 
 view RowButton(row: Int) {
   fn show_excerpt() {
-    shift.choose_scan(row)
+    log.choose_scan(row)
     Window.focus("excerpt")
     Window.scroll_into_view("excerpt")
   }
 
   <button
     class="link row-link"
-    aria-current={shift.chosen is some(it) and it.turn.scan.row == row}
+    aria-current={log.chosen is some(it) and it.turn.scan.row == row}
     on.click={show_excerpt()}
   >
     "Row {row}"

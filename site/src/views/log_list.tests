@@ -1,7 +1,7 @@
 import test_tabs { BrowserTab, css, open_tab }
 import ../rules/helpers { good_and_wrong, log_text }
 import ./steps {
-  choose, enter, go_by_feel, log_color, log_counts, open_log, open_shift, open_with, table_rows,
+  choose, enter, go_by_feel, log_color, log_counts, open_log, open_with_log, open_with, table_rows,
 }
 
 with test_tabs
@@ -14,7 +14,7 @@ fn downloaded(tab: BrowserTab) -> List<Text> {
 }
 
 test "scans that are held off are listed by priority, with the signal that played instead" {
-  tab = open_shift([
+  tab = open_with_log([
     (0, "Wrong item"), (100, "Good scan"), (399, "Low battery"), (400, "Good scan"),
   ])
   expect listed(tab) == [
@@ -35,7 +35,7 @@ test "scans that are held off are listed by priority, with the signal that playe
 }
 
 test "of four scans in one millisecond, three are dropped for the warning" {
-  tab = open_shift([
+  tab = open_with_log([
     (0, "Good scan"), (0, "Already scanned"), (0, "Wrong item"), (0, "Low battery"),
   ])
   expect listed(tab) == [

@@ -5,18 +5,18 @@ import uploads
 import extra/data_table
 import ../rules/scan_result { ScanResult }
 import ../rules/wording
-import ../state/shift
+import ../state/log
 import ./log_excerpt { Excerpt }
 import ./log_list { LogList }
 import ./other_names { OtherNames }
 
 fn summary() -> Text {
-  if not shift.is_open {
+  if not log.is_open {
     return "See which of a real shift's scans would have misled a worker."
   }
 
-  (silent, unassigned) = (shift.replayed.silent, shift.replayed.unassigned)
-  var text = "{shift.file_name}: {shift.log.scans.size.with_noun("scan", "scans")}"
+  (silent, unassigned) = (log.replayed.silent, log.replayed.unassigned)
+  var text = "{log.file_name}: {log.contents.scans.size.with_noun("scan", "scans")}"
   if silent > 0 { text.add(", {silent.with_commas()} with no signal") }
   if unassigned > 0 { text.add(", {unassigned.with_commas()} unassigned") }
   text
@@ -30,25 +30,25 @@ pub view LogPanel() {
         class="small"
         accept=".csv,text/csv"
         multiple={false}
-        on.files={for file in value { shift.open(file) }}
+        on.files={for file in value { log.open(file) }}
       >
         <Icon name={icons.folder_open}/>
         "Open a log"
       </uploads.FileButton>
-      if shift.is_open {
-        <button class="small" on.click={shift.close()}>"Close the log"</button>
+      if log.is_open {
+        <button class="small" on.click={log.close()}>"Close the log"</button>
       }
     </header>
-    if shift.refusal is some(reason) { <p class="alert danger" role="alert">{reason}</p> }
-    if shift.device_note is some(note) {
+    if log.refusal is some(reason) { <p class="alert danger" role="alert">{reason}</p> }
+    if log.device_note is some(note) {
       <p class="muted">"{note} To tell devices apart, name them under the heading “device”."</p>
     }
-    if shift.is_open {
-      <OtherNames key={shift.logs_opened}/>
-      <h3>"Results: {wording.senses_left(shift.muted).lower_ascii()}"</h3>
+    if log.is_open {
+      <OtherNames key={log.logs_opened}/>
+      <h3>"Results: {wording.senses_left(log.muted).lower_ascii()}"</h3>
       <Counts/>
-      if shift.chosen is some(finding) { <Excerpt finding={finding}/> }
-      <LogList key={shift.logs_opened}/>
+      if log.chosen is some(finding) { <Excerpt finding={finding}/> }
+      <LogList key={log.logs_opened}/>
     } else {
       <p class="muted">
         "A log is a CSV file with the headings time, signal and, if you like, device. "
@@ -63,9 +63,9 @@ pub data CountRow { signal: Text, counts: List<Size> }
 pub CountRow is fields.Fields
 
 view Counts() {
-  live rows = List.filled_by(shift.signals.size, place => CountRow {
-    signal: shift.signals[place].name,
-    counts: shift.counts[place],
+  live rows = List.filled_by(log.signals.size, place => CountRow {
+    signal: log.signals[place].name,
+    counts: log.counts[place],
   })
 
   live columns = [data_table.column("signal", "Signal", sortable: false)]

@@ -1,13 +1,13 @@
 import test_tabs { BrowserTab, css, open_tab }
 import ../rules/helpers { log_text, repeat_at }
-import ./steps { go_by_feel, log_color, log_counts, open_log, open_shift }
+import ./steps { go_by_feel, log_color, log_counts, open_log, open_with_log }
 
 with test_tabs
 
 const quick_repeat = repeat_at(1220)
 
 test "each signal's results are counted, under the present muting" {
-  tab = open_shift(quick_repeat)
+  tab = open_with_log(quick_repeat)
   expect tab.texts(css("#log > header p, #log > h3"))[..2]
     == ["shift.csv: 3 scans", "Results: all senses"]
   expect log_counts(tab) == ["Good scan: 1 Clear", "Wrong item: 2 Clear"]
@@ -66,7 +66,7 @@ test "it says so just when no scan names a device, whatever the line's color" {
 }
 
 test "a row whose device is shifted by an unquoted comma is refused" {
-  tab = open_shift(quick_repeat)
+  tab = open_with_log(quick_repeat)
   headings = "time,signal,aisle,device"
   open_log(tab, "{headings}\n0,Wrong item,4, north,A\n100,Wrong item,4,A")
   expect tab.texts(css("#log [role=alert]")) == [
@@ -79,7 +79,7 @@ test "a row whose device is shifted by an unquoted comma is refused" {
 }
 
 test "a bad file is refused with its reason, and the previous log stays" {
-  tab = open_shift(quick_repeat)
+  tab = open_with_log(quick_repeat)
   var files: List<(List<u8>, Text)> = [
     (concat(["time,signal\n"]), "It has no scans."),
     (concat(["time,name\n0,Good scan"]), "It has no “signal” heading."),
@@ -102,7 +102,7 @@ test "a bad file is refused with its reason, and the previous log stays" {
 }
 
 test "a log lasts until it's closed or the page is reloaded" {
-  tab = open_shift(quick_repeat)
+  tab = open_with_log(quick_repeat)
   for button in ["Restore the sample", "Replace", "Undo"] { tab.click(button) }
   expect log_counts(tab).size == 2
   if each(true, false) { tab.click("Close the log") } else { tab.reload() }

@@ -2,7 +2,7 @@
 import fields
 import extra/data_table { Query }
 import ../rules/log_names { Assignment, Meaning }
-import ../state/shift
+import ../state/log
 
 const names_per_page = 10
 
@@ -21,13 +21,13 @@ fn choice_for(meaning: Meaning) -> Text {
 
 fn assignment_for(choice: Str) -> Assignment? {
   if choice == "none" { return :no_signal }
-  :signal(shift.signals[try choice.to_int()].name)
+  :signal(log.signals[try choice.to_int()].name)
 }
 
 // Their places among the log's names.
 live others = List
-  .filled_by(shift.meanings.size, place => place)
-  .filter(place => shift.meanings[place] is not :named(_))
+  .filled_by(log.meanings.size, place => place)
+  .filter(place => log.meanings[place] is not :named(_))
 
 pub view OtherNames() {
   var query = Query { page_size: names_per_page }
@@ -35,9 +35,9 @@ pub view OtherNames() {
   // Every scan could have a name of its own, so this too is given a page at a time.
   live page = @query.page_of(@others)
   live rows = @page.rows.map(place => NameRow {
-    name: shift.log.names[place].text,
-    scans: shift.log.names[place].scans,
-    choice: choice_for(shift.meanings[place]),
+    name: log.contents.names[place].text,
+    scans: log.contents.names[place].scans,
+    choice: choice_for(log.meanings[place]),
   })
 
   live columns = [
@@ -73,12 +73,12 @@ view Choice(row: NameRow) {
   <select
     aria-label="Signal for {row.name}"
     value={row.choice}
-    on.change={shift.assign(row.name, assignment_for(value))}
+    on.change={log.assign(row.name, assignment_for(value))}
   >
     <option value="unassigned">"Unassigned"</option>
     <option value="none">"No signal"</option>
     <optgroup label="Signals">
-      for place, signal in shift.signals key place {
+      for place, signal in log.signals key place {
         <option value="{place}">{signal.name}</option>
       }
     </optgroup>

@@ -6,7 +6,7 @@ import ../rules/wording
 import ../state/document
 import ../state/entries
 import ../state/findings
-import ../state/shift
+import ../state/log
 import ../state/worker
 
 // The report begins with its notes on unnoticed signals, and then has the pair that's compared.
@@ -21,7 +21,7 @@ fn show_why() {
 pub view Overview() {
   live is_alarming = findings.most_pressing is some(outlook) and outlook.confusable > 0
   live droppable = entries.held_during_press(findings.droppable)
-  live line = entries.held_during_press(shift.line)
+  live line = entries.held_during_press(log.line)
 
   <section id="overview" class="overview" aria-label="Overview">
     <div
@@ -60,7 +60,7 @@ pub view Overview() {
 }
 
 fn show_why_in_log() {
-  if shift.line is some(line) { worker.mute(line.outlook.muting) }
+  if log.line is some(line) { worker.mute(line.outlook.muting) }
   Window.scroll_to("log")
 }
 
@@ -77,7 +77,7 @@ view LogVerdict(line: LogLine) {
     }
     <div id="log-verdict" role="status">
       <p>{line.sentence()}</p>
-      if shift.device_note is some(note) { <p class="device-note">{note}</p> }
+      if log.device_note is some(note) { <p class="device-note">{note}</p> }
     </div>
     if line.color != :green {
       <button class="small" aria-describedby="log-verdict" on.click={show_why_in_log()}>

@@ -105,7 +105,7 @@ pub fn open_log(tab: BrowserTab, contents: [u8]) {
 }
 
 // The sample with scans 400 ms apart, where its headline is green, and a log of these scans.
-pub fn open_shift(scans: [(Int, Str)]) -> BrowserTab {
+pub fn open_with_log(scans: [(Int, Str)]) -> BrowserTab {
   var slower = sample_profile()
   slower.gap = 400
   tab = open_with(slower)

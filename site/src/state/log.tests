@@ -1,10 +1,10 @@
 import test_tabs { BrowserTab, css, wait }
 import ../rules/helpers { good_and_wrong, log_text, repeat_at }
-import ../views/steps {
-  choose, enter, go_by_feel, headline_color, log_color, log_counts, muting_of, open_log, open_shift,
-  open_with, table_rows,
-}
 import ../rules/muting { Muting }
+import ../views/steps {
+  choose, enter, go_by_feel, headline_color, log_color, log_counts, muting_of, open_log,
+  open_with_log, open_with, table_rows,
+}
 
 with test_tabs
 
@@ -15,7 +15,7 @@ fn sentence(tab: BrowserTab) -> Text { tab.texts(css(".log-line p"))[0] }
 fn see_why(tab: BrowserTab) { tab.click(css(".log-line button", text: "See why")) }
 
 test "a quick second warning turns the log's line red, though the headline stays green" {
-  tab = open_shift(repeat_at(1220))
+  tab = open_with_log(repeat_at(1220))
   expect log_counts(tab) == ["Good scan: 1 Clear", "Wrong item: 2 Clear"]
   expect log_color(tab) == "red" and headline_color(tab) == "green"
   expect sentence(tab) == "In the log, 1 scan is Confusable by feel alone."
@@ -32,7 +32,7 @@ test "a quick second warning turns the log's line red, though the headline stays
 
 test "the line is amber while the window is under 50 ms too short, and then green" {
   time = each(1221, 1269)
-  tab = open_shift(repeat_at(time))
+  tab = open_with_log(repeat_at(time))
   expect log_color(tab) == "amber"
   expect sentence(tab) == "In the log, 1 scan is a Close call by feel alone."
   see_why(tab)
@@ -44,7 +44,7 @@ test "the line is amber while the window is under 50 ms too short, and then gree
 }
 
 test "the line follows an edit and its Undo" {
-  tab = open_shift(repeat_at(1220))
+  tab = open_with_log(repeat_at(1220))
   choose(tab, "Wrong item")
   tab.focus("strong buzz, 220 to 400 ms")
   enter(tab, "Starts at", "110")
@@ -54,7 +54,7 @@ test "the line follows an edit and its Undo" {
 }
 
 test "only a High or Critical scan turns the line red by being dropped" {
-  tab = open_shift([
+  tab = open_with_log([
     (0, "Wrong item"), (100, "Good scan"), (399, "Low battery"), (400, "Good scan"),
   ])
   expect log_color(tab) == "green"
@@ -75,7 +75,7 @@ test "only a High or Critical scan turns the line red by being dropped" {
 }
 
 test "the line follows an assignment, and an unassigned name alone leaves the muting as it is" {
-  tab = open_shift([(0, "Good scan"), (100, "E17"), (1000, "Good scan")])
+  tab = open_with_log([(0, "Good scan"), (100, "E17"), (1000, "Good scan")])
   tab.click("Gloves")
   expect log_color(tab) == "amber" and sentence(tab) == "In the log, 1 scan is unassigned."
   see_why(tab)
@@ -95,7 +95,7 @@ test "the line follows an assignment, and an unassigned name alone leaves the mu
 }
 
 test "See why goes to a close call on a tile, though a name is unassigned too" {
-  tab = open_shift(repeat_at(1221) + [(5000, "E17")])
+  tab = open_with_log(repeat_at(1221) + [(5000, "E17")])
   expect sentence(tab)
     == "In the log, 1 scan is a Close call by feel alone, and 1 scan is unassigned."
   see_why(tab)

@@ -10,7 +10,7 @@ import ./held_keys
 
 fn no_log() -> ScanLog { ScanLog { scans: [], names: [] } }
 
-pub var log = no_log()
+pub var contents = no_log()
 pub var file_name = ""
 pub var logs_opened = 0
 
@@ -20,9 +20,9 @@ pub var refusal: Text? = none
 var assignments = Map<Text, Assignment>()
 var chosen_row: Int? = none
 
-pub live is_open = not @log.scans.is_empty()
+pub live is_open = not @contents.scans.is_empty()
 
-pub live device_note: Text? = if @is_open and @log.names_no_device() {
+pub live device_note: Text? = if @is_open and @contents.names_no_device() {
   "No scan names a device, so all the scans were taken as one device's."
 } else {
   none
@@ -32,8 +32,8 @@ pub live device_note: Text? = if @is_open and @log.names_no_device() {
 pub live signals = held_keys.signals
 pub live muted = held_keys.muted
 
-pub live meanings = log_names.meanings(@log.names, @signals, @assignments)
-pub live replayed = replay.replay(@log, @meanings, @signals)
+pub live meanings = log_names.meanings(@contents.names, @signals, @assignments)
+pub live replayed = replay.replay(@contents, @meanings, @signals)
 live findings = scan_result.judge_log(@replayed, @muted)
 pub live counts = log_report.counts(@findings, @signals)
 pub live listed = log_report.listed(@findings, @signals)
@@ -62,7 +62,7 @@ pub action open(file: File) {
   }
 
   close()
-  (@log, @file_name) = (opened, name)
+  (@contents, @file_name) = (opened, name)
   @logs_opened += 1
 }
 
@@ -71,7 +71,7 @@ fn read_file(file: File) -> ScanLog {
 }
 
 pub fn close() {
-  (@log, @file_name, @refusal, @chosen_row) = (no_log(), "", none, none)
+  (@contents, @file_name, @refusal, @chosen_row) = (no_log(), "", none, none)
   @assignments.clear()
 }
 
