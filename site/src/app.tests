@@ -43,7 +43,7 @@ test "the largest profile has all of its pairs reported, and fits the screen" {
   expect listed.size == 66
   expect not tab.overflows_horizontally(css("html"))
   tab.click("Export")
-  expect not tab.overflows_horizontally(css("dialog, dialog .steps"))
+  expect not tab.overflows_horizontally(css("dialog, dialog .track-rows"))
 }
 
 test "the largest profile is downloaded in whole steps, with all of its pulses" {
@@ -53,13 +53,13 @@ test "the largest profile is downloaded in whole steps, with all of its pulses" 
   tab.type("Time step", "25 ms")
   for button in ["Download CSV", "Download JSON"] { tab.click(button) }
   files = tab.downloads()
-  rows = csv.rows(files[0].text(), ',')[1..].map(row => "{row[4]} {row[7]}")
-  steps = json.decode<List<PulseTable>>(files[1].text())
+  in_csv = csv.rows(files[0].text(), ',')[1..].map(row => "{row[4]} {row[7]}")
+  rows = json.decode<List<PulseTable>>(files[1].text())
     .flat_map(table => table.light + table.tone + table.vibration)
-  expect rows == steps.map(step => "{step.state.name} {step.duration_ms}")
-  expect steps.count(step => step.state == :on) == max_signals * max_pulses
-  expect steps.all(step => step.duration_ms % 25 == 0)
-  expect steps.sum(step => step.duration_ms) == max_signals * 3 * max_length
+  expect in_csv == rows.map(row => "{row.state.name} {row.duration_ms}")
+  expect rows.count(row => row.state == :on) == max_signals * max_pulses
+  expect rows.all(row => row.duration_ms % 25 == 0)
+  expect rows.sum(row => row.duration_ms) == max_signals * 3 * max_length
 }
 
 test "on a phone, twelve signals that can't be exported are all named, and nothing is cut off" {

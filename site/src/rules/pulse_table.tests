@@ -15,9 +15,9 @@ test "a table has the silence before, between and after the pulses" {
   ]
 }
 
-test "pulses that touch are two steps" {
+test "pulses that touch are two rows" {
   halves = signal_of([(:soft, 30, 100), (:soft, 0, 30)])
-  expect steps_of(halves, :vibration).map(step => step.duration_ms) == [30, 70]
+  expect rows_of(halves, :vibration).map(row => row.duration_ms) == [30, 70]
 }
 
 test "playing either file gives the signal back" (sketch: Sketch, track: Track) {
@@ -30,7 +30,7 @@ test "playing either file gives the signal back" (sketch: Sketch, track: Track) 
 
   tables = json.decode<List<PulseTable>>(to_json([source]))
   tracks = [tables[0].light, tables[0].tone, tables[0].vibration]
-  for step in tracks[Int(track)] { from_json.grow_by(step.duration_ms, step.cue) }
+  for row in tracks[Int(track)] { from_json.grow_by(row.duration_ms, row.cue) }
   expect from_csv == painted(source, track, source.length)
   expect from_json == from_csv
 }

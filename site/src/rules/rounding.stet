@@ -1,6 +1,6 @@
 // Fitting signals to a scanner that takes its on and off times only in whole time steps.
 import ./pulse { Ms, Pulse, Track }
-import ./pulse_table { steps_of }
+import ./pulse_table { rows_of }
 import ./signal { Signal }
 
 pub table TimeStep | ms: Int {
@@ -139,8 +139,8 @@ pub proof fn a_scanner_can_take_every_row(
   track: Track,
 ) {
   require rounded(signal, step) == made
-  claim steps_of(made, track).sum(row => row.duration_ms) == signal.length
-  claim every row in steps_of(made, track) {
+  claim rows_of(made, track).sum(row => row.duration_ms) == signal.length
+  claim every row in rows_of(made, track) {
     row.start_ms % step.ms == 0 and row.duration_ms % step.ms == 0
   }
 }
@@ -150,7 +150,7 @@ pub proof fn no_pulse_is_lost_or_strays(signal: Signal, step: TimeStep, made: Si
 
   spec drawn = signal.pulses[index]
   spec moved = made.pulses[index]
-  claim any row in steps_of(made, drawn.cue.track) { row.is_for(moved) }
+  claim any row in rows_of(made, drawn.cue.track) { row.is_for(moved) }
   claim moved.cue == drawn.cue
   claim 2 * (moved.start - drawn.start).abs() <= step.ms
   claim 2 * (moved.end - drawn.end).abs() <= step.ms

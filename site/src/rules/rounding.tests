@@ -1,6 +1,6 @@
 import ./helpers { Sketch, signal_of, sketched }
 import ./pulse { Cue }
-import ./pulse_table { steps_of, to_csv, to_json }
+import ./pulse_table { rows_of, to_csv, to_json }
 import ./sample { sample_profile }
 
 fn tap(buzzes: [(Cue, Int, Int)]) -> Signal { signal_of(buzzes, length: 200) }
@@ -8,7 +8,7 @@ fn tap(buzzes: [(Cue, Int, Int)]) -> Signal { signal_of(buzzes, length: 200) }
 // A track's exported rows, as in "off 20, strong 180".
 fn rows(signal: Signal, step: TimeStep, track: Track = :vibration) -> Text {
   exported = rounded(signal, step) else return "refused"
-  steps_of(exported, track).map(row => "{row.cue?.name else "off"} {row.duration_ms}").join(", ")
+  rows_of(exported, track).map(row => "{row.cue?.name else "off"} {row.duration_ms}").join(", ")
 }
 
 test "a time goes to the nearest step, and a tie to the later one" {
@@ -72,7 +72,7 @@ test "at 1 ms, both files are those of the signal as it's drawn" (sketch: Sketch
 fn modeled_rows(signal: Signal, ms: Int, track: Track) -> Text? {
   multiples = List.filled_by(signal.length / ms + 1, count => count * ms)
   if not multiples.has(signal.length) { return none }
-  drawn = steps_of(signal, track)
+  drawn = rows_of(signal, track)
   var found = List<Text>()
   for at, row in drawn {
     edges = [row.start_ms, row.start_ms + row.duration_ms].filter_map(time => {

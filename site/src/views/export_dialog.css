@@ -13,11 +13,11 @@
 
 .track-table { display: grid; grid-template: auto 1fr auto / minmax(0, 1fr); gap: 6px; margin: 0 }
 .track-table h3 { display: flex; align-items: center; gap: 6px; margin: 0; font-size: 1rem }
-.steps { max-height: 16rem }
+.track-rows { max-height: 16rem }
 .sum { margin: 0; padding: 8px 10px; border-radius: 8px; background: var(--lane); text-align: end }
 
 /* The dialog keeps its height, so that its tabs stay put from one signal to the next. */
 @media (width >= 960px) {
   .tracks { min-height: 21.5rem }
-  .steps { height: 16rem }
+  .track-rows { height: 16rem }
 }

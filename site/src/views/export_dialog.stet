@@ -4,7 +4,7 @@ import extra/data_table
 import widgets/dialog
 import widgets/tabs
 import ../rules/pulse { Track }
-import ../rules/pulse_table { State, Step }
+import ../rules/pulse_table { Row, State }
 import ../rules/rounding { TimeStep }
 import ../rules/setbacks { setbacks }
 import ../rules/signal { Signal }
@@ -111,26 +111,26 @@ view Setbacks(exported: List<Signal>) {
   }
 }
 
-fn time_spent(steps: [Step], state: State) -> Int {
-  steps.filter(step => step.state == state).sum(step => step.duration_ms)
+fn time_spent(rows: [Row], state: State) -> Int {
+  rows.filter(row => row.state == state).sum(row => row.duration_ms)
 }
 
 view TrackTable(signal: Signal, track: Track) {
-  live steps = pulse_table.steps_of(signal, track)
+  live rows = pulse_table.rows_of(signal, track)
   live columns = [
     data_table.column("cue", "Output", sortable: false, width: 96),
     data_table.column("start_ms", "From", sortable: false, width: 72),
     data_table.column("duration_ms", "For (ms)", sortable: false, width: 88),
   ]
-  live table = data_table.table(@steps, step => "{step.start_ms}", @columns, is_paged: false)
+  live table = data_table.table(@rows, row => "{row.start_ms}", @columns, is_paged: false)
 
   <section id="table-{track.name}" class="track-table">
     <h3><TrackName track={track}/></h3>
-    <data_table.Table table={@table} label="{track.label} steps" cards={false} class="steps">
-      view cell(step, field) {
+    <data_table.Table table={@table} label="{track.label} steps" cards={false} class="track-rows">
+      view cell(row, field) {
         if field != "cue" {
-          {@table.cell_text(step, field)}
-        } else if step.cue is some(cue) {
+          {@table.cell_text(row, field)}
+        } else if row.cue is some(cue) {
           <span class="swatch cue-{cue.name}"></span>
           " {cue.name}"
         } else {
@@ -139,7 +139,7 @@ view TrackTable(signal: Signal, track: Track) {
       }
     </data_table.Table>
     <p class="sum">
-      "{time_spent(@steps, :on)} on + {time_spent(@steps, :off)} off = "
+      "{time_spent(@rows, :on)} on + {time_spent(@rows, :off)} off = "
       <strong>"{signal.length} ms"</strong>
     </p>
   </section>

@@ -9,7 +9,7 @@ import ./steps { choose, enter, go_by_feel, headline_color, open_with, set_gap }
 
 with test_tabs
 
-test "each track's table shows its steps and their sum" {
+test "each track's table shows its rows and their sum" {
   tab = open_tab("/")
   tab.click("Export")
   tab.click(css("dialog [role=tab]", text: "Wrong item"))
@@ -35,8 +35,8 @@ test "both downloads have every track at its full length, even if it's muted" {
   expect tables.map(table => table.priority) == [:normal, :high, :normal, :normal, :low]
   for table in tables {
     for track in Track.all {
-      steps = rows.filter(row => row[0] == table.signal and row[3] == track.name)
-      expect steps.filter_map(row => row[7].to_int()).sum() == table.length_ms
+      own = rows.filter(row => row[0] == table.signal and row[3] == track.name)
+      expect own.filter_map(row => row[7].to_int()).sum() == table.length_ms
     }
   }
 }
