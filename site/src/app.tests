@@ -76,9 +76,9 @@ test "on a phone, twelve signals that can't be exported are all named, and nothi
   tab.resize(320, 700)
   tab.click("Export")
   tab.type("Time step", "50 ms")
-  expect tab.texts(css(".obstacles strong")) == crowded.signals.map(signal => "{signal.name}:")
-  expect not tab.overflows_horizontally(css("dialog, .obstacles, .obstacles li, dialog .empty"))
-  expect 0.0 < tab.bounding_box(css(".obstacles li:first-child")).y < 350.0
+  expect tab.texts(css(".refusals strong")) == crowded.signals.map(signal => "{signal.name}:")
+  expect not tab.overflows_horizontally(css("dialog, .refusals, .refusals li, dialog .empty"))
+  expect 0.0 < tab.bounding_box(css(".refusals li:first-child")).y < 350.0
 }
 
 test "on a phone, a warning of all 66 pairs fits, and its last line can be reached" {

@@ -31,12 +31,12 @@ pub type Profile {
 pub Profile is Json
 
 // Why a change to a profile was turned down.
-pub table Refusal  | reason: Str {
-  too_many_signals | "A profile can have up to 12 signals."
-  too_many_scans   | "A burst can have up to 16 scans."
-  name_taken       | "Another signal has that name."
-  last_signal      | "A profile needs at least one signal."
-  no_such_signal   | "That signal has been deleted."
+pub table ProfileMisfit | reason: Str {
+  too_many_signals      | "A profile can have up to 12 signals."
+  too_many_scans        | "A burst can have up to 16 scans."
+  name_taken            | "Another signal has that name."
+  last_signal           | "A profile needs at least one signal."
+  no_such_signal        | "That signal has been deleted."
 }
 
 // The exported tables know a signal only by its name, so no two may share one.
@@ -115,7 +115,7 @@ pub fn Profile.add_signal(edit self, model: Signal) -> Int {
 
   claim @scans == old @scans and @gap == old @gap
 
-  if @signals.size == max_signals { fail Refusal.too_many_signals }
+  if @signals.size == max_signals { fail ProfileMisfit.too_many_signals }
   var added = model
   added.id = unused_id(@signals.map(signal => signal.id))
   added.name = @unused_name(model.name)
@@ -139,10 +139,11 @@ pub fn Profile.update_signal(edit self, changed: Signal) {
 
   claim @scans == old @scans and @gap == old @gap
 
-  index = @signals.find_where(signal => signal.id == changed.id) else fail Refusal.no_such_signal
+  index =
+    @signals.find_where(signal => signal.id == changed.id) else fail ProfileMisfit.no_such_signal
   if changed.name != @signals[index].name {
     for at, other in @signals {
-      if at != index and read_alike(other.name, changed.name) { fail Refusal.name_taken }
+      if at != index and read_alike(other.name, changed.name) { fail ProfileMisfit.name_taken }
     }
   }
 
@@ -157,8 +158,8 @@ pub fn Profile.remove_signal(edit self, id: Int) {
   claim if succeeds { @scans == (old @scans).filter(scan => scan.signal_id != id) }
   claim @gap == old @gap
 
-  index = @signals.find_where(signal => signal.id == id) else fail Refusal.no_such_signal
-  if @signals.size == 1 { fail Refusal.last_signal }
+  index = @signals.find_where(signal => signal.id == id) else fail ProfileMisfit.no_such_signal
+  if @signals.size == 1 { fail ProfileMisfit.last_signal }
   _ = @signals.remove(index)
   @scans.retain(scan => scan.signal_id != id)
 }
@@ -172,8 +173,8 @@ pub fn Profile.add_scan(edit self, signal_id: Int) {
 
   claim @signals == old @signals and @gap == old @gap
 
-  if @find(signal_id) is none { fail Refusal.no_such_signal }
-  if @scans.size == max_scans { fail Refusal.too_many_scans }
+  if @find(signal_id) is none { fail ProfileMisfit.no_such_signal }
+  if @scans.size == max_scans { fail ProfileMisfit.too_many_scans }
   @scans.push(Scan { id: unused_id(@scans.map(scan => scan.id)), signal_id })
 }
 

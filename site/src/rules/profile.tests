@@ -11,7 +11,7 @@ test "a copy gets its own name, even if the original's is as long as can be" {
 test "a signal can't take another's name" {
   var edited = sample_profile(), renamed = copy sample_profile().signals[1]
   renamed.name = "Good scan"
-  expect edited.update_signal(renamed) fails Refusal.name_taken
+  expect edited.update_signal(renamed) fails ProfileMisfit.name_taken
   renamed.name = "Wrong bin"
   edited.update_signal(renamed)
   expect edited.signals[1].name == "Wrong bin"
@@ -44,7 +44,7 @@ test "a signal takes its scans with it, and the last signal stays" {
   edited.remove_signal(1)
   expect edited.scans.map(scan => scan.signal_id) == [3, 2, 2, 4]
   for id in 2..=4 { edited.remove_signal(id) }
-  expect edited.remove_signal(5) fails Refusal.last_signal
+  expect edited.remove_signal(5) fails ProfileMisfit.last_signal
 }
 
 test "a scan moves before another, or to the end" {
@@ -58,8 +58,8 @@ test "a profile holds 12 signals and 16 scans" {
   var edited = sample_profile()
   for _ in 5..12 { _ = edited.add_signal(sample_profile().signals[0]) }
   for _ in 7..16 { edited.add_scan(1) }
-  expect edited.add_signal(sample_profile().signals[0]) fails Refusal.too_many_signals
-  expect edited.add_scan(1) fails Refusal.too_many_scans
+  expect edited.add_signal(sample_profile().signals[0]) fails ProfileMisfit.too_many_signals
+  expect edited.add_scan(1) fails ProfileMisfit.too_many_scans
 }
 
 test "a file reads back, unless it has been made to break a rule" {

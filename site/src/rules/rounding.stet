@@ -13,7 +13,7 @@ pub table TimeStep | ms: Int {
 }
 
 // Why a signal can't be exported at a time step. Its times are as they were drawn.
-pub type Obstacle =
+pub type ExportRefusal =
   | uneven_length
   | lost_pulse(Pulse)
   | lost_silence(track: Track, start: Ms, end: Ms)
@@ -53,7 +53,7 @@ spec fn can_export(signal: Signal, step: TimeStep) -> Bool {
     })
 }
 
-pub fn obstacle_to(signal: Signal, step: TimeStep) -> Obstacle? {
+pub fn export_refusal(signal: Signal, step: TimeStep) -> ExportRefusal? {
   claim (result is none) == can_export(signal, step)
   claim (result == :uneven_length) == (signal.length % step.ms != 0)
   claim if result is some(:lost_pulse(lost)) {
@@ -89,7 +89,7 @@ pub fn obstacle_to(signal: Signal, step: TimeStep) -> Obstacle? {
   none
 }
 
-// The signal as it's exported, or none if there's an obstacle.
+// The signal as it's exported, or none if it's refused.
 pub fn rounded(signal: Signal, step: TimeStep) -> Signal? {
   claim never panics
   claim (result is none) == not can_export(signal, step)
@@ -106,7 +106,7 @@ pub fn rounded(signal: Signal, step: TimeStep) -> Signal? {
       })
   }
 
-  if obstacle_to(signal, step) is not none { return none }
+  if export_refusal(signal, step) is not none { return none }
   var made = Signal(signal.id, signal.name, signal.priority, signal.length)
   for pulse in signal.pulses {
     moved = Pulse { cue: pulse.cue, start: step.nearest(pulse.start), end: step.nearest(pulse.end) }
@@ -118,7 +118,7 @@ pub fn rounded(signal: Signal, step: TimeStep) -> Signal? {
 
 // What a download has. It's none unless every signal can be exported.
 pub fn all_rounded(signals: [Signal], step: TimeStep) -> List<Signal>? {
-  claim (result is none) == (any signal in signals { obstacle_to(signal, step) is not none })
+  claim (result is none) == (any signal in signals { export_refusal(signal, step) is not none })
   claim if result is some(made) {
     made.size == signals.size and (every i, signal in signals { rounded(signal, step) == made[i] })
   }

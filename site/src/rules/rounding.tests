@@ -29,14 +29,14 @@ test "pulses that touch are still two rows" {
 
 test "a pulse may not shrink to nothing" {
   short = tap([(:strong, 90, 110)])
-  expect obstacle_to(short, :twenty_five) == :lost_pulse(short.pulses[0])
+  expect export_refusal(short, :twenty_five) == :lost_pulse(short.pulses[0])
   expect rows(short, :twenty_five) == "refused"
   expect rows(short, :ten) == "off 90, strong 20, off 90"
 }
 
 test "two pulses may not run together, whatever their cues and the order they were added in" {
   pair = tap([(each(Cue.strong, Cue.soft), 110, 200), (:strong, 0, 90)])
-  expect obstacle_to(pair, :fifty) == :lost_silence(:vibration, 90, 110)
+  expect export_refusal(pair, :fifty) == :lost_silence(:vibration, 90, 110)
   expect rows(pair, :five) == "strong 90, off 20, {pair.pulses[0].cue.name} 90"
 }
 
@@ -46,11 +46,11 @@ test "pulses on different tracks may meet" {
 
 test "a lost pulse between two others isn't taken for a silence" {
   three = tap([(:strong, 0, 90), (:strong, 110, 200), (:soft, 90, 110)])
-  expect obstacle_to(three, :fifty) == :lost_pulse(three.pulses[2])
+  expect export_refusal(three, :fifty) == :lost_pulse(three.pulses[2])
 }
 
 test "a length has to be whole steps, even in a silent signal" {
-  expect obstacle_to(signal_of([], length: each(1, 190, 201)), :twenty_five) == :uneven_length
+  expect export_refusal(signal_of([], length: each(1, 190, 201)), :twenty_five) == :uneven_length
   expect rows(signal_of([], length: 3000), each(TimeStep.all)) == "off 3000"
 }
 

@@ -37,10 +37,10 @@ pub Priority is Json
 pub Signal is Json
 
 // Why a change to a signal was turned down.
-pub table Misfit  | reason: Str {
-  overlap         | "That would overlap another pulse on the same track."
-  too_many_pulses | "A signal can have up to 30 pulses."
-  ends_too_early  | "A signal can't end before its last pulse does."
+pub table SignalMisfit | reason: Str {
+  overlap              | "That would overlap another pulse on the same track."
+  too_many_pulses      | "A signal can have up to 30 pulses."
+  ends_too_early       | "A signal can't end before its last pulse does."
 }
 
 pub fn Signal.new(id: Int, name: Name, priority: Priority, length: Length) -> Signal {
@@ -82,8 +82,8 @@ pub fn Signal.add_pulse(edit self, pulse: Pulse) {
   claim if succeeds { @length == max(old @length, pulse.end) }
   claim is_same_signal(self, old self)
 
-  if @pulses.size == max_pulses { fail Misfit.too_many_pulses }
-  if @pulses.any(other => other.overlaps(pulse)) { fail Misfit.overlap }
+  if @pulses.size == max_pulses { fail SignalMisfit.too_many_pulses }
+  if @pulses.any(other => other.overlaps(pulse)) { fail SignalMisfit.overlap }
   @pulses.push(pulse)
   @length = max(@length, pulse.end)
 }
@@ -97,7 +97,7 @@ pub fn Signal.replace_pulse(edit self, index: Int, pulse: Pulse) {
   claim is_same_signal(self, old self)
 
   for at, other in @pulses {
-    if at != index and other.overlaps(pulse) { fail Misfit.overlap }
+    if at != index and other.overlaps(pulse) { fail SignalMisfit.overlap }
   }
 
   @pulses[index] = pulse
@@ -117,7 +117,7 @@ pub fn Signal.set_length(edit self, length: Length) {
   claim if fails { identical(self, old self) } else { @length == length }
   claim @pulses == old @pulses and is_same_signal(self, old self)
 
-  if @pulses.any(pulse => pulse.end > length) { fail Misfit.ends_too_early }
+  if @pulses.any(pulse => pulse.end > length) { fail SignalMisfit.ends_too_early }
   @length = length
 }
 

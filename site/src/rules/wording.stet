@@ -4,7 +4,7 @@ import ./compare { differ_on, match_until }
 import ./muting { Muting }
 import ./pulse { Track }
 import ./report { Outlook, Pair, noticeable_ms }
-import ./rounding { Obstacle, TimeStep }
+import ./rounding { ExportRefusal, TimeStep }
 import ./setbacks { Setback }
 import ./signal { Signal }
 
@@ -162,8 +162,8 @@ pub proof fn is_green_just_when_all_is_well(signals: [Signal], present: Muting, 
 }
 
 // A pulse or a silence that lasts a whole step always survives, wherever it starts.
-pub fn what_to_mend(obstacle: Obstacle, signal: Signal, step: TimeStep) -> Text {
-  match obstacle {
+pub fn what_to_mend(refusal: ExportRefusal, signal: Signal, step: TimeStep) -> Text {
+  match refusal {
     :uneven_length => "Its length, {signal.length} ms, isn't a whole number of steps. "
       + "Make it a multiple of {step.ms}, such as {signal.length.ceil_div(step.ms) * step.ms} ms."
     :lost_pulse(lost) => "The {lost.cue.label} from {lost.start} to {lost.end} ms would shrink to "

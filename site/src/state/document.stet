@@ -2,9 +2,9 @@
 import storage
 import extra/undo { History }
 import widgets/toasts
-import ../rules/profile { Profile, Refusal }
+import ../rules/profile { Profile, ProfileMisfit }
 import ../rules/sample { sample_profile }
-import ../rules/signal { Misfit }
+import ../rules/signal { SignalMisfit }
 import ./pace
 
 var history = History<Profile>.new()
@@ -52,12 +52,12 @@ fn save(changed: Profile) {
 }
 
 // The saved profile with a change made to it. If the rules turn that down, this says why.
-fn attempt(make: fn(edit Profile) fails Refusal | Misfit) -> Profile? {
+fn attempt(make: fn(edit Profile) fails ProfileMisfit | SignalMisfit) -> Profile? {
   var changed = copy @saved
   make(edit changed) catch problem {
     reason = match problem {
-      Refusal(refusal) => refusal.reason
-      Misfit(misfit) => misfit.reason
+      ProfileMisfit(misfit) => misfit.reason
+      SignalMisfit(misfit) => misfit.reason
     }
 
     toasts.show(reason, kind: :warning)
@@ -68,7 +68,7 @@ fn attempt(make: fn(edit Profile) fails Refusal | Misfit) -> Profile? {
 }
 
 // Makes a change as one step, or returns false if it's turned down.
-pub fn change(make: fn(edit Profile) fails Refusal | Misfit) -> ignorable Bool {
+pub fn change(make: fn(edit Profile) fails ProfileMisfit | SignalMisfit) -> ignorable Bool {
   @draft = none
   if was_behind() { return false }
   changed = attempt(make) else return false
@@ -83,7 +83,7 @@ pub fn change(make: fn(edit Profile) fails Refusal | Misfit) -> ignorable Bool {
 pub fn begin_draft() { @draft = @saved }
 
 // Each revision starts again from the saved profile. One that's turned down ends the draft.
-pub fn revise_draft(make: fn(edit Profile) fails Refusal | Misfit) {
+pub fn revise_draft(make: fn(edit Profile) fails ProfileMisfit | SignalMisfit) {
   if @draft is not none { @draft = attempt(make) }
 }
 

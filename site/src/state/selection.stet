@@ -1,6 +1,6 @@
 // What's being edited, and the changes that can be made to it.
 import ../rules/pulse { Pulse }
-import ../rules/signal { Misfit, Signal }
+import ../rules/signal { Signal, SignalMisfit }
 import ./document
 
 var signal_id = 0
@@ -26,7 +26,7 @@ pub fn choose_pulse(index: Int?) {
   @picked_index = index
 }
 
-pub fn change_signal(make: fn(edit Signal) fails Misfit) -> ignorable Bool {
+pub fn change_signal(make: fn(edit Signal) fails SignalMisfit) -> ignorable Bool {
   var changed = copy @chosen
   document.change(profile => {
     make(edit changed)

@@ -33,7 +33,7 @@ pub view ExportDialog(on.close) {
     <TimeStepField/>
     match @exported {
       some(signals) => <Setbacks exported={signals}/>
-      none => <Obstacles step={scanner.time_step}/>
+      none => <Refusals step={scanner.time_step}/>
     }
     <tabs.Tabs
       id="exported"
@@ -80,13 +80,13 @@ view TimeStepField() {
   </div>
 }
 
-view Obstacles(step: TimeStep) {
-  <div class="alert warning obstacles" role="alert">
+view Refusals(step: TimeStep) {
+  <div class="alert warning refusals" role="alert">
     <p>"There's no download at {step.ms} ms. Mend what's listed here, or pick another step."</p>
     <ul>
       for signal in document.current.signals {
-        obstacle = rounding.obstacle_to(signal, step) else continue
-        <li><strong>"{signal.name}:"</strong>" {wording.what_to_mend(obstacle, signal, step)}"</li>
+        refusal = rounding.export_refusal(signal, step) else continue
+        <li><strong>"{signal.name}:"</strong>" {wording.what_to_mend(refusal, signal, step)}"</li>
       }
     </ul>
   </div>

@@ -92,7 +92,7 @@ fn open_with_tap(buzzes: [(Cue, Int, Int)]) -> BrowserTab {
   open_with(profile_of([("Good scan", good), ("Tap", signal_of(buzzes, length: 200))]))
 }
 
-fn obstacles(tab: BrowserTab) -> List<Text> { tab.texts(css("dialog .obstacles[role=alert] li")) }
+fn refusals(tab: BrowserTab) -> List<Text> { tab.texts(css("dialog .refusals[role=alert] li")) }
 
 fn warnings(tab: BrowserTab) -> List<Text> { tab.texts(css("dialog .setbacks[role=alert] li")) }
 
@@ -144,7 +144,7 @@ test "a pulse that would shrink to nothing stops both downloads, whichever signa
   export_at(tab, 25)
   for (signal, tables) in [("Good scan", 3), ("Tap", 0)] {
     show(tab, signal)
-    expect obstacles(tab) == [
+    expect refusals(tab) == [
       "Tap: The strong buzz from 90 to 110 ms would shrink to nothing. Make it last 25 ms or more.",
     ]
     expect tab.count(css("dialog table")) == tables and downloads_offered(tab) == 0
@@ -152,14 +152,14 @@ test "a pulse that would shrink to nothing stops both downloads, whichever signa
 
   expect tab.is_visible("“Tap” has no tables at 25 ms, for the reason above.")
   tab.type("Time step", "10 ms")
-  expect obstacles(tab) == [] and downloads_offered(tab) == 2
+  expect refusals(tab) == [] and downloads_offered(tab) == 2
   expect exported_rows(tab, "Tap", :vibration) == "off 90, strong 20, off 90"
 }
 
 test "so does a silence that would" {
   tab = open_with_tap([(:strong, 0, 90), (:strong, 110, 200)])
   export_at(tab, 50)
-  expect obstacles(tab) == [
+  expect refusals(tab) == [
     "Tap: The silence from 90 to 110 ms on the vibration track would vanish, so two pulses would "
       + "run together. Make it last 50 ms or more.",
   ]
@@ -172,7 +172,7 @@ test "so does each length that isn't whole steps, until it's mended as the dialo
   tab = open_tab("/")
   export_at(tab, 20)
   advice = "isn't a whole number of steps. Make it a multiple of 20, such as"
-  expect obstacles(tab) == [
+  expect refusals(tab) == [
     "Good scan: Its length, 150 ms, {advice} 160 ms.",
     "Already scanned: Its length, 350 ms, {advice} 360 ms.",
   ]
@@ -184,7 +184,7 @@ test "so does each length that isn't whole steps, until it's mended as the dialo
     tab.click("Export")
   }
 
-  expect obstacles(tab) == []
+  expect refusals(tab) == []
   expect exported_rows(tab, "Good scan", :light) == "green 160"
   expect warnings(tab) == ["By eye and feel, “Good scan” and “Order complete” are a close call."]
 }
