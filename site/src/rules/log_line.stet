@@ -1,5 +1,5 @@
 // The overview's verdict on a log, for every mix of senses.
-import ./muting { Muting, conditions }
+import ./muting { Muting, tiles }
 import ./replay { Replay }
 import ./scan_result { judge_log }
 import ./signal { Priority }
@@ -46,11 +46,11 @@ pub fn outlook(replay: Replay, muting: Muting) -> LogOutlook {
   }
 }
 
-pub fn tiles(replay: Replay) -> List<LogOutlook> {
-  claim result.size == conditions.size
-  claim every i, muting in conditions { result[i] == outlook(replay, muting) }
+pub fn tile_outlooks(replay: Replay) -> List<LogOutlook> {
+  claim result.size == tiles.size
+  claim every i, muting in tiles { result[i] == outlook(replay, muting) }
 
-  conditions.map(muting => outlook(replay, muting))
+  tiles.map(muting => outlook(replay, muting))
 }
 
 // Its outlook is the first that gives its color, and otherwise the present muting's.
@@ -71,11 +71,9 @@ pub fn line(present: LogOutlook, others: [LogOutlook], unassigned: Size) -> LogL
 
 // The line has the color that the scans call for, and "See why" a muting that gives that color.
 pub proof fn line_follows_the_scans(replay: Replay, present: Muting) {
-  spec shown = line(outlook(replay, present), tiles(replay), replay.unassigned)
-  spec has_alarm =
-    is_alarming(replay, present) or (any it in conditions { is_alarming(replay, it) })
-  spec has_doubt =
-    is_doubtful(replay, present) or (any it in conditions { is_doubtful(replay, it) })
+  spec shown = line(outlook(replay, present), tile_outlooks(replay), replay.unassigned)
+  spec has_alarm = is_alarming(replay, present) or (any it in tiles { is_alarming(replay, it) })
+  spec has_doubt = is_doubtful(replay, present) or (any it in tiles { is_doubtful(replay, it) })
   claim (shown.color == :red) == has_alarm
   claim (shown.color == :green) == (not has_alarm and not has_doubt and replay.unassigned == 0)
   claim if has_alarm {
@@ -95,7 +93,7 @@ pub fn LogLine.sentence(self) -> Text {
   }
 
   LogOutlook { muting, confusable, lost, unnoticed, close } = @outlook
-  condition = wording.under(muting).lower_ascii()
+  senses = wording.under(muting).lower_ascii()
   var faults = List<Text>()
   if lost > 0 {
     faults.push(
@@ -104,11 +102,11 @@ pub fn LogLine.sentence(self) -> Text {
   }
 
   if confusable > 0 {
-    faults.push("{scans_are(confusable)} Confusable {condition}")
+    faults.push("{scans_are(confusable)} Confusable {senses}")
   } else if unnoticed > 0 {
-    faults.push("{scans_are(unnoticed)} Unnoticed {condition}")
+    faults.push("{scans_are(unnoticed)} Unnoticed {senses}")
   } else if close > 0 {
-    faults.push("{close.with_noun("scan is a Close call", "scans are Close calls")} {condition}")
+    faults.push("{close.with_noun("scan is a Close call", "scans are Close calls")} {senses}")
   }
 
   if @unassigned > 0 { faults.push("{scans_are(@unassigned)} unassigned") }

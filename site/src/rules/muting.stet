@@ -21,8 +21,9 @@ pub fn Muting.toggled(self, track: Track) -> Muting {
   }
 }
 
-// Every muting that leaves a worker something to go by, from the mildest to the harshest.
-pub const conditions = [
+// The overview has a tile for each muting that leaves a worker something to go by. They go from the
+// mildest to the harshest.
+pub const tiles = [
   Muting {},
   Muting { light: true },
   Muting { tone: true },
@@ -32,8 +33,8 @@ pub const conditions = [
   Muting { light: true, tone: true },
 ]
 
-claim conditions.size == 7
+claim tiles.size == 7
 
 claim every muting: Muting {
-  conditions.has(muting) == not (muting.light and muting.tone and muting.vibration)
+  tiles.has(muting) == not (muting.light and muting.tone and muting.vibration)
 }

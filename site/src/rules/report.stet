@@ -4,7 +4,7 @@
 // So each pair is judged on its first `gap` milliseconds, whatever order the scans come in.
 import ./burst { Gap, play_burst }
 import ./compare { Span, are_in_order, differences, match_at, match_until }
-import ./muting { Muting, conditions }
+import ./muting { Muting, tiles }
 import ./signal { Signal }
 
 // A rule of thumb: a difference is easy to miss unless it lasts this long without a break.
@@ -334,14 +334,13 @@ pub fn outlook(signals: [Signal], muting: Muting, gap: Gap) -> Outlook {
   }
 }
 
-// An outlook for each mix of senses.
-pub fn outlooks(signals: [Signal], gap: Gap) -> List<Outlook> {
+pub fn tile_outlooks(signals: [Signal], gap: Gap) -> List<Outlook> {
   claim never panics
   claim terminates
-  claim result.size == conditions.size
-  claim every i, muting in conditions { result[i] == outlook(signals, muting, gap) }
+  claim result.size == tiles.size
+  claim every i, muting in tiles { result[i] == outlook(signals, muting, gap) }
 
-  conditions.map(muting => outlook(signals, muting, gap))
+  tiles.map(muting => outlook(signals, muting, gap))
 }
 
 // The outlook that heads the page. A confusable pair comes first, then an unnoticed signal, and

@@ -1,7 +1,7 @@
 // What rounding makes worse, by comparing the signals as they're drawn and as they're exported.
 import ./burst { Gap }
 import ./compare { match_until }
-import ./muting { Muting, conditions }
+import ./muting { Muting, tiles }
 import ./report { gives_nothing, goes_unnoticed, is_clear, is_close, judge }
 import ./signal { Signal }
 
@@ -24,32 +24,31 @@ spec fn is_due(setback: Setback, drawn: [Signal], exported: [Signal], gap: Gap) 
 }
 
 fn first_confusable(a: Signal, b: Signal, new_a: Signal, new_b: Signal, gap: Gap) -> Muting? {
-  claim result == conditions.first_where(tile => {
+  claim result == tiles.first_where(tile => {
     not match_until(a, b, tile, gap) and match_until(new_a, new_b, tile, gap)
   })
 
-  conditions.first_where(tile => {
+  tiles.first_where(tile => {
     judge(new_a, new_b, tile, gap).verdict.is_confusable
       and not judge(a, b, tile, gap).verdict.is_confusable
   })
 }
 
 fn first_close(a: Signal, b: Signal, new_a: Signal, new_b: Signal, gap: Gap) -> Muting? {
-  claim result == conditions.first_where(
-    tile => is_clear(a, b, tile, gap) and is_close(new_a, new_b, tile, gap)
-  )
+  claim result
+    == tiles.first_where(tile => is_clear(a, b, tile, gap) and is_close(new_a, new_b, tile, gap))
 
-  conditions.first_where(tile => {
+  tiles.first_where(tile => {
     judge(new_a, new_b, tile, gap).verdict == :close and judge(a, b, tile, gap).verdict == :clear
   })
 }
 
 fn first_unnoticed(drawn: Signal, exported: Signal, gap: Gap) -> Muting? {
-  claim result == conditions.first_where(tile => {
+  claim result == tiles.first_where(tile => {
     not gives_nothing(drawn, tile, gap) and gives_nothing(exported, tile, gap)
   })
 
-  conditions.first_where(tile => {
+  tiles.first_where(tile => {
     goes_unnoticed(exported, tile, gap) and not goes_unnoticed(drawn, tile, gap)
   })
 }
@@ -87,7 +86,7 @@ pub fn setbacks(drawn: [Signal], exported: [Signal], gap: Gap) -> List<Setback> 
   // on the scanner, and the dialog doesn't name them.
   claim every b in 0..drawn.size {
     every a in 0..b {
-      every worker in conditions {
+      every worker in tiles {
         if is_clear(drawn[a], drawn[b], worker, gap)
             and not is_clear(exported[a], exported[b], worker, gap) {
           any tile: Muting {

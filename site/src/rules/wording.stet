@@ -84,7 +84,7 @@ pub fn warning(outlook: Outlook) -> Text? {
     sentence.contains("“{pair.first.name}” and “{pair.second.name}” could be confused.")
   }
 
-  condition = under(outlook.muting)
+  opening = under(outlook.muting)
   if outlook.confusable != 0 and outlook.worst is some(worst) {
     others = outlook.confusable - 1
     more = if others > 0 {
@@ -93,16 +93,16 @@ pub fn warning(outlook: Outlook) -> Text? {
       ""
     }
 
-    return "{condition}, “{worst.first.name}” and “{worst.second.name}” could be confused.{more}"
+    return "{opening}, “{worst.first.name}” and “{worst.second.name}” could be confused.{more}"
   }
 
   if outlook.first_unnoticed is some(missed) {
-    return "{condition}, “{missed.name}” could go unnoticed."
+    return "{opening}, “{missed.name}” could go unnoticed."
   }
 
   if outlook.close == 0 { return none }
   closest = try outlook.worst
-  "{condition}, “{closest.first.name}” and “{closest.second.name}” are a close call."
+  "{opening}, “{closest.first.name}” and “{closest.second.name}” are a close call."
 }
 
 // The harm to rule out: two signals match until the next scan for a worker with some `muting`, and
@@ -119,24 +119,25 @@ pub proof fn a_match_heads_the_page(
   require match_until(signals[earlier], signals[later], muting, gap)
   require muting == present or not (muting.light and muting.tone and muting.vibration)
 
-  spec tiles = report.outlooks(signals, gap)
-  claim report.most_pressing(report.outlook(signals, present, gap), tiles) is some(pressing)
+  spec outlooks = report.tile_outlooks(signals, gap)
+  claim report.most_pressing(report.outlook(signals, present, gap), outlooks) is some(pressing)
     and pressing.confusable > 0
     and warning(pressing) is not none
-  claim every tile in tiles {
-    if tile.muting == muting {
-      tile.confusable > 0 and in_brief(tile) == "{tile.confusable} confusable"
+  claim every outlook in outlooks {
+    if outlook.muting == muting {
+      outlook.confusable > 0 and in_brief(outlook) == "{outlook.confusable} confusable"
     }
   }
 
   prove report.outlook(signals, muting, gap).confusable > 0
-  prove muting == present or (any tile in tiles { tile.muting == muting and tile.confusable > 0 })
+  prove muting == present
+    or (any outlook in outlooks { outlook.muting == muting and outlook.confusable > 0 })
 }
 
 // The headline has no warning, and so is green, just when all is well for every worker.
 pub proof fn is_green_just_when_all_is_well(signals: [Signal], present: Muting, gap: Gap) {
-  spec tiles = report.outlooks(signals, gap)
-  spec pressing = report.most_pressing(report.outlook(signals, present, gap), tiles)
+  spec outlooks = report.tile_outlooks(signals, gap)
+  spec pressing = report.most_pressing(report.outlook(signals, present, gap), outlooks)
   claim if pressing is some(chosen) { warning(chosen) is not none }
   claim (pressing is none) == (every muting: Muting {
     if muting == present or not (muting.light and muting.tone and muting.vibration) {
@@ -144,18 +145,18 @@ pub proof fn is_green_just_when_all_is_well(signals: [Signal], present: Muting, 
     }
   })
 
-  prove every tile in tiles {
-    not (tile.muting.light and tile.muting.tone and tile.muting.vibration)
+  prove every outlook in outlooks {
+    not (outlook.muting.light and outlook.muting.tone and outlook.muting.vibration)
   }
 
-  prove every tile in tiles {
-    (tile.confusable <= 0 and tile.close <= 0 and tile.unnoticed <= 0)
-      == report.is_all_well(signals, tile.muting, gap)
+  prove every outlook in outlooks {
+    (outlook.confusable <= 0 and outlook.close <= 0 and outlook.unnoticed <= 0)
+      == report.is_all_well(signals, outlook.muting, gap)
   }
 
   prove every muting: Muting {
     (muting.light and muting.tone and muting.vibration)
-      or (any tile in tiles { tile.muting == muting })
+      or (any outlook in outlooks { outlook.muting == muting })
   }
 
   prove if pressing is some(chosen) { not report.is_all_well(signals, chosen.muting, gap) }

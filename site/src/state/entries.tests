@@ -50,7 +50,7 @@ test "whichever button ends an entry, the result is as if Enter had been pressed
   (field, typed) = each(("Name", "Good scan, item accepted"), ("Lasts", "30"))
   button = each(
     css("#editor [role=tab]", text: "Order complete"),
-    css(".condition", showing: "Ear alone"),
+    css(".tile", showing: "Ear alone"),
     css("[aria-label='Duplicate signal']"),
     css("#pulse-1"),
     css("#pulse-fields button", text: "soft"),

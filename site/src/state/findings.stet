@@ -23,8 +23,8 @@ pub live compared = match @pairs.first_where(pair => pair.ids() == @compared_ids
 pub fn compare(ids: (Int, Int)) { @compared_ids = ids }
 
 live present = report.outlook(document.current.signals, worker.muted, document.current.gap)
-pub live outlooks = report.outlooks(document.current.signals, document.current.gap)
-pub live most_pressing = report.most_pressing(@present, @outlooks)
+pub live tile_outlooks = report.tile_outlooks(document.current.signals, document.current.gap)
+pub live most_pressing = report.most_pressing(@present, @tile_outlooks)
 
 pub fn has_lookalike(id: Int) -> Bool {
   @pairs.any(pair => pair.verdict.is_confusable and pair.has(id))

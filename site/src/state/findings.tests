@@ -151,15 +151,15 @@ fn plain_tile(saved: Profile, muted: Muting) -> Text {
 
 fn expect_tiles(tab: BrowserTab, saved: Profile) {
   briefs = tiles.map(((_, muted)) => plain_tile(saved, muted))
-  expect tab.texts(css(".condition span")) == tiles.map(((senses, _)) => senses)
-  expect tab.texts(css(".condition strong")) == briefs
-  expect tab.texts(css(".condition.is-alarming strong"))
+  expect tab.texts(css(".tile span")) == tiles.map(((senses, _)) => senses)
+  expect tab.texts(css(".tile strong")) == briefs
+  expect tab.texts(css(".tile.is-alarming strong"))
     == briefs.filter(brief => brief.ends_with("confusable"))
-  expect tab.texts(css(".condition.is-alarming strong, .condition.is-doubtful strong"))
+  expect tab.texts(css(".tile.is-alarming strong, .tile.is-doubtful strong"))
     == briefs.filter(brief => brief != "Clear")
 }
 
-fn condition(muted: Muting) -> Text {
+fn opening(muted: Muting) -> Text {
   match tiles.first_where(((_, other)) => other == muted) {
     some((senses, _)) => "By {senses.lower_ascii()}"
     none => "With every track muted"
@@ -191,7 +191,7 @@ fn expect_headline(tab: BrowserTab, saved: Profile, muted: Muting) {
     others = (confusable.size - 1).with_noun("other pair", "other pairs")
     more = if confusable.size > 1 { " So could {others}." } else { "" }
     named = top_pair(tab, confusable)
-    expect headline == ["{condition(pressing)}, {named} could be confused.{more}"]
+    expect headline == ["{opening(pressing)}, {named} could be confused.{more}"]
     expect tab.count(css("#comparison .badge.danger")) == 1
     return
   }
@@ -199,7 +199,7 @@ fn expect_headline(tab: BrowserTab, saved: Profile, muted: Muting) {
   if candidates.first_where(it => not plain_unnoticed(saved, it).is_empty()) is some(pressing) {
     see_why(tab, "amber", pressing)
     named = "“{plain_unnoticed(saved, pressing)[0].name}”"
-    expect headline == ["{condition(pressing)}, {named} could go unnoticed."]
+    expect headline == ["{opening(pressing)}, {named} could go unnoticed."]
     expect tab.texts(css("#report .alert"))[0].starts_with(named)
     return
   }
@@ -207,7 +207,7 @@ fn expect_headline(tab: BrowserTab, saved: Profile, muted: Muting) {
   if candidates.first_where(it => not plain_close(saved, it).is_empty()) is some(pressing) {
     see_why(tab, "amber", pressing)
     named = top_pair(tab, plain_close(saved, pressing))
-    expect headline == ["{condition(pressing)}, {named} are a close call."]
+    expect headline == ["{opening(pressing)}, {named} are a close call."]
     return
   }
 
@@ -297,7 +297,7 @@ fn plain_warnings(drawn: Profile, exported: Profile) -> List<Text> {
 
   var confusable = List<Text>(), missed = List<Text>(), close = List<Text>()
   for (pair, fall, muted) in falls {
-    named = "{condition(muted)}, “{pair.first}” and “{pair.second}”"
+    named = "{opening(muted)}, “{pair.first}” and “{pair.second}”"
     if fall == 2 { confusable.push("{named} could be confused.") }
     if fall == 1 { close.push("{named} are a close call.") }
   }
@@ -308,7 +308,7 @@ fn plain_warnings(drawn: Profile, exported: Profile) -> List<Text> {
         and not plain_unnoticed(drawn, it).has(source)
     }) else continue
 
-    missed.push("{condition(muted)}, “{source.name}” could go unnoticed.")
+    missed.push("{opening(muted)}, “{source.name}” could go unnoticed.")
   }
 
   confusable + missed + close

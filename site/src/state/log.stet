@@ -44,10 +44,10 @@ pub live chosen = match @chosen_row {
   none => none
 }
 
-live tiles = log_line.tiles(@replayed)
+live tile_outlooks = log_line.tile_outlooks(@replayed)
 
 pub live line: LogLine? = if @is_open {
-  log_line.line(log_line.outlook(@replayed, @muted), @tiles, @replayed.unassigned)
+  log_line.line(log_line.outlook(@replayed, @muted), @tile_outlooks, @replayed.unassigned)
 } else {
   none
 }

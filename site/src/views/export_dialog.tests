@@ -191,7 +191,7 @@ test "so does each length that isn't whole steps, until it's mended as the dialo
 
 test "the time step lasts until a reload, and changes nothing that's saved, undone or reported" {
   tab = open_tab("/")
-  reported = css(".headline, .conditions, .droppable, #editor, #burst, #report")
+  reported = css(".headline, .tiles, .droppable, #editor, #burst, #report")
   before = tab.texts(reported)
   tab.click("Save")
   export_at(tab, 25)

@@ -111,7 +111,7 @@ test "a log lasts until it's closed or the page is reloaded" {
 
 test "a log changes nothing that's saved, undone, exported or reported of the profile" {
   tab = open_tab("/")
-  reported = css(".headline, .conditions, .droppable, #burst, #report")
+  reported = css(".headline, .tiles, .droppable, #burst, #report")
   before = tab.texts(reported)
   for has_log in [false, true] {
     if has_log { open_log(tab, log_text(quick_repeat)) }

@@ -19,9 +19,9 @@
 #log-verdict .device-note { font-size: 13px; font-weight: 400 }
 :is(.headline, .log-line) button { flex: none; background: var(--mood); color: var(--card) }
 
-.conditions { display: flex; flex-wrap: wrap; gap: 8px }
+.tiles { display: flex; flex-wrap: wrap; gap: 8px }
 
-.condition {
+.tile {
   flex: 1 1 108px;
   display: grid;
   justify-content: start;
@@ -35,9 +35,9 @@
   white-space: nowrap;
 }
 
-.condition strong { color: var(--mood) }
-.condition:hover { border-color: var(--muted-foreground) }
-.condition[aria-pressed="true"] { border-color: var(--foreground); box-shadow: 0 0 0 1px var(--foreground) }
+.tile strong { color: var(--mood) }
+.tile:hover { border-color: var(--muted-foreground) }
+.tile[aria-pressed="true"] { border-color: var(--foreground); box-shadow: 0 0 0 1px var(--foreground) }
 
 .droppable { display: flex; flex-wrap: wrap; align-items: baseline; gap: 4px 12px; font-size: 13px }
 

@@ -40,10 +40,10 @@ pub view Overview() {
         </p>
       }
     </div>
-    <div class="conditions" role="group" aria-label="What the worker can go by">
-      for index, outlook in findings.outlooks key index {
+    <div class="tiles" role="group" aria-label="What the worker can go by">
+      for index, outlook in findings.tile_outlooks key index {
         <button
-          class="plain condition"
+          class="plain tile"
           class.is-doubtful={outlook.close + outlook.unnoticed > 0}
           class.is-alarming={outlook.confusable > 0}
           aria-pressed={outlook.muting == worker.muted}

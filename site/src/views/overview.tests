@@ -9,7 +9,7 @@ fn headline(tab: BrowserTab) -> Text { tab.texts(css(".headline p"))[0] }
 test "the first screen warns of the pair, and See why goes to it" {
   tab = open_tab("/")
   expect headline(tab) == "By feel alone, “Good scan” and “Wrong item” could be confused."
-  expect tab.texts(css(".condition.is-alarming span")) == ["Feel alone"]
+  expect tab.texts(css(".tile.is-alarming span")) == ["Feel alone"]
   tab.click("Order complete / Low battery")
   tab.click("See why")
   expect tab.texts(css("#comparison h3, #comparison .badge"))
@@ -17,27 +17,27 @@ test "the first screen warns of the pair, and See why goes to it" {
   expect tab.texts(css("[role=tab]:has(.lookalike)")) == ["Good scan", "Wrong item"]
 }
 
-test "each condition mutes the senses that it doesn't name" {
+test "each tile mutes the senses that it doesn't name" {
   tab = open_tab("/")
-  for name in tab.texts(css(".condition span"))[1..] {
-    tab.click(css(".condition", showing: name))
-    expect tab.texts(css(".condition[aria-pressed=true] span")) == [name]
+  for name in tab.texts(css(".tile span"))[1..] {
+    tab.click(css(".tile", showing: name))
+    expect tab.texts(css(".tile[aria-pressed=true] span")) == [name]
     for (sense, gear) in [("eye", "Looking away"), ("ear", "Earplugs"), ("feel", "Gloves")] {
       expect tab.is_checked(gear) != name.lower_ascii().contains(sense)
     }
   }
 }
 
-test "the conditions follow the pace" {
+test "the tiles follow the pace" {
   tab = open_tab("/")
   for (gap, by_feel) in [(200, "1 confusable"), (230, "1 close call"), (270, "Clear")] {
     set_gap(tab, gap)
-    expect tab.texts(css(".condition strong")) == List<Text>.filled(6, "Clear") + [by_feel]
+    expect tab.texts(css(".tile strong")) == List<Text>.filled(6, "Clear") + [by_feel]
   }
 
   expect headline(tab) == "Every pair differs within 270 ms, by any one sense."
   tab.click("Add a signal")
-  expect tab.texts(css(".condition strong"))[0] == "1 unnoticed"
+  expect tab.texts(css(".tile strong"))[0] == "1 unnoticed"
 }
 
 test "the headline is about the present muting, if that has a confusable pair" {
@@ -82,7 +82,7 @@ test "an unnoticed signal on the last tile comes before a close call under the p
     ("A", signal_of([(:green, 0, 100), (:high, 0, 100), (:strong, 0, 10)])),
     ("B", signal_of([(:green, 0, 110), (:high, 0, 110)])),
   ]))
-  expect tab.texts(css(".condition[aria-pressed=true] strong")) == ["1 close call"]
+  expect tab.texts(css(".tile[aria-pressed=true] strong")) == ["1 close call"]
   expect headline(tab) == "By feel alone, “B” could go unnoticed."
 }
 
@@ -110,7 +110,7 @@ test "a warning that silence can hold off is listed, though the burst is empty" 
   enter(tab, "Length", "201")
   expect droppable(tab) == ["Wrong item, held off by Good scan"]
   expect headline_color(tab) == "green"
-  expect tab.texts(css(".condition strong")) == List<Text>.filled(7, "Clear")
+  expect tab.texts(css(".tile strong")) == List<Text>.filled(7, "Clear")
   enter(tab, "Length", "200")
   expect tab.count(css(".droppable")) == 0
 }
@@ -128,6 +128,6 @@ test "fewer of the sample's signals can be dropped as the scans slow down" {
     expect droppable(tab)
       == if gap == 400 { ["Low battery, held off by Order complete"] } else { [] }
     expect headline(tab) == "Every pair differs within {gap} ms, by any one sense."
-    expect tab.texts(css(".condition strong")) == List<Text>.filled(7, "Clear")
+    expect tab.texts(css(".tile strong")) == List<Text>.filled(7, "Clear")
   }
 }

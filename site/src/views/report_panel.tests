@@ -104,7 +104,7 @@ test "five buzzes that are each shifted by 5 ms are a close call" {
   set_gap(tab, 400)
   expect rows(tab) == ["A / B Close call 0 ms 50 of 400 ms strong buzz / no buzz"]
   expect tally(tab) == "1 pair: 0 confusable, 1 close call, 0 clear"
-  expect tab.texts(css(".condition strong"))[0] == "1 close call"
+  expect tab.texts(css(".tile strong"))[0] == "1 close call"
   expect tab.has_text(css(".explanation"), "the longest stretch is only 5 ms.")
 }
 
