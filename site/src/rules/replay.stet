@@ -22,7 +22,7 @@ pub type Replay {
 }
   claim every turn in @turns { turn.signal < @signals.size }
 
-pub spec fn is_within(time: Int, window: Window) -> Bool {
+pub spec fn is_in_window(time: Int, window: Window) -> Bool {
   time >= 0 and (window is not some(limit) or time < limit)
 }
 
@@ -30,7 +30,7 @@ pub spec fn is_within(time: Int, window: Window) -> Bool {
 spec fn starts_within(other: Turn, scan: LogScan, window: Window) -> Bool {
   other.fate is :played(_)
     and other.scan.device == scan.device
-    and is_within(other.scan.time - scan.time, window)
+    and is_in_window(other.scan.time - scan.time, window)
 }
 
 // Nothing else starts on a device during a window.
@@ -77,7 +77,7 @@ spec fn holds_off(holder: Turn, turn: Turn, signals: [Signal]) -> Bool {
   lead = signals[holder.signal].priority.rank - signals[turn.signal].priority.rank
   holder.fate is :played(window)
     and holder.scan.device == turn.scan.device
-    and is_within(elapsed, window)
+    and is_in_window(elapsed, window)
     and elapsed < signals[holder.signal].length
     and (lead > 0 or (lead == 0 and elapsed == 0 and holder.scan.row >= turn.scan.row))
 }

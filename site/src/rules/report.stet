@@ -77,7 +77,7 @@ pub spec fn is_true_to_signals(pair: Pair, muting: Muting, gap: Gap) -> Bool {
     and (pair.verdict == :clear) == is_clear(a, b, muting, gap)
 }
 
-spec fn is_within(spans: [Span], time: Int) -> Bool {
+spec fn is_in_a_span(spans: [Span], time: Int) -> Bool {
   any span in spans { span.start <= time < span.end }
 }
 
@@ -88,14 +88,14 @@ spec fn clipped_total(spans: [Span], limit: Int) -> Int {
 // Spans that are in order don't overlap, so no millisecond is counted twice.
 proof fn counts_each(spans: [Span], limit: Int) {
   require are_in_order(spans), limit >= 0
-  claim clipped_total(spans, limit) == range_list(0, limit).count(time => is_within(spans, time))
+  claim clipped_total(spans, limit) == range_list(0, limit).count(time => is_in_a_span(spans, time))
 
   if limit > 0 { counts_each(spans, limit - 1) }
 }
 
 fn time_before(spans: [Span], limit: Gap) -> Int {
   proved require are_in_order(spans)
-  claim result == range_list(0, limit).count(time => is_within(spans, time))
+  claim result == range_list(0, limit).count(time => is_in_a_span(spans, time))
 
   proof counts_each(spans, limit)
   spans.sum(span => min(span.end, limit) - min(span.start, limit))
@@ -103,7 +103,7 @@ fn time_before(spans: [Span], limit: Gap) -> Int {
 
 spec fn are_the_differences(spans: [Span], a: Signal, b: Signal, muting: Muting) -> Bool {
   are_in_order(spans)
-    and (every time: Int { is_within(spans, time) != match_at(a, b, muting, time) })
+    and (every time: Int { is_in_a_span(spans, time) != match_at(a, b, muting, time) })
 }
 
 // Spans that are in order don't touch, so an unbroken stretch lies within just one of them.
@@ -119,7 +119,7 @@ proof fn stretch_is_in_one_span(
   claim has_stretch(a, b, muting, limit, length)
     == (any span in spans { span.start + length <= min(span.end, limit) })
 
-  prove every span in spans { not is_within(spans, span.end) }
+  prove every span in spans { not is_in_a_span(spans, span.end) }
   prove every span in spans {
     if span.start + length <= span.end {
       differ_throughout(a, b, muting, span.start, span.start + length)

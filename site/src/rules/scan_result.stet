@@ -1,7 +1,7 @@
 // Whether a scan in a log would have misled its worker.
 import ./compare { differences, match_at }
 import ./muting { Muting }
-import ./replay { Replay, Turn, Window, is_within }
+import ./replay { Replay, Turn, Window, is_in_window }
 import ./report { noticeable_ms }
 import ./signal { Signal }
 
@@ -34,20 +34,20 @@ pub fn Finding.window_cell(self, unit: Str) -> Text? {
 
 pub spec fn match_throughout(a: Signal, b: Signal, muting: Muting, window: Window) -> Bool {
   every time: Int {
-    if is_within(time, window) { match_at(a, b, muting, time) }
+    if is_in_window(time, window) { match_at(a, b, muting, time) }
   }
 }
 
 spec fn differ_for_50_ms(a: Signal, b: Signal, muting: Muting, window: Window) -> Bool {
   any start: Size {
-    is_within(start + 49, window)
+    is_in_window(start + 49, window)
       and (every time in start..start + 50 { not match_at(a, b, muting, time) })
   }
 }
 
 spec fn gives_nothing(signal: Signal, muting: Muting, window: Window) -> Bool {
   every pulse in signal.pulses {
-    muting.mutes(pulse.cue.track) or not is_within(pulse.start, window)
+    muting.mutes(pulse.cue.track) or not is_in_window(pulse.start, window)
   }
 }
 
