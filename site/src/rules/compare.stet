@@ -2,9 +2,7 @@
 import ./muting { Muting }
 import ./pulse { Track }
 import ./signal { Signal }
-
-// A stretch of time, from `start` up to, but not including, `end`.
-pub data Span { start: Int, end: Int } where 0 <= start < end
+import ./spans { Span, are_in_order }
 
 // The brief's "match on every unmuted track". The code below doesn't use this, so that a slip in
 // one can't hide behind the same slip in the other.
@@ -35,12 +33,6 @@ fn steady_span(a: Signal, b: Signal, muting: Muting, start: Int, limit: Int) -> 
   }
 
   (Span { start, end }, Track.all.any(track => differ_on(track, a, b, muting, start)))
-}
-
-pub spec fn are_in_order(spans: [Span]) -> Bool {
-  every later in 0..spans.size {
-    every earlier in 0..later { spans[earlier].end < spans[later].start }
-  }
 }
 
 // All the times at which the two differ on an unmuted track, in order.

@@ -1,10 +1,13 @@
 import ./burst { Gap }
 import ./log_names { Assignment, meanings }
+import ./muting { Muting }
 import ./profile { Profile }
 import ./pulse { Cue, Pulse, Track }
 import ./replay { Replay, replay }
 import ./scan_log { read_log }
 import ./signal { Length, Priority, Signal }
+
+pub const by_feel = Muting { light: true, tone: true }
 
 pub fn signal_of(
   pulses: [(Cue, Int, Int)],
@@ -17,6 +20,13 @@ pub fn signal_of(
   }
 
   made
+}
+
+// By feel, these two match for 200 ms.
+pub fn one_buzz() -> Signal { signal_of([(:high, 0, 80), (:strong, 0, 100)]) }
+
+pub fn two_buzzes() -> Signal {
+  signal_of([(:low, 0, 80), (:strong, 0, 100), (:strong, 200, 300)])
 }
 
 // It has no scans.

@@ -2,8 +2,8 @@
 import ./compare { differences, match_at }
 import ./muting { Muting }
 import ./replay { Replay, Turn, Window, is_in_window }
-import ./report { noticeable_ms }
 import ./signal { Signal }
+import ./verdict { noticeable_ms }
 
 // A scan gets the first of these that fits.
 pub table ScanResult | label: Str {

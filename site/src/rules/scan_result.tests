@@ -1,7 +1,5 @@
-import ./helpers { good_and_wrong, log_text, profile_of, replayed, signal_of }
+import ./helpers { by_feel, good_and_wrong, log_text, profile_of, replayed, signal_of }
 import ./sample { sample_profile }
-
-const by_feel = Muting { light: true, tone: true }
 
 // The result of a scan whose window lasts this long, and the other signal's name.
 fn judged(name: Str, window: Window, signals: [Signal], muting: Muting) -> (ScanResult, Text?) {

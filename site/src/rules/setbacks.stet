@@ -2,8 +2,9 @@
 import ./burst { Gap }
 import ./compare { match_until }
 import ./muting { Muting, tiles }
-import ./report { gives_nothing, goes_unnoticed, is_clear, is_close, judge }
 import ./signal { Signal }
+import ./unnoticed { gives_nothing, goes_unnoticed }
+import ./verdict { is_clear, is_close, judge }
 
 // Signals are known by their places in the list. `tile` is the first where it happens.
 pub type Setback =

@@ -1,12 +1,12 @@
 // What the report and the export find, in words.
-import ./burst { Gap }
-import ./compare { differ_on, match_until }
+import ./compare { differ_on }
 import ./muting { Muting }
+import ./outlook { Outlook }
 import ./pulse { Track }
-import ./report { Outlook, Pair, noticeable_ms }
 import ./rounding { ExportRefusal, TimeStep }
 import ./setbacks { Setback }
 import ./signal { Signal }
+import ./verdict { Pair, noticeable_ms }
 
 table absence(track: Track) -> Str {
   :light     => "no light"
@@ -103,63 +103,6 @@ pub fn warning(outlook: Outlook) -> Text? {
   if outlook.close == 0 { return none }
   closest = try outlook.worst
   "{opening}, “{closest.first.name}” and “{closest.second.name}” are a close call."
-}
-
-// The harm to rule out: two signals match until the next scan for a worker with some `muting`, and
-// the top of the page says that all is well. `present` is the muting that's switched on.
-pub proof fn a_match_heads_the_page(
-  signals: [Signal],
-  earlier: Int,
-  later: Int,
-  muting: Muting,
-  present: Muting,
-  gap: Gap,
-) {
-  require 0 <= earlier < later < signals.size
-  require match_until(signals[earlier], signals[later], muting, gap)
-  require muting == present or not (muting.light and muting.tone and muting.vibration)
-
-  spec outlooks = report.tile_outlooks(signals, gap)
-  claim report.most_pressing(report.outlook(signals, present, gap), outlooks) is some(pressing)
-    and pressing.confusable > 0
-    and warning(pressing) is not none
-  claim every outlook in outlooks {
-    if outlook.muting == muting {
-      outlook.confusable > 0 and in_brief(outlook) == "{outlook.confusable} confusable"
-    }
-  }
-
-  prove report.outlook(signals, muting, gap).confusable > 0
-  prove muting == present
-    or (any outlook in outlooks { outlook.muting == muting and outlook.confusable > 0 })
-}
-
-// The headline has no warning, and so is green, just when all is well for every worker.
-pub proof fn is_green_just_when_all_is_well(signals: [Signal], present: Muting, gap: Gap) {
-  spec outlooks = report.tile_outlooks(signals, gap)
-  spec pressing = report.most_pressing(report.outlook(signals, present, gap), outlooks)
-  claim if pressing is some(chosen) { warning(chosen) is not none }
-  claim (pressing is none) == (every muting: Muting {
-    if muting == present or not (muting.light and muting.tone and muting.vibration) {
-      report.is_all_well(signals, muting, gap)
-    }
-  })
-
-  prove every outlook in outlooks {
-    not (outlook.muting.light and outlook.muting.tone and outlook.muting.vibration)
-  }
-
-  prove every outlook in outlooks {
-    (outlook.confusable <= 0 and outlook.close <= 0 and outlook.unnoticed <= 0)
-      == report.is_all_well(signals, outlook.muting, gap)
-  }
-
-  prove every muting: Muting {
-    (muting.light and muting.tone and muting.vibration)
-      or (any outlook in outlooks { outlook.muting == muting })
-  }
-
-  prove if pressing is some(chosen) { not report.is_all_well(signals, chosen.muting, gap) }
 }
 
 // A pulse or a silence that lasts a whole step always survives, wherever it starts.

@@ -1,13 +1,16 @@
 // The report on the open profile, which follows every edit.
 import ../rules/drops
-import ../rules/report
+import ../rules/headline
+import ../rules/outlook
+import ../rules/pairs { all_pairs }
+import ../rules/unnoticed { goes_unnoticed }
 import ./document
 import ./worker
 
-pub live pairs = report.all_pairs(document.current.signals, worker.muted, document.current.gap)
+pub live pairs = all_pairs(document.current.signals, worker.muted, document.current.gap)
 
 pub live unnoticed = document.current.signals.filter(signal => {
-  report.goes_unnoticed(signal, worker.muted, document.current.gap)
+  goes_unnoticed(signal, worker.muted, document.current.gap)
 })
 
 pub live droppable = drops.droppable(document.current.signals, document.current.gap)
@@ -22,9 +25,9 @@ pub live compared = match @pairs.first_where(pair => pair.ids() == @compared_ids
 
 pub fn compare(ids: (Int, Int)) { @compared_ids = ids }
 
-live present = report.outlook(document.current.signals, worker.muted, document.current.gap)
-pub live tile_outlooks = report.tile_outlooks(document.current.signals, document.current.gap)
-pub live most_pressing = report.most_pressing(@present, @tile_outlooks)
+live present = outlook.outlook(document.current.signals, worker.muted, document.current.gap)
+pub live tile_outlooks = outlook.tile_outlooks(document.current.signals, document.current.gap)
+pub live most_pressing = headline.most_pressing(@present, @tile_outlooks)
 
 pub fn has_lookalike(id: Int) -> Bool {
   @pairs.any(pair => pair.verdict.is_confusable and pair.has(id))

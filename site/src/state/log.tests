@@ -1,5 +1,5 @@
 import test_tabs { BrowserTab, css, wait }
-import ../rules/helpers { good_and_wrong, log_text, repeat_at }
+import ../rules/helpers { by_feel, good_and_wrong, log_text, repeat_at }
 import ../rules/muting { Muting }
 import ../views/steps {
   choose, enter, go_by_feel, headline_color, log_color, log_counts, muting_of, open_log,
@@ -7,8 +7,6 @@ import ../views/steps {
 }
 
 with test_tabs
-
-const by_feel = Muting { light: true, tone: true }
 
 fn sentence(tab: BrowserTab) -> Text { tab.texts(css(".log-line p"))[0] }
 

@@ -1,8 +1,8 @@
 // Lets the administrator find out whether she can tell a pair apart herself.
 import icons { Icon }
 import ../rules/burst
-import ../rules/report { Pair }
 import ../rules/signal { Signal }
+import ../rules/verdict { Pair }
 import ../state/document
 import ../state/player
 import ../state/worker

@@ -3,9 +3,9 @@ import icons { Icon }
 import ../rules/burst
 import ../rules/compare
 import ../rules/pulse { Track }
-import ../rules/report { Pair }
 import ../rules/scale
 import ../rules/signal { Signal }
+import ../rules/verdict { Pair }
 import ../rules/wording
 import ../state/document
 import ../state/player

@@ -1,6 +1,6 @@
 // Small controls that several panels share.
-import ../rules/report { Verdict }
 import ../rules/scan_result { ScanResult }
+import ../rules/verdict { Verdict }
 
 pub view IconButton(label: Str, children: view(), ...button) {
   <button type="button" class="ghost icon" aria-label={label} data-tip={label} ...>

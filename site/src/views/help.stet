@@ -1,9 +1,9 @@
 // What the report's words mean, and the keys.
 import widgets/dialog
 import widgets/shortcuts
-import ../rules/report { Verdict, noticeable_ms }
 import ../rules/scan_log { max_log_scans }
 import ../rules/scan_result { ScanResult }
+import ../rules/verdict { Verdict, noticeable_ms }
 import ../state/commands
 import ./controls { ResultBadge, VerdictBadge }
 

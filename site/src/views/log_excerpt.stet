@@ -2,8 +2,8 @@
 import icons { Icon }
 import ../rules/excerpt { excerpt_ms, reach_ms }
 import ../rules/pulse { Track }
-import ../rules/report { noticeable_ms }
 import ../rules/scan_result { Finding }
+import ../rules/verdict { noticeable_ms }
 import ../state/log
 import ../state/player
 import ../state/worker

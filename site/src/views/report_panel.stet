@@ -2,7 +2,7 @@
 import fields
 import extra/data_table
 import ../rules/pulse { max_length }
-import ../rules/report { Pair, Verdict }
+import ../rules/verdict { Pair, Verdict }
 import ../rules/wording
 import ../state/document
 import ../state/findings
