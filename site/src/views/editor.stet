@@ -3,7 +3,7 @@ import icons { Icon }
 import widgets/tabs
 import ../rules/signal { Signal }
 import ../state/document
-import ../state/findings
+import ../state/report
 import ../state/selection
 import ./pulse_fields { PulseFields }
 import ./pulse_lanes { PulseLanes }
@@ -30,7 +30,7 @@ pub view Editor() {
     >
       view label(id) {
         {document.current.find(id)?.name else ""}
-        if findings.has_lookalike(id) {
+        if report.has_lookalike(id) {
           <span class="lookalike" role="img" aria-label="Could be confused">
             <Icon name={icons.triangle_alert}/>
           </span>

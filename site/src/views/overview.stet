@@ -5,31 +5,31 @@ import ../rules/log_line { LogLine }
 import ../rules/wording
 import ../state/document
 import ../state/entries
-import ../state/findings
 import ../state/log
+import ../state/report
 import ../state/worker
 
 // The report begins with its notes on unnoticed signals, and then has the pair that's compared.
 fn show_why() {
-  outlook = findings.most_pressing else return
+  outlook = report.most_pressing else return
   worker.mute(outlook.muting)
   names_a_pair = outlook.confusable > 0 or outlook.unnoticed == 0
-  if names_a_pair and outlook.worst is some(pair) { findings.compare(pair.ids()) }
+  if names_a_pair and outlook.worst is some(pair) { report.compare(pair.ids()) }
   Window.scroll_to("report")
 }
 
 pub view Overview() {
-  live is_alarming = findings.most_pressing is some(outlook) and outlook.confusable > 0
-  live droppable = entries.held_during_press(findings.droppable)
+  live is_alarming = report.most_pressing is some(outlook) and outlook.confusable > 0
+  live droppable = entries.held_during_press(report.droppable)
   live line = entries.held_during_press(log.line)
 
   <section id="overview" class="overview" aria-label="Overview">
     <div
       class="headline"
-      class.is-doubtful={findings.most_pressing is not none and not @is_alarming}
+      class.is-doubtful={report.most_pressing is not none and not @is_alarming}
       class.is-alarming={@is_alarming}
     >
-      if findings.most_pressing is some(outlook) and wording.warning(outlook) is some(sentence) {
+      if report.most_pressing is some(outlook) and wording.warning(outlook) is some(sentence) {
         <Icon name={if @is_alarming { icons.triangle_alert } else { icons.circle_alert }}/>
         <p role="status">{sentence}</p>
         <button class="small" on.click={show_why()}>"See why"</button>
@@ -41,7 +41,7 @@ pub view Overview() {
       }
     </div>
     <div class="tiles" role="group" aria-label="What the worker can go by">
-      for index, outlook in findings.tile_outlooks key index {
+      for index, outlook in report.tile_outlooks key index {
         <button
           class="plain tile"
           class.is-doubtful={outlook.close + outlook.unnoticed > 0}

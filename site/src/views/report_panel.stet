@@ -5,7 +5,7 @@ import ../rules/pulse { max_length }
 import ../rules/verdict { Pair, Verdict }
 import ../rules/wording
 import ../state/document
-import ../state/findings
+import ../state/report
 import ../state/worker
 import ./comparison { Comparison }
 import ./controls { VerdictBadge }
@@ -39,19 +39,19 @@ fn row_for(pair: Pair) -> PairRow {
 
 pub view ReportPanel() {
   <section id="report" class="card panel" aria-label="Pairs">
-    <header><h2>"Pairs"</h2><p>{wording.tally(findings.pairs)}</p></header>
-    for signal in findings.unnoticed {
+    <header><h2>"Pairs"</h2><p>{wording.tally(report.pairs)}</p></header>
+    for signal in report.unnoticed {
       <p class="alert warning">
         "“{signal.name}” gives nothing on an unmuted track before the next scan."
       </p>
     }
-    if findings.compared is some(pair) { <Comparison pair={pair}/> }
+    if report.compared is some(pair) { <Comparison pair={pair}/> }
     <PairTable/>
   </section>
 }
 
 view PairTable() {
-  live rows = findings.pairs.map(pair => row_for(pair))
+  live rows = report.pairs.map(pair => row_for(pair))
   live columns = [
     data_table.column("names", "Pair", cell_class: "wrap"),
     data_table.column("verdict", "Verdict", cell_class: "card-top"),
@@ -84,13 +84,13 @@ view PairName(row: PairRow) {
   live ids = (row.first_id, row.second_id)
 
   fn show_side_by_side() {
-    findings.compare(@ids)
+    report.compare(@ids)
     Window.scroll_into_view("comparison")
   }
 
   <button
     class="link pair-name"
-    aria-current={findings.compared?.ids() == @ids}
+    aria-current={report.compared?.ids() == @ids}
     on.click={show_side_by_side()}
   >
     {row.names}
