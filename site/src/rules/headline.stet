@@ -1,14 +1,27 @@
 // What heads the page: the worst fault under the present muting or any tile's.
 import ./burst { Gap }
+import ./color { Color }
 import ./compare { match_until }
 import ./muting { Muting }
 import ./outlook { Outlook, is_all_well, outlook, tile_outlooks }
 import ./signal { Signal }
-import ./wording { in_brief, warning }
+import ./verdict { Pair }
+import ./wording { in_brief }
+
+// `others` is how many more pairs are confusable.
+pub type Fault = confusable(pair: Pair, others: Int) | unnoticed(Signal) | close(Pair)
+
+// If there's no fault, it's green, and its muting is the present one.
+pub data Headline { color: Color, muting: Muting, fault: Fault? }
+
+pub fn headline(present: Outlook, others: [Outlook]) -> Headline {
+  chosen = most_pressing(present, others) else present
+  Headline { color: chosen.color(), muting: chosen.muting, fault: worst_fault(chosen) }
+}
 
 // The outlook that heads the page. A confusable pair comes first, then an unnoticed signal, and
 // then a close call. For each of those, the present muting comes before the others.
-pub fn most_pressing(present: Outlook, others: [Outlook]) -> Outlook? {
+fn most_pressing(present: Outlook, others: [Outlook]) -> Outlook? {
   claim if present.confusable > 0 { result == present }
   claim if result is some(chosen) {
     (chosen == present or others.has(chosen))
@@ -32,6 +45,37 @@ spec fn hides_nothing(chosen: Outlook?, other: Outlook) -> Bool {
   }
 }
 
+fn worst_fault(outlook: Outlook) -> Fault? {
+  spec has_bad_pair = outlook.worst is not none and (outlook.confusable != 0 or outlook.close != 0)
+  claim (result is not none) == (has_bad_pair or outlook.first_unnoticed is not none)
+  claim if outlook.confusable != 0 and outlook.worst is some(pair) {
+    result is some(:confusable(named, _)) and named == pair
+  }
+
+  if outlook.confusable != 0 and outlook.worst is some(pair) {
+    return :confusable(pair, outlook.confusable - 1)
+  }
+
+  if outlook.first_unnoticed is some(missed) { return :unnoticed(missed) }
+  if outlook.close == 0 { none } else { :close(try outlook.worst) }
+}
+
+pub fn Headline.sentence(self, gap: Gap) -> Text {
+  claim if @fault is some(:confusable(pair, _)) {
+    result.contains("“{pair.first.name}” and “{pair.second.name}” could be confused.")
+  }
+
+  fault = @fault else return "Every pair differs within {gap} ms, by any one sense."
+  match fault {
+    :confusable(pair, others) => {
+      more = if others > 0 { " So could {others.with_noun("other pair", "other pairs")}." } else { "" }
+      wording.could_be_confused(pair.first, pair.second, @muting) + more
+    }
+    :unnoticed(signal) => wording.could_go_unnoticed(signal, @muting)
+    :close(pair) => wording.are_a_close_call(pair.first, pair.second, @muting)
+  }
+}
+
 // The harm to rule out: two signals match until the next scan for a worker with some `muting`, and
 // the top of the page says that all is well. `present` is the muting that's switched on.
 pub proof fn a_match_heads_the_page(
@@ -47,9 +91,10 @@ pub proof fn a_match_heads_the_page(
   require muting == present or not (muting.light and muting.tone and muting.vibration)
 
   spec outlooks = tile_outlooks(signals, gap)
-  claim most_pressing(outlook(signals, present, gap), outlooks) is some(pressing)
-    and pressing.confusable > 0
-    and warning(pressing) is not none
+  spec shown = headline(outlook(signals, present, gap), outlooks)
+  claim shown.color == :red
+    and shown.fault is some(:confusable(pair, _))
+    and match_until(pair.first, pair.second, shown.muting, gap)
   claim every it in outlooks {
     if it.muting == muting {
       it.confusable > 0 and in_brief(it) == "{it.confusable} confusable"
@@ -60,12 +105,13 @@ pub proof fn a_match_heads_the_page(
   prove muting == present or (any it in outlooks { it.muting == muting and it.confusable > 0 })
 }
 
-// The headline has no warning, and so is green, just when all is well for every worker.
+// The headline is green, and names no fault, just when all is well for every worker.
 pub proof fn is_green_just_when_all_is_well(signals: [Signal], present: Muting, gap: Gap) {
   spec outlooks = tile_outlooks(signals, gap)
   spec pressing = most_pressing(outlook(signals, present, gap), outlooks)
-  claim if pressing is some(chosen) { warning(chosen) is not none }
-  claim (pressing is none) == (every muting: Muting {
+  spec shown = headline(outlook(signals, present, gap), outlooks)
+  claim (shown.color == :green) == (shown.fault is none)
+  claim (shown.color == :green) == (every muting: Muting {
     if muting == present or not (muting.light and muting.tone and muting.vibration) {
       is_all_well(signals, muting, gap)
     }

@@ -1,11 +1,10 @@
 // The overview's verdict on a log, for every mix of senses.
+import ./color { Color }
 import ./muting { Muting, tiles }
 import ./replay { Replay }
 import ./scan_result { judge_log }
 import ./signal { Priority }
 import ./wording
-
-pub type Color = red | amber | green
 
 // How many of a log's scans go wrong in each way, with some of the tracks muted.
 pub data LogOutlook {

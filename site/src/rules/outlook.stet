@@ -1,5 +1,6 @@
 // How a profile's signals fare on each tile, or under any other muting.
 import ./burst { Gap }
+import ./color { Color }
 import ./compare { match_until }
 import ./muting { Muting, tiles }
 import ./pairs { all_pairs, close_count, confusable_count, is_among }
@@ -25,6 +26,10 @@ pub data Outlook {
   unnoticed: Int,
   worst: Pair?,
   first_unnoticed: Signal?,
+}
+
+pub fn Outlook.color(self) -> Color {
+  if @confusable > 0 { :red } else if @unnoticed > 0 or @close > 0 { :amber } else { :green }
 }
 
 pub fn outlook(signals: [Signal], muting: Muting, gap: Gap) -> Outlook {

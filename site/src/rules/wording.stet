@@ -65,6 +65,19 @@ pub fn under(muted: Muting) -> Text {
   "By {senses_left(muted).lower_ascii()}"
 }
 
+// The headline and Export's warning both speak in these three sentences.
+pub fn could_be_confused(a: Signal, b: Signal, muted: Muting) -> Text {
+  "{under(muted)}, “{a.name}” and “{b.name}” could be confused."
+}
+
+pub fn could_go_unnoticed(signal: Signal, muted: Muting) -> Text {
+  "{under(muted)}, “{signal.name}” could go unnoticed."
+}
+
+pub fn are_a_close_call(a: Signal, b: Signal, muted: Muting) -> Text {
+  "{under(muted)}, “{a.name}” and “{b.name}” are a close call."
+}
+
 // The worst thing in an outlook, in a word or two.
 pub fn in_brief(outlook: Outlook) -> Text {
   claim if outlook.confusable > 0 { result == "{outlook.confusable} confusable" }
@@ -74,35 +87,6 @@ pub fn in_brief(outlook: Outlook) -> Text {
   if outlook.confusable > 0 { return "{outlook.confusable} confusable" }
   if outlook.unnoticed > 0 { return "{outlook.unnoticed} unnoticed" }
   if outlook.close > 0 { outlook.close.with_noun("close call", "close calls") } else { "Clear" }
-}
-
-// The worst thing in an outlook, as the sentence that heads the page.
-pub fn warning(outlook: Outlook) -> Text? {
-  spec has_bad_pair = outlook.worst is not none and (outlook.confusable != 0 or outlook.close != 0)
-  claim (result is not none) == (has_bad_pair or outlook.first_unnoticed is not none)
-  claim if result is some(sentence) and outlook.confusable != 0 and outlook.worst is some(pair) {
-    sentence.contains("“{pair.first.name}” and “{pair.second.name}” could be confused.")
-  }
-
-  opening = under(outlook.muting)
-  if outlook.confusable != 0 and outlook.worst is some(worst) {
-    others = outlook.confusable - 1
-    more = if others > 0 {
-      " So could {others.with_noun("other pair", "other pairs")}."
-    } else {
-      ""
-    }
-
-    return "{opening}, “{worst.first.name}” and “{worst.second.name}” could be confused.{more}"
-  }
-
-  if outlook.first_unnoticed is some(missed) {
-    return "{opening}, “{missed.name}” could go unnoticed."
-  }
-
-  if outlook.close == 0 { return none }
-  closest = try outlook.worst
-  "{opening}, “{closest.first.name}” and “{closest.second.name}” are a close call."
 }
 
 // A pulse or a silence that lasts a whole step always survives, wherever it starts.
@@ -117,13 +101,10 @@ pub fn what_to_mend(refusal: ExportRefusal, signal: Signal, step: TimeStep) -> T
   }
 }
 
-// A setback as a sentence, in the headline's words.
 pub fn what_worsens(setback: Setback, signals: [Signal]) -> Text {
   match setback {
-    :confusable(a, b, tile) =>
-      "{under(tile)}, “{signals[a].name}” and “{signals[b].name}” could be confused."
-    :unnoticed(a, tile) => "{under(tile)}, “{signals[a].name}” could go unnoticed."
-    :close(a, b, tile) =>
-      "{under(tile)}, “{signals[a].name}” and “{signals[b].name}” are a close call."
+    :confusable(a, b, tile) => could_be_confused(signals[a], signals[b], tile)
+    :unnoticed(a, tile) => could_go_unnoticed(signals[a], tile)
+    :close(a, b, tile) => are_a_close_call(signals[a], signals[b], tile)
   }
 }

@@ -27,7 +27,7 @@ pub fn compare(ids: (Int, Int)) { @compared_ids = ids }
 
 live present = outlook.outlook(document.current.signals, worker.muted, document.current.gap)
 pub live tile_outlooks = outlook.tile_outlooks(document.current.signals, document.current.gap)
-pub live most_pressing = headline.most_pressing(@present, @tile_outlooks)
+pub live headline = headline.headline(@present, @tile_outlooks)
 
 pub fn has_lookalike(id: Int) -> Bool {
   @pairs.any(pair => pair.verdict.is_confusable and pair.has(id))

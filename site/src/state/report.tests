@@ -183,7 +183,7 @@ fn top_pair(tab: BrowserTab, found: [PlainPair]) -> Text {
 }
 
 fn expect_headline(tab: BrowserTab, saved: Profile, muted: Muting) {
-  headline = tab.texts(css(".headline p"))
+  sentence = tab.texts(css(".headline p"))
   candidates = [muted] + tiles.map(((_, other)) => other)
   if candidates.first_where(it => not plain_confusable(saved, it).is_empty()) is some(pressing) {
     see_why(tab, "red", pressing)
@@ -191,7 +191,7 @@ fn expect_headline(tab: BrowserTab, saved: Profile, muted: Muting) {
     others = (confusable.size - 1).with_noun("other pair", "other pairs")
     more = if confusable.size > 1 { " So could {others}." } else { "" }
     named = top_pair(tab, confusable)
-    expect headline == ["{opening(pressing)}, {named} could be confused.{more}"]
+    expect sentence == ["{opening(pressing)}, {named} could be confused.{more}"]
     expect tab.count(css("#comparison .badge.danger")) == 1
     return
   }
@@ -199,7 +199,7 @@ fn expect_headline(tab: BrowserTab, saved: Profile, muted: Muting) {
   if candidates.first_where(it => not plain_unnoticed(saved, it).is_empty()) is some(pressing) {
     see_why(tab, "amber", pressing)
     named = "“{plain_unnoticed(saved, pressing)[0].name}”"
-    expect headline == ["{opening(pressing)}, {named} could go unnoticed."]
+    expect sentence == ["{opening(pressing)}, {named} could go unnoticed."]
     expect tab.texts(css("#report .alert"))[0].starts_with(named)
     return
   }
@@ -207,11 +207,11 @@ fn expect_headline(tab: BrowserTab, saved: Profile, muted: Muting) {
   if candidates.first_where(it => not plain_close(saved, it).is_empty()) is some(pressing) {
     see_why(tab, "amber", pressing)
     named = top_pair(tab, plain_close(saved, pressing))
-    expect headline == ["{opening(pressing)}, {named} are a close call."]
+    expect sentence == ["{opening(pressing)}, {named} are a close call."]
     return
   }
 
-  expect headline == ["Every pair differs within {saved.gap} ms, by any one sense."]
+  expect sentence == ["Every pair differs within {saved.gap} ms, by any one sense."]
   expect headline_color(tab) == "green"
 }
 

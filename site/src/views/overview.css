@@ -2,7 +2,7 @@
 .is-doubtful { --mood: var(--caution) }
 .is-alarming { --mood: var(--alarm) }
 
-.headline, .log-line {
+.verdict-line {
   display: flex;
   align-items: center;
   gap: 10px;
@@ -14,10 +14,10 @@
   color: var(--mood);
 }
 
-:is(.headline, .log-line) p { flex: 1; margin: 0; color: var(--foreground); font-size: 15px; font-weight: 600 }
+.verdict-line p { flex: 1; margin: 0; color: var(--foreground); font-size: 15px; font-weight: 600 }
 #log-verdict { flex: 1 }
 #log-verdict .device-note { font-size: 13px; font-weight: 400 }
-:is(.headline, .log-line) button { flex: none; background: var(--mood); color: var(--card) }
+.verdict-line button { flex: none; background: var(--mood); color: var(--card) }
 
 .tiles { display: flex; flex-wrap: wrap; gap: 8px }
 

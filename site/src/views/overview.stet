@@ -1,5 +1,6 @@
 // The verdict at a glance, for each mix of senses that a worker may be left with.
 import icons { Icon }
+import ../rules/color { Color }
 import ../rules/drops { Droppable }
 import ../rules/log_line { LogLine }
 import ../rules/wording
@@ -11,41 +12,31 @@ import ../state/worker
 
 // The report begins with its notes on unnoticed signals, and then has the pair that's compared.
 fn show_why() {
-  outlook = report.most_pressing else return
-  worker.mute(outlook.muting)
-  names_a_pair = outlook.confusable > 0 or outlook.unnoticed == 0
-  if names_a_pair and outlook.worst is some(pair) { report.compare(pair.ids()) }
+  worker.mute(report.headline.muting)
+  if report.headline.fault is some(:confusable(pair, _) | :close(pair)) {
+    report.compare(pair.ids())
+  }
+
   Window.scroll_to("report")
 }
 
+fn show_why_in_log() {
+  if log.line is some(line) { worker.mute(line.outlook.muting) }
+  Window.scroll_to("log")
+}
+
 pub view Overview() {
-  live is_alarming = report.most_pressing is some(outlook) and outlook.confusable > 0
   live droppable = entries.held_during_press(report.droppable)
   live line = entries.held_during_press(log.line)
 
   <section id="overview" class="overview" aria-label="Overview">
-    <div
-      class="headline"
-      class.is-doubtful={report.most_pressing is not none and not @is_alarming}
-      class.is-alarming={@is_alarming}
-    >
-      if report.most_pressing is some(outlook) and wording.warning(outlook) is some(sentence) {
-        <Icon name={if @is_alarming { icons.triangle_alert } else { icons.circle_alert }}/>
-        <p role="status">{sentence}</p>
-        <button class="small" on.click={show_why()}>"See why"</button>
-      } else {
-        <Icon name={icons.circle_check}/>
-        <p role="status">
-          "Every pair differs within {document.current.gap} ms, by any one sense."
-        </p>
-      }
-    </div>
+    <VerdictLine class="headline" color={report.headline.color} on.why={show_why()}>
+      <p role="status">{report.headline.sentence(document.current.gap)}</p>
+    </VerdictLine>
     <div class="tiles" role="group" aria-label="What the worker can go by">
       for index, outlook in report.tile_outlooks key index {
         <button
-          class="plain tile"
-          class.is-doubtful={outlook.close + outlook.unnoticed > 0}
-          class.is-alarming={outlook.confusable > 0}
+          class="plain tile {mood(outlook.color())}"
           aria-pressed={outlook.muting == worker.muted}
           on.click={worker.mute(outlook.muting)}
         >
@@ -59,32 +50,39 @@ pub view Overview() {
   </section>
 }
 
-fn show_why_in_log() {
-  if log.line is some(line) { worker.mute(line.outlook.muting) }
-  Window.scroll_to("log")
+table mood(color: Color) -> Literal {
+  :red   => "is-alarming"
+  :amber => "is-doubtful"
+  :green => ""
 }
 
-view LogVerdict(line: LogLine) {
-  <div
-    class="log-line"
-    class.is-doubtful={line.color == :amber}
-    class.is-alarming={line.color == :red}
-  >
-    match line.color {
+// The headline, or the log's line. `described_by` is the id of the text that its button is about.
+view VerdictLine(color: Color, children: view(), on.why, described_by: HtmlName? = none, ...div) {
+  <div class="verdict-line {mood(color)}" ...>
+    match color {
       :red => <Icon name={icons.triangle_alert}/>
       :amber => <Icon name={icons.circle_alert}/>
       :green => <Icon name={icons.circle_check}/>
     }
+    children()
+    if color != :green {
+      <button class="small" aria-describedby={described_by} on.click={on.why()}>"See why"</button>
+    }
+  </div>
+}
+
+view LogVerdict(line: LogLine) {
+  <VerdictLine
+    class="log-line"
+    color={line.color}
+    described_by="log-verdict"
+    on.why={show_why_in_log()}
+  >
     <div id="log-verdict" role="status">
       <p>{line.sentence()}</p>
       if log.device_note is some(note) { <p class="device-note">{note}</p> }
     </div>
-    if line.color != :green {
-      <button class="small" aria-describedby="log-verdict" on.click={show_why_in_log()}>
-        "See why"
-      </button>
-    }
-  </div>
+  </VerdictLine>
 }
 
 view DroppableList(listed: List<Droppable>) {
