@@ -68,7 +68,12 @@ pub fn Headline.sentence(self, gap: Gap) -> Text {
   fault = @fault else return "Every pair differs within {gap} ms, by any one sense."
   match fault {
     :confusable(pair, others) => {
-      more = if others > 0 { " So could {others.with_noun("other pair", "other pairs")}." } else { "" }
+      more = if others > 0 {
+        " So could {others.with_noun("other pair", "other pairs")}."
+      } else {
+        ""
+      }
+
       wording.could_be_confused(pair.first, pair.second, @muting) + more
     }
     :unnoticed(signal) => wording.could_go_unnoticed(signal, @muting)

@@ -1,6 +1,6 @@
 import test_tabs { BrowserTab, css, open_tab }
-import ../rules/helpers { good_and_wrong, profile_of, signal_of }
-import ./steps { droppable, enter, go_by_feel, headline_color, open_with, set_gap }
+import ../rules/helpers { by_feel, good_and_wrong, profile_of, signal_of }
+import ./steps { droppable, enter, go_by_feel, headline_color, muting_of, open_with, set_gap }
 
 with test_tabs
 
@@ -30,9 +30,9 @@ test "each tile mutes the senses that it doesn't name" {
 
 test "the tiles follow the pace" {
   tab = open_tab("/")
-  for (gap, by_feel) in [(200, "1 confusable"), (230, "1 close call"), (270, "Clear")] {
+  for (gap, last_tile) in [(200, "1 confusable"), (230, "1 close call"), (270, "Clear")] {
     set_gap(tab, gap)
-    expect tab.texts(css(".tile strong")) == List<Text>.filled(6, "Clear") + [by_feel]
+    expect tab.texts(css(".tile strong")) == List<Text>.filled(6, "Clear") + [last_tile]
   }
 
   expect headline(tab) == "Every pair differs within 270 ms, by any one sense."
@@ -57,8 +57,7 @@ test "a warning with no buzz turns the headline amber, and See why goes to its n
   expect headline(tab) == "By feel alone, “Wrong item” could go unnoticed."
   expect headline_color(tab) == "amber"
   tab.click("See why")
-  expect ["Looking away", "Earplugs", "Gloves"].map(gear => tab.is_checked(gear))
-    == [true, true, false]
+  expect muting_of(tab) == by_feel
   note = "“Wrong item” gives nothing on an unmuted track before the next scan."
   expect 0.0 < tab.bounding_box(css("#report .alert", text: note)).y < 600.0
 }

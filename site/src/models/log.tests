@@ -1,29 +1,19 @@
 // All that the page reports of a log, against a plain model that plays each device a millisecond at
-// a time. The model is written from the ticket, and mustn't call the log's own rules.
+// a time. The model is written from README.md, and mustn't call the log's own rules.
 import test_tabs { css }
-import ../rules/helpers { Sketches, painted, sketched_profile }
+import ../rules/helpers { Sketches, sketched_profile }
 import ../rules/muting { Muting }
 import ../rules/profile { Profile }
-import ../rules/pulse { Track }
 import ../rules/sample { sample_profile }
 import ../rules/signal { Signal }
-import ./steps { log_color, log_counts, muting_of, open_log, open_with }
+import ../views/steps { log_color, log_counts, muting_of, open_log, open_with }
+import ./senses { Sensed, nothing, sensed, tiles }
 
 with test_tabs
 
 // Every signal here is over by then.
 const horizon = 600
 const results: List<Text> = ["Dropped", "Confusable", "Unnoticed", "Close call", "Clear"]
-
-const tiles: List<Muting> = [
-  Muting {},
-  Muting { light: true },
-  Muting { tone: true },
-  Muting { vibration: true },
-  Muting { tone: true, vibration: true },
-  Muting { light: true, vibration: true },
-  Muting { light: true, tone: true },
-]
 
 // `signal` is none for a name that's unassigned.
 data PlainScan { row: Int, device: Text, time: Int, signal: Int? }
@@ -48,23 +38,7 @@ fn latest_scans(scans: [PlainScan], device: Str, signals: [Signal]) -> List<Plai
   found
 }
 
-// For each millisecond, what a worker gets from the signal, which is "" if that's nothing.
-fn felt(signal: Signal, muted: Muting) -> List<Text> {
-  var cells = List<Text>.filled(horizon, "")
-  for (track, is_muted) in [
-    (Track.light, muted.light),
-    (Track.tone, muted.tone),
-    (Track.vibration, muted.vibration),
-  ] {
-    for time, cue in painted(signal, track, horizon) {
-      if not is_muted and cue is some(given) { cells[time].add(given.name) }
-    }
-  }
-
-  cells
-}
-
-fn played_result(own: Int, window: Int, given: [List<Text>]) -> (Text, Int?) {
+fn played_result(own: Int, window: Int, given: [List<Sensed>]) -> (Text, Int?) {
   // Each other signal, with an x for each millisecond in which it differs.
   var marks = List<(Int, Text)>()
   for other in 0..given.size {
@@ -75,7 +49,7 @@ fn played_result(own: Int, window: Int, given: [List<Text>]) -> (Text, Int?) {
   }
 
   if marks.first_where(it => not it.1.contains("x")) is some(it) { return ("Confusable", it.0) }
-  if given[own][..window].all(it => it == "") { return ("Unnoticed", none) }
+  if given[own][..window].all(it => it == nothing) { return ("Unnoticed", none) }
   if marks.first_where(it => not it.1.contains("x".repeat(50))) is some(it) {
     return ("Close call", it.0)
   }
@@ -84,7 +58,7 @@ fn played_result(own: Int, window: Int, given: [List<Text>]) -> (Text, Int?) {
 }
 
 fn plain_results(scans: [PlainScan], signals: [Signal], muted: Muting) -> List<PlainResult> {
-  given = signals.map(signal => felt(signal, muted))
+  given = signals.map(signal => sensed(signal, muted, horizon))
   var found = List<PlainResult>()
   for device in ["A", "B"] {
     latest = latest_scans(scans, device, signals)
@@ -108,7 +82,8 @@ fn plain_results(scans: [PlainScan], signals: [Signal], muted: Muting) -> List<P
 }
 
 fn plain_line(scans: [PlainScan], signals: [Signal], present: Muting) -> (Text, Muting) {
-  tried = ([present] + tiles).map(muted => (muted, plain_results(scans, signals, muted)))
+  mutings = [present] + tiles.map(((_, muted)) => muted)
+  tried = mutings.map(muted => (muted, plain_results(scans, signals, muted)))
   for (muted, found) in tried {
     if found.any(it => {
       it.result == "Confusable"
@@ -190,7 +165,10 @@ test "the page reports of a log what the model finds" (
 }
 
 // Most sketches have a pair that's confusable in any window, which leaves the line red.
-test "so it does with the sample" (picks: Picks, muted: Muting) {
+test "the page reports of a log what the model finds, with the sample's signals" (
+  picks: Picks,
+  muted: Muting,
+) {
   set_time_limit(120s)
   expect_log(sample_profile(), picks, 60, muted)
 }
