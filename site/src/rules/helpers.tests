@@ -22,6 +22,8 @@ pub fn signal_of(
   made
 }
 
+pub fn tap(buzzes: [(Cue, Int, Int)]) -> Signal { signal_of(buzzes, length: 200) }
+
 // By feel, these two match for 200 ms.
 pub fn one_buzz() -> Signal { signal_of([(:high, 0, 80), (:strong, 0, 100)]) }
 
@@ -73,12 +75,13 @@ pub type Sketches = List<(Sketch, Priority)> where 1 <= it.size <= 6
 
 // Its signals are named S1, S2 and so on, and last 100 to 250 ms.
 pub fn sketched_profile(sketches: Sketches, gap: Gap) -> Profile {
-  var signals =
-    sketches.map(((sketch, priority)) => sketched(sketch, unit_ms: 10, priority: priority))
-  for index in 0..signals.size { signals[index].name = "S{index + 1}" }
-  var made = Profile(signals[0], gap)
-  for other in signals[1..] { _ = made.add_signal(other) }
-  made
+  names = List.filled_by(sketches.size, index => "S{index + 1}")
+  var signals = List<(Str, Signal)>()
+  for index, (sketch, priority) in sketches {
+    signals.push((names[index], sketched(sketch, unit_ms: 10, priority: priority)))
+  }
+
+  profile_of(signals, gap: gap)
 }
 
 // A slow model of a track, which has what's on in each millisecond.

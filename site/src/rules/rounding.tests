@@ -1,9 +1,7 @@
-import ./helpers { Sketch, signal_of, sketched }
+import ./helpers { Sketch, signal_of, sketched, tap }
 import ./pulse { Cue }
 import ./pulse_table { rows_of, to_csv, to_json }
 import ./sample { sample_profile }
-
-fn tap(buzzes: [(Cue, Int, Int)]) -> Signal { signal_of(buzzes, length: 200) }
 
 // A track's exported rows, as in "off 20, strong 180".
 fn rows(signal: Signal, step: TimeStep, track: Track = :vibration) -> Text {

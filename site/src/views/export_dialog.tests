@@ -1,11 +1,11 @@
 import csv
 import json
 import test_tabs { BrowserTab, css, open_tab }
-import ../rules/helpers { Sketches, profile_of, signal_of, sketched_profile }
+import ../rules/helpers { Sketches, signal_of, sketched_profile, tap }
 import ../rules/muting { Muting }
 import ../rules/pulse { Cue }
 import ../rules/sample { sample_profile }
-import ./steps { choose, enter, go_by_feel, headline_color, open_with, set_gap }
+import ./steps { choose, enter, go_by_feel, headline_color, open_signals, open_with, set_gap }
 
 with test_tabs
 
@@ -87,10 +87,7 @@ fn exported_rows(tab: BrowserTab, signal: Str, track: Track) -> Text {
   rows.map(row => "{row.cue?.name else "off"} {row.duration_ms}").join(", ")
 }
 
-fn open_with_tap(buzzes: [(Cue, Int, Int)]) -> BrowserTab {
-  good = sample_profile().signals[0]
-  open_with(profile_of([("Good scan", good), ("Tap", signal_of(buzzes, length: 200))]))
-}
+const good_scan: (Str, Signal) = ("Good scan", sample_profile().signals[0])
 
 fn refusals(tab: BrowserTab) -> List<Text> { tab.texts(css("dialog .refusals[role=alert] li")) }
 
@@ -134,13 +131,13 @@ test "a tie goes later, the outer silences may go, and pulses that touch stay tw
     (25, [(:strong, 0, 90), (:soft, 90, 200)], "strong 100, soft 100"),
   ]
   (ms, buzzes, expected) = cases[each(0..4)]
-  tab = open_with_tap(buzzes)
+  tab = open_signals([good_scan, ("Tap", tap(buzzes))])
   export_at(tab, ms)
   expect exported_rows(tab, "Tap", :vibration) == expected
 }
 
 test "a pulse that would shrink to nothing stops both downloads, whichever signal is shown" {
-  tab = open_with_tap([(:strong, 90, 110)])
+  tab = open_signals([good_scan, ("Tap", tap([(:strong, 90, 110)]))])
   export_at(tab, 25)
   for (signal, tables) in [("Good scan", 3), ("Tap", 0)] {
     show(tab, signal)
@@ -157,7 +154,7 @@ test "a pulse that would shrink to nothing stops both downloads, whichever signa
 }
 
 test "so does a silence that would" {
-  tab = open_with_tap([(:strong, 0, 90), (:strong, 110, 200)])
+  tab = open_signals([good_scan, ("Tap", tap([(:strong, 0, 90), (:strong, 110, 200)]))])
   export_at(tab, 50)
   expect refusals(tab) == [
     "Tap: The silence from 90 to 110 ms on the vibration track would vanish, so two pulses would "
@@ -217,15 +214,17 @@ test "the tabs stay put between a signal that has tables and one that doesn't" {
   expect tab.bounding_box(css("dialog .signal-tabs")) == before
 }
 
-// Two signals that are easy to tell apart by eye and by ear, with one buzz each.
-fn open_with_buzzes(first: (Int, Int), second: (Int, Int)) -> BrowserTab {
-  a = signal_of([(:green, 0, 300), (:high, 0, 200), (:strong, first.0, first.1)])
-  b = signal_of([(:red, 0, 300), (:low, 0, 200), (:strong, second.0, second.1)])
-  open_with(profile_of([("A", a), ("B", b)]))
+// These two are easy to tell apart by eye and by ear.
+fn green_with_buzz(start: Int, end: Int) -> Signal {
+  signal_of([(:green, 0, 300), (:high, 0, 200), (:strong, start, end)])
+}
+
+fn red_with_buzz(start: Int, end: Int) -> Signal {
+  signal_of([(:red, 0, 300), (:low, 0, 200), (:strong, start, end)])
 }
 
 test "two buzzes that round to the same are warned of, and still downloaded" {
-  tab = open_with_buzzes((0, 80), (0, 120))
+  tab = open_signals([("A", green_with_buzz(0, 80)), ("B", red_with_buzz(0, 120))])
   export_at(tab, 50)
   for signal in ["A", "B"] {
     expect exported_rows(tab, signal, :vibration) == "strong 100, off 200"
@@ -238,7 +237,7 @@ test "two buzzes that round to the same are warned of, and still downloaded" {
 }
 
 test "so is a Clear pair that rounds to a close call" {
-  tab = open_with_buzzes((0, 110), (0, 160))
+  tab = open_signals([("A", green_with_buzz(0, 110)), ("B", red_with_buzz(0, 160))])
   export_at(tab, 20)
   expect warnings(tab) == ["By feel alone, “A” and “B” are a close call."]
   expect headline_color(tab) == "green"
@@ -247,7 +246,7 @@ test "so is a Clear pair that rounds to a close call" {
 }
 
 test "so is a buzz that rounds to the next scan, at the pace that's set" {
-  tab = open_with_buzzes((0, 100), (180, 300))
+  tab = open_signals([("A", green_with_buzz(0, 100)), ("B", red_with_buzz(180, 300))])
   export_at(tab, 50)
   expect warnings(tab) == ["By feel alone, “B” could go unnoticed."]
   tab.click("Close")
@@ -266,7 +265,7 @@ test "no step that suits the sample makes it worse" {
 }
 
 test "while a signal is refused, there's only that refusal" {
-  tab = open_with_buzzes((0, 80), (0, 120))
+  tab = open_signals([("A", green_with_buzz(0, 80)), ("B", red_with_buzz(0, 120))])
   tab.click("Add a signal")
   enter(tab, "Length", "310")
   export_at(tab, 50)
@@ -290,10 +289,8 @@ test "the sample, once it's mended for 20 ms, has one thing worse, and both down
 
 test "Export warns of a confusable pair, then an unnoticed signal, and then a close call" {
   buzzes = [("A", 0, 110), ("B", 0, 160), ("C", 0, 120), ("D", 190, 300)]
-  tab = open_with(
-    profile_of(
-      buzzes.map(((name, start, end)) => (name, signal_of([(:strong, start, end)], length: 300)))
-    )
+  tab = open_signals(
+    buzzes.map(((name, start, end)) => (name, signal_of([(:strong, start, end)], length: 300)))
   )
   export_at(tab, 20)
   expect tab.is_visible("Rounding to 20 ms makes 3 things worse, with a scan every 200 ms.")

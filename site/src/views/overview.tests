@@ -1,6 +1,8 @@
 import test_tabs { BrowserTab, css, open_tab }
-import ../rules/helpers { by_feel, good_and_wrong, profile_of, signal_of }
-import ./steps { droppable, enter, go_by_feel, headline_color, muting_of, open_with, set_gap }
+import ../rules/helpers { by_feel, good_and_wrong, signal_of }
+import ./steps {
+  droppable, enter, go_by_feel, headline_color, muting_of, open_signals, open_with, set_gap,
+}
 
 with test_tabs
 
@@ -77,10 +79,10 @@ test "the headline goes from red through amber to green as a buzz gets longer" {
 }
 
 test "an unnoticed signal on the last tile comes before a close call under the present muting" {
-  tab = open_with(profile_of([
+  tab = open_signals([
     ("A", signal_of([(:green, 0, 100), (:high, 0, 100), (:strong, 0, 10)])),
     ("B", signal_of([(:green, 0, 110), (:high, 0, 110)])),
-  ]))
+  ])
   expect tab.texts(css(".tile[aria-pressed=true] strong")) == ["1 close call"]
   expect headline(tab) == "By feel alone, “B” could go unnoticed."
 }
@@ -95,7 +97,7 @@ test "the close call that's named doesn't depend on how the table has been sorte
 }
 
 test "a lone signal is green until every track is muted" {
-  tab = open_with(profile_of([("A", signal_of([(:green, 0, 9), (:high, 0, 9), (:soft, 0, 9)]))]))
+  tab = open_signals([("A", signal_of([(:green, 0, 9), (:high, 0, 9), (:soft, 0, 9)]))])
   go_by_feel(tab)
   expect headline_color(tab) == "green"
   tab.click("Gloves")

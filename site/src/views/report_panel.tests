@@ -1,7 +1,8 @@
 import test_tabs { BrowserTab, css, open_tab }
-import ../rules/helpers { profile_of, signal_of }
+import ../rules/helpers { signal_of }
 import ../rules/pulse { Cue }
-import ./steps { choose, go_by_feel, open_with, set_gap }
+import ../rules/signal { Signal }
+import ./steps { choose, go_by_feel, open_signals, set_gap }
 
 with test_tabs
 
@@ -91,16 +92,15 @@ test "each figure sorts by what it means, in both directions" {
   }
 }
 
-fn open_pair(a: [(Cue, Int, Int)], b: [(Cue, Int, Int)]) -> BrowserTab {
-  open_with(profile_of([("A", signal_of(a, length: 400)), ("B", signal_of(b, length: 400))]))
+fn five_buzzes(delay: Int) -> Signal {
+  buzzes = [0, 70, 140, 210, 280].map(start => (Cue.strong, start + delay, start + delay + 40))
+  signal_of(buzzes, length: 400)
 }
 
-fn five_buzzes(delay: Int) -> List<(Cue, Int, Int)> {
-  [0, 70, 140, 210, 280].map(start => (Cue.strong, start + delay, start + delay + 40))
-}
+const silent = signal_of([], length: 400)
 
 test "five buzzes that are each shifted by 5 ms are a close call" {
-  tab = open_pair(five_buzzes(0), five_buzzes(5))
+  tab = open_signals([("A", five_buzzes(0)), ("B", five_buzzes(5))])
   set_gap(tab, 400)
   expect rows(tab) == ["A / B Close call 0 ms 50 of 400 ms strong buzz / no buzz"]
   expect tally(tab) == "1 pair: 0 confusable, 1 close call, 0 clear"
@@ -109,7 +109,8 @@ test "five buzzes that are each shifted by 5 ms are a close call" {
 }
 
 test "a stretch counts only as far as the next scan" {
-  tab = open_pair([(:strong, 0, 10), (:strong, 160, 300)], [])
+  a = signal_of([(:strong, 0, 10), (:strong, 160, 300)], length: 400)
+  tab = open_signals([("A", a), ("B", silent)])
   expect rows(tab) == ["A / B Close call 0 ms 50 of 200 ms strong buzz / no buzz"]
   expect tab.has_text(css(".explanation"), "the longest stretch is only 40 ms.")
   set_gap(tab, 210)
@@ -117,7 +118,8 @@ test "a stretch counts only as far as the next scan" {
 }
 
 test "a stretch may pass from one track to another" {
-  tab = open_pair([(:green, 0, 30), (:high, 30, 50)], [])
+  a = signal_of([(:green, 0, 30), (:high, 30, 50)], length: 400)
+  tab = open_signals([("A", a), ("B", silent)])
   expect rows(tab) == ["A / B Clear 0 ms 50 of 200 ms green light / no light"]
   tab.click("Earplugs")
   expect rows(tab) == ["A / B Close call 0 ms 30 of 200 ms green light / no light"]

@@ -1,11 +1,12 @@
 // Steps that many page tests take.
 import json
 import test_tabs { BrowserTab, css, open_blank_tab }
-import ../rules/helpers { log_text }
+import ../rules/helpers { log_text, profile_of }
 import ../rules/muting { Muting }
 import ../rules/profile { Profile }
 import ../rules/sample { sample_profile }
 import ../rules/score { Note, Pattern }
+import ../rules/signal { Signal }
 import ../speaker { Speaker }
 
 pub data QuietSpeaker {}
@@ -25,6 +26,8 @@ pub fn open_with(saved: Profile, muted: Muting = Muting {}) -> BrowserTab {
   if muted.vibration { tab.click("Gloves") }
   tab
 }
+
+pub fn open_signals(signals: [(Str, Signal)]) -> BrowserTab { open_with(profile_of(signals)) }
 
 pub fn choose(tab: BrowserTab, signal: Str) { tab.click(css("#editor [role=tab]", text: signal)) }
 
