@@ -1,253 +1,6 @@
-import csv
-import json
-import test_tabs { css, open_blank_tab, open_tab, wait }
-import ./rules/helpers { profile_of, signal_of }
-import ./rules/profile { Profile, max_scans, max_signals }
-import ./rules/pulse { Cue, Pulse, max_length }
-import ./rules/pulse_table { PulseTable }
-import ./rules/signal { Signal, max_pulses }
-import ./views/steps { go_by_feel, log_color, log_counts, open_log, open_with, table_rows }
+import test_tabs { css, open_tab }
 
 with test_tabs
-
-fn busy_signal(number: Int) -> Signal {
-  var made = Signal(1, "Wrong warehouse aisle {number}", :normal, max_length)
-  for index in 0..max_pulses {
-    start = index * 100 + number
-    made.add_pulse(Pulse { cue: Cue.all[(index + number) % 8], start, end: start + 70 })
-  }
-
-  made
-}
-
-fn largest_profile() -> Profile {
-  var made = Profile(busy_signal(0), 1500)
-  for number in 1..max_signals { _ = made.add_signal(busy_signal(number)) }
-  for index in 0..max_scans { made.add_scan(index % max_signals + 1) }
-  made
-}
-
-test "the largest profile has all of its pairs reported, and fits the screen" {
-  set_time_limit(120s)
-  tab = open_blank_tab()
-  tab.store(:local, "profile", json.encode(largest_profile()))
-  tab.resize(each(375, 1000), 800)
-  tab.visit("/")
-  expect tab.has_text(css("#report > header"), "66 pairs")
-  var listed = Set.of(tab.texts(css(".pair-name")))
-  for _ in 0..2 {
-    tab.click("Next page")
-    for name in tab.texts(css(".pair-name")) { listed.add(name) }
-  }
-
-  expect listed.size == 66
-  expect not tab.overflows_horizontally(css("html"))
-  tab.click("Export")
-  expect not tab.overflows_horizontally(css("dialog, dialog .track-rows"))
-}
-
-test "the largest profile is downloaded in whole steps, with all of its pulses" {
-  set_time_limit(120s)
-  tab = open_with(largest_profile())
-  tab.click("Export")
-  tab.type("Time step", "25 ms")
-  for button in ["Download CSV", "Download JSON"] { tab.click(button) }
-  files = tab.downloads()
-  in_csv = csv.rows(files[0].text(), ',')[1..].map(row => "{row[4]} {row[7]}")
-  rows = json.decode<List<PulseTable>>(files[1].text())
-    .flat_map(table => table.light + table.tone + table.vibration)
-  expect in_csv == rows.map(row => "{row.state.name} {row.duration_ms}")
-  expect rows.count(row => row.state == :on) == max_signals * max_pulses
-  expect rows.all(row => row.duration_ms % 25 == 0)
-  expect rows.sum(row => row.duration_ms) == max_signals * 3 * max_length
-}
-
-test "on a phone, twelve signals that can't be exported are all named, and nothing is cut off" {
-  set_time_limit(120s)
-  var crowded = largest_profile()
-  for number, signal in copy crowded.signals {
-    var changed = copy signal
-    changed.name = "W".repeat(22) + number.zero_pad(2)
-    changed.replace_pulse(29, Pulse { cue: :strong, start: 2980, end: 2990 })
-    crowded.update_signal(changed)
-  }
-
-  tab = open_with(crowded)
-  tab.resize(320, 700)
-  tab.click("Export")
-  tab.type("Time step", "50 ms")
-  expect tab.texts(css(".refusals strong")) == crowded.signals.map(signal => "{signal.name}:")
-  expect not tab.overflows_horizontally(css("dialog, .refusals, .refusals li, dialog .empty"))
-  expect 0.0 < tab.bounding_box(css(".refusals li:first-child")).y < 350.0
-}
-
-test "on a phone, a warning of all 66 pairs fits, and its last line can be reached" {
-  set_time_limit(120s)
-  names = List.filled_by(max_signals, number => "W".repeat(22) + number.zero_pad(2))
-  var signals = List<(Str, Signal)>()
-  for number, name in names {
-    signals.push((name, signal_of([(:strong, 0, 90 + number)], length: 300)))
-  }
-
-  tab = open_with(profile_of(signals))
-  tab.resize(320, 700)
-  tab.click("Export")
-  tab.type("Time step", "50 ms")
-  expect tab.count(css(".setbacks li")) == 66
-  expect tab.is_visible("Rounding to 50 ms makes 66 things worse, with a scan every 200 ms.")
-  expect not tab.overflows_horizontally(css("dialog, .setbacks, .setbacks ul"))
-  tab.scroll_by(css(".setbacks ul"), 0.0, 10_000.0)
-  (warning, last) =
-    (tab.bounding_box(css(".setbacks")), tab.bounding_box(css(".setbacks li:last-child")))
-  expect 0.0 < warning.y < last.y and last.y + last.height < warning.y + warning.height < 700.0
-}
-
-test "50,000 scans are all counted and downloaded, and one more is refused" {
-  set_time_limit(120s)
-  tab = open_tab("/")
-  var text = "time,signal\n"
-  for index in 0..50_000 {
-    text.add("{index * 200},{if index % 10 == 9 { "Wrong item" } else { "Good scan" }}\n")
-  }
-
-  open_log(tab, text)
-  expect log_counts(tab)
-    == ["Good scan: 4,999 Dropped", "Good scan: 40,001 Clear", "Wrong item: 5,000 Clear"]
-  go_by_feel(tab)
-  by_feel: List<Text> = [
-    "Good scan: 4,999 Dropped",
-    "Good scan: 40,001 Confusable",
-    "Wrong item: 5,000 Clear",
-  ]
-  expect log_counts(tab) == by_feel
-  tab.click("Download the list")
-  file = tab.downloads()[0].text()
-  lines = file.lines()
-  expect lines.size == 1 + 45_000
-  expect lines[1] == "12,,2000,Good scan,Dropped,,Wrong item"
-  expect lines[5000] == "2,,0,Good scan,Confusable,200,Wrong item"
-  expect lines[5000..].all(line => line.ends_with(",Good scan,Confusable,200,Wrong item"))
-
-  open_log(tab, text + "10000000,Good scan")
-  expect tab.has_text(css("#log .alert"), "Row 50002 is one scan too many.")
-  expect log_counts(tab) == by_feel
-}
-
-test "a pulse follows a held key while 50,000 scans are open" {
-  set_time_limit(120s)
-  tab = open_tab("/")
-  var text = "time,signal,device\n"
-  for index in 0..50_000 {
-    name = if index % 7 == 6 { "Wrong item" } else { "Good scan" }
-    text.add("{1_799_388_000_000 + 500 * index},{name},{index % 20}\n")
-  }
-
-  open_log(tab, text)
-  tab.click("green light, 0 to 150 ms")
-  for step in 1..=60 {
-    if step == 1 { tab.key_down("right") } else { tab.key_repeat("right") }
-    expect tab.name_of(css("#pulse-0")) == "green light, {step * 10} to {step * 10 + 150} ms"
-    wait(33ms)
-  }
-
-  tab.key_up("right")
-  wait(1s)
-  expect log_counts(tab) == ["Good scan: 42,858 Clear", "Wrong item: 7,142 Clear"]
-  expect log_color(tab) == "green"
-}
-
-// Its scans are in no order, on 40 devices. Each is for one of the largest profile's signals, or
-// else has a name of its own.
-fn largest_log(has_own_names: Bool) -> Text {
-  var text = "time,device,signal\n"
-  for index in 0..50_000 {
-    moment = Moment.from_ms(1_799_388_000_000 + index * 7919 % 50_000 * 3)
-    number = if has_own_names { 100 + index } else { index * index % 1009 % max_signals }
-    text.add("{moment},Handheld scanner {index * 31 % 997 % 40},Wrong warehouse aisle {number}\n")
-  }
-
-  text
-}
-
-// `stet profile site/src/app.tests --only follows` times these steps.
-test "the largest log follows every edit" {
-  set_time_limit(120s)
-  tab = open_with(largest_profile())
-  open_log(tab, largest_log(false))
-  expect log_color(tab) == "red"
-  tab.click("Gloves")
-  expect table_rows(tab, "#log-list").size == 10
-  tab.click(css("#log-list tbody tr:first-child button"))
-  expect log_color(tab) == "red"
-  tab.type("Priority", "Critical")
-  expect log_color(tab) == "red"
-  tab.point_at(css("#pulse-1"), 8.0, 8.0)
-  tab.pointer_down()
-  expect log_color(tab) == "red"
-  for step in 1..=10 {
-    tab.point_at(css("#lane-light"), 40.0 + 5.0 * F64(step), 8.0)
-  }
-
-  expect log_color(tab) == "red"
-  tab.pointer_up()
-  expect log_color(tab) == "red"
-  tab.click("Download the list")
-  expect log_color(tab) == "red"
-  open_log(tab, largest_log(true))
-  expect log_color(tab) == "amber"
-  tab.type("Signal for Wrong warehouse aisle 100", "No signal")
-  expect log_color(tab) == "amber"
-  tab.click("Undo")
-  expect log_color(tab) == "amber"
-}
-
-test "eleven droppable signals take little room on a phone, and the last can be reached" {
-  set_time_limit(120s)
-  tab = open_with(largest_profile())
-  tab.resize(375, 700)
-  tab.type("Priority", "Critical")
-  expect tab.count(css(".droppable li")) == 11
-  expect not tab.overflows_horizontally(css("html"))
-  expect not tab.overflows_horizontally(css(".droppable ul"))
-  tab.scroll_by(css(".droppable ul"), 0.0, 1000.0)
-  (list, last) =
-    (tab.bounding_box(css(".droppable")), tab.bounding_box(css(".droppable li:last-child")))
-  expect list.height < 160.0
-  expect list.y < last.y and last.y + last.height < list.y + list.height + 1.0
-}
-
-test "no pair is stranded on another page when the table shrinks, and its footer goes" {
-  tab = open_with(largest_profile())
-  for button in ["Next page", "Next page", "Restore the sample", "Replace"] { tab.click(button) }
-  expect tab.count(css(".pair-name")) == 10
-}
-
-test "on a phone, the handset comes into view while a signal plays" {
-  tab = open_tab("/")
-  tab.resize(375, 700)
-  tab.click("Play this signal")
-  wait(1s)
-  expect tab.bounding_box(css(".handset")).y > 0.0
-  wait(1s)
-  expect tab.bounding_box(css(".handset")).y < 0.0
-}
-
-test "on a phone, Help opens at its top" {
-  tab = open_tab("/")
-  tab.resize(375, 700)
-  tab.click("Help")
-  expect tab.bounding_box(css("dialog h2")).y > 0.0
-}
-
-test "on a phone, a long file name fits the question" {
-  tab = open_tab("/")
-  tab.resize(375, 700)
-  tab.click("Delete signal")
-  name = "scanner_profile_for_the_north_loading_dock.json"
-  tab.add_file(name, "application/json", json.encode(largest_profile()))
-  tab.type(css(".toolbar input[type=file]"), name)
-  expect tab.has_text(css("dialog"), name) and not tab.overflows_horizontally(css("dialog"))
-}
 
 test "every tooltip is on something that can have the focus" {
   tab = open_tab("/")

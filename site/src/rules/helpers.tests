@@ -1,11 +1,11 @@
 import ./burst { Gap }
 import ./log_names { Assignment, meanings }
 import ./muting { Muting }
-import ./profile { Profile }
-import ./pulse { Cue, Pulse, Track }
+import ./profile { Profile, max_scans, max_signals }
+import ./pulse { Cue, Pulse, Track, max_length }
 import ./replay { Replay, replay }
 import ./scan_log { read_log }
-import ./signal { Length, Priority, Signal }
+import ./signal { Length, Priority, Signal, max_pulses }
 
 pub const by_feel = Muting { light: true, tone: true }
 
@@ -51,6 +51,23 @@ pub fn good_and_wrong(buzz_ms: Int) -> Profile {
   var wrong = signal_of([(:red, 0, 200), (:low, 0, 160)], priority: :high)
   if Pulse.between(:strong, 0, buzz_ms) is some(buzz) { wrong.add_pulse(buzz) }
   profile_of([("Good scan", good), ("Wrong item", wrong)])
+}
+
+fn busy_signal(number: Int) -> Signal {
+  var made = Signal(1, "Wrong warehouse aisle {number}", :normal, max_length)
+  for index in 0..max_pulses {
+    start = index * 100 + number
+    made.add_pulse(Pulse { cue: Cue.all[(index + number) % 8], start, end: start + 70 })
+  }
+
+  made
+}
+
+pub fn largest_profile() -> Profile {
+  var made = Profile(busy_signal(0), 1500)
+  for number in 1..max_signals { _ = made.add_signal(busy_signal(number)) }
+  for index in 0..max_scans { made.add_scan(index % max_signals + 1) }
+  made
 }
 
 // Generated times are kept small, so that pulses often touch or line up.
@@ -99,6 +116,13 @@ pub fn painted(source: Signal, track: Track, size: Int) -> List<Cue?> {
 // A log's file, with these times and names.
 pub fn log_text(scans: [(Int, Str)]) -> Text {
   "time,signal\n" + scans.map(((time, name)) => "{time},{name}\n").join("")
+}
+
+// A log's file with 50,000 scans, which is as many as it may have.
+pub fn full_log(headings: Str, row_at: fn(Int) -> Text) -> Text {
+  var text = "{headings}\n"
+  for index in 0..50_000 { text.add("{row_at(index)}\n") }
+  text
 }
 
 // A good scan, a wrong item a second later, and another wrong item at this time.
