@@ -16,7 +16,11 @@ test "two pulses that touch are the same as one, and silence at the end isn't a 
   expect differences(whole, halves, Muting {}) == []
 }
 
-test "it agrees with a look at every millisecond" (left: Sketch, right: Sketch, muting: Muting) {
+test "two signals' differences are those that a look at every millisecond finds" (
+  left: Sketch,
+  right: Sketch,
+  muting: Muting,
+) {
   (a, b) = (sketched(left), sketched(right))
   spans = differences(a, b, muting)
   heard = Track.all.filter(track => not muting.mutes(track))

@@ -113,7 +113,7 @@ test "the sample at 25 ms is rounded in the export, and not in the editor" {
   expect tab.is_visible("high beep, 0 to 80 ms")
 }
 
-test "the sample at 50 ms" {
+test "the sample's pulses go to the nearest 50 ms" {
   tab = open_tab("/")
   export_at(tab, 50)
   expect exported_rows(tab, "Wrong item", :tone) == "low 150, off 50, low 200"
@@ -153,7 +153,7 @@ test "a pulse that would shrink to nothing stops both downloads, whichever signa
   expect exported_rows(tab, "Tap", :vibration) == "off 90, strong 20, off 90"
 }
 
-test "so does a silence that would" {
+test "a silence that would shrink to nothing stops both downloads" {
   tab = open_signals([good_scan, ("Tap", tap([(:strong, 0, 90), (:strong, 110, 200)]))])
   export_at(tab, 50)
   expect refusals(tab) == [
@@ -165,7 +165,7 @@ test "so does a silence that would" {
   expect exported_rows(tab, "Tap", :vibration) == "strong 90, off 20, strong 90"
 }
 
-test "so does each length that isn't whole steps, until it's mended as the dialog says" {
+test "a length that isn't whole steps stops both downloads, until it's mended as the dialog says" {
   tab = open_tab("/")
   export_at(tab, 20)
   advice = "isn't a whole number of steps. Make it a multiple of 20, such as"
@@ -236,7 +236,7 @@ test "two buzzes that round to the same are warned of, and still downloaded" {
   expect tab.count(css("dialog [role=alert]")) == 0
 }
 
-test "so is a Clear pair that rounds to a close call" {
+test "Export warns of a Clear pair that rounds to a close call" {
   tab = open_signals([("A", green_with_buzz(0, 110)), ("B", red_with_buzz(0, 160))])
   export_at(tab, 20)
   expect warnings(tab) == ["By feel alone, “A” and “B” are a close call."]
@@ -245,7 +245,7 @@ test "so is a Clear pair that rounds to a close call" {
   expect tab.count(css("dialog [role=alert]")) == 0
 }
 
-test "so is a buzz that rounds to the next scan, at the pace that's set" {
+test "Export warns of a buzz that rounds to the next scan, at the pace that's set" {
   tab = open_signals([("A", green_with_buzz(0, 100)), ("B", red_with_buzz(180, 300))])
   export_at(tab, 50)
   expect warnings(tab) == ["By feel alone, “B” could go unnoticed."]

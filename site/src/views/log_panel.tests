@@ -45,7 +45,7 @@ test "the page says when a heading that it doesn't know has put every scan on on
   expect log_color(tab) == "red" and says_one_device(tab) == [false, false]
 }
 
-test "it says so just when no scan names a device, whatever the line's color" {
+test "the note on devices shows just when no scan names one, whatever the line's color" {
   set_time_limit(120s)
   tab = open_tab("/")
   (color, gap) = each(("red", 220), ("amber", 221), ("green", 270))
