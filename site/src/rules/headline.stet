@@ -15,6 +15,8 @@ pub type Fault = confusable(pair: Pair, others: Int) | unnoticed(Signal) | close
 pub data Headline { color: Color, muting: Muting, fault: Fault? }
 
 pub fn headline(present: Outlook, others: [Outlook]) -> Headline {
+  claim result.muting == (most_pressing(present, others)?.muting else present.muting)
+
   chosen = most_pressing(present, others) else present
   Headline { color: chosen.color(), muting: chosen.muting, fault: worst_fault(chosen) }
 }
@@ -113,7 +115,6 @@ pub proof fn a_match_heads_the_page(
 // The headline is green, and names no fault, just when all is well for every worker.
 pub proof fn is_green_just_when_all_is_well(signals: [Signal], present: Muting, gap: Gap) {
   spec outlooks = tile_outlooks(signals, gap)
-  spec pressing = most_pressing(outlook(signals, present, gap), outlooks)
   spec shown = headline(outlook(signals, present, gap), outlooks)
   claim (shown.color == :green) == (shown.fault is none)
   claim (shown.color == :green) == (every muting: Muting {
@@ -136,5 +137,6 @@ pub proof fn is_green_just_when_all_is_well(signals: [Signal], present: Muting, 
       or (any it in outlooks { it.muting == muting })
   }
 
+  spec pressing = most_pressing(outlook(signals, present, gap), outlooks)
   prove if pressing is some(chosen) { not is_all_well(signals, chosen.muting, gap) }
 }
