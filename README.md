@@ -1,88 +1,166 @@
 # Scanner Beep and Buzz
 
-An editor for a handheld scanner's light, tone and vibration signals. It finds the pairs that workers
-could confuse when rapid scanning cuts them short. It's a web page with no server, written in Stet.
-Stet's pages are experimental, and this one has been tried only in Chromium.
+This is an editor for the light, tone and vibration signals of a handheld scanner. In a loud
+warehouse, a wrong-item warning can feel just like a good scan, above all when the next scan cuts it
+short. The page finds the pairs of signals that a worker could confuse, so that a device
+administrator can mend them, and then exports the on and off times for her scanners.
+
+It's a web page with no server, written in Stet. Stet's pages are experimental, and this one has
+been tried only in Chromium.
 
     stet run --watch    # serves the page, and prints its address
     stet release        # writes the site to site/dist
 
-## Using it
+## An example
 
-The page opens on a sample in which a wrong item feels just like a good scan. **See why** shows that.
+The page opens on a sample of five signals. If you've changed it, press **Restore the sample**.
 
-1. **Signals.** Drag along a track to draw a pulse, or press + and type its times. On a pulse, Enter
-   goes to its fields. Give each signal a priority.
-2. **Burst.** Line up some scans, set their pace, and play them on the handset. Earplugs, gloves and
-   looking away each mute a track.
-3. **Pairs.** See how soon each pair can be told apart, compare two side by side, and try them
-   yourself in a blind test. The top of the page has the verdict for every mix of senses, and lists
-   the signals that can be dropped.
-4. **Scan log.** Open a real shift's log, and see which scans would have misled a worker.
-5. **Export** the pulse tables as CSV or JSON, in your scanner's own time step.
+1. The headline at the top is red: "By feel alone, “Good scan” and “Wrong item” could be confused."
+   Press **See why**. The page mutes the light and the tone, and draws the pair side by side. They
+   match for 220 ms, and the next scan can come at 200 ms.
+2. In the Signals panel, choose the **Wrong item** tab. Click the first pulse on its Vibration
+   track, and press **soft**. The headline turns amber: "By feel alone, “Good scan” and “Order
+   complete” are a close call."
+3. Choose the **Order complete** tab, and click the second pulse on its Vibration track. Type `150`
+   in **Starts at**, and press Enter. The headline turns green: "Every pair differs within 200 ms,
+   by any one sense."
+4. Press **Export**, and then **Download CSV**. The file is pulse-tables.csv. These are its
+   headings, and the buzzes that you mended first:
 
-Your work is kept in the browser. **Save** and **Open** move it through a file, and `?` lists the keys.
-What you type counts once you press Enter or leave the field. If you leave it by a click or a tap, that
-does its own job too. A tab that finds that it has missed another's change shows that change, and says
-that yours wasn't made.
+       signal,priority,length_ms,track,state,cue,start_ms,duration_ms
+       Wrong item,high,400,vibration,on,soft,0,100
+       Wrong item,high,400,vibration,off,,100,120
+       Wrong item,high,400,vibration,on,strong,220,180
 
-A tap, a finished drag or a key on the pace slider sets the pace. A touch that's cancelled, or that
-scrolls the page, leaves it as it was. So once your finger is off the slider, the pace that's shown is
-the one that's kept.
+You can also play a burst of scans on the drawn handset, or open a real shift's log to see which
+scans would have misled a worker. `?` lists the keys.
 
-Open and **Restore the sample** ask first, unless the present profile is the untouched sample or equals
-its replacement. Cancel or Escape changes nothing, and a bad file is refused without asking. If another
-tab changes the profile while the question is open, that change is kept, and the page says so.
+## How it works
 
-## The time step
+### Signals
 
-The export's **Time step** is 1, 5, 10, 20, 25 or 50 ms. It starts at 1, lasts until you reload, and is
-no part of the profile, Save or Undo.
+A *signal* is the scanner's answer to one scan. It has a name, a length, a priority, and *pulses* on
+three tracks: light, tone and vibration. Drag along a track to draw a pulse, or press + and type its
+times. On a pulse, Enter goes to its fields. A signal grows to hold its pulses, which can't outlast
+it or overlap on a track.
 
-In the dialog's tables and both downloads, each pulse's start and end go to the nearest multiple of the
-step, and a tie goes to the later one. Times stay in milliseconds. Silence before a track's first pulse
-or after its last may round away. A signal can't be exported at a step if:
+No signal can take another's name, or one that *reads like* it by differing only in case, extra
+spaces, hidden characters or how an accent was typed. A new signal gets a name that's free, and a
+deleted one takes its scans with it.
+
+What you type counts once you press Enter or leave the field. If you leave it by a click or a tap,
+that does its own job too.
+
+### The pace and the priorities
+
+The *burst* is a row of evenly spaced scans, and the *pace* is the time between two of them. Set it
+to your fastest real pace. A tap, a finished drag or a key on its slider sets it, while a touch
+that's cancelled or that scrolls the page doesn't. So once you let go, the pace that's shown is the
+one that's kept.
+
+The priorities go Low, Normal, High, Critical, and a scanner plays one signal at a time. A scan cuts
+off a signal of the same or a lower priority, since the worker needs the latest answer. If a higher
+one is playing, the new signal is *dropped*. It isn't queued, since a late beep would seem to answer
+another scan. Silence at the end of a signal counts toward its length, and so holds off lower
+priorities too.
+
+A signal can therefore be dropped if another of a higher priority is longer than the pace. The top
+of the page lists all that can be, in the signals' order, whatever is in the burst or muted, and
+scrolls if they're many. With each it names its *holder*, the longest signal that can hold it off,
+or the first on a tie.
+
+### Pairs
+
+Looking away, Earplugs and Gloves each mute a track, and a *muting* is any choice of them. Two
+signals *match* while they give the same color, pitch and strength on every unmuted track. Any
+signal can be cut off by the very next scan, so every pair is judged on the time between two scans,
+whether or not it's in the burst.
+
+- A pair is *confusable* if it matches until the next scan.
+- It's *Clear* if it differs for an unbroken 50 ms before then. The track may change along the way.
+- Otherwise it's a *close call*, and its explanation gives its longest stretch of difference.
+
+A signal is *unnoticed* if it gives nothing on an unmuted track before the next scan.
+
+The Pairs panel lists the worst verdicts first. "Distinct after" is the first millisecond at which a
+pair differs, and "Differs for" is how long in all it differs before the next scan. You can compare
+a pair side by side, and try it yourself in a blind test. A change of the pair, the muting, the
+pace, the playback speed or Sound drops that test's score and any open question.
+
+### The tiles and the headline
+
+A *tile* is one of the seven buttons under the headline. There's one for each mix of senses that a
+worker may be left with, from "All senses" to "Feel alone", and pressing it sets that muting. It
+counts its confusable pairs, or else its unnoticed signals, or else its close calls. With none of
+those, it says "Clear".
+
+The headline covers the present muting and every tile's.
+
+- It's **red** if any of them has a confusable pair.
+- Otherwise it's **amber** if one has an unnoticed signal, or failing that a close call.
+- Otherwise it's **green**.
+
+For each of those three faults, it tries the present muting and then the tiles in order. It names
+the first such signal in the list, or the first such pair in the table's own order. **See why** sets
+that muting, and goes to that signal's note or that pair.
+
+### Export
+
+Export gives each signal a table for each track, as CSV or JSON, in no maker's format. Each row has
+`state` (on or off), `cue`, `start_ms` and `duration_ms`, and a track's rows add up to the signal's
+length. Each pulse is one "on" row, even if it touches another. In the CSV, a name that a
+spreadsheet could run as a formula is marked with a `'`, which a reader has to take off.
+
+The **Time step** is 1, 5, 10, 20, 25 or 50 ms, and starts at 1. In the dialog's tables and both
+downloads, each pulse's start and end go to the nearest multiple of the step, and a tie goes to the
+later one. Times stay in milliseconds. Silence before a track's first pulse or after its last may
+round away. A signal is *refused* at a step if:
 
 1. its length isn't a whole number of steps,
 2. a pulse would shrink to nothing, or
 3. the silence between two pulses on a track would.
 
 The dialog names each such signal with the first of those reasons that fits, and shows no tables for
-it. Neither download is offered until they're all mended, or you pick a step that suits them.
+it. There's no download until you mend them all, or pick a step that suits them.
 
-Only the export is rounded. The editor, the handset, the verdicts and the log go by the signals as
-they're drawn. So the dialog warns of whatever the step makes worse, at the pace that's set, under any
-tile's muting:
+The rest of the page goes by the signals as they're drawn. So if no signal is refused, the dialog
+warns of whatever the step makes worse on any tile, at the pace that's set. You can still download
+the tables.
 
-- A pair is worse if it goes from "Clear" to a close call, or from either to confusable. It's named
+- A pair is worse if it goes from Clear to a close call, or from either to confusable. It's named
   once, with the worst verdict that it falls to, and the senses of the first tile where it does.
 - A signal is worse if it's noticed as drawn and unnoticed once rounded. It's named once, with the
   senses of the first such tile.
 
-Confusable pairs come first, then unnoticed signals, then close calls. Each kind is in the order of the
-signals' list, with pairs by their first signal and then their second. The warning counts them, and a
-long list scrolls. It shows whichever signal is chosen, and changes neither download. While any signal
-is refused, there's only that refusal.
+The warning counts them, and shows whichever signal is chosen. Confusable pairs come first, then
+unnoticed signals, then close calls. Each kind is in the signals' order, with pairs by their first
+signal and then their second. A long list scrolls.
 
-## The scan log
+### The scan log
 
-**The file** is CSV, with up to 50,000 scans. Its headings are `time`, `signal` and optionally `device`,
-in any order or case. Other columns and blank rows are ignored. A time is whole milliseconds since
-1970, or UTC like `2027-01-08T06:00:00.250Z`, where the T may be a space and the Z left out. A file with
-a missing heading, a bad time, an empty signal, or no or too many scans is refused. So is one where a
-row has anything but blank cells beyond the heading row's last cell, even if that heading is blank. The
-page gives the reason and the first bad row, as a spreadsheet numbers it, and keeps the previous log.
+**The file** is CSV in UTF-8. Its headings are `time`, `signal` and optionally `device`, in any
+order or case, and if one comes twice, the first is used. Other columns and blank rows are ignored,
+and so are spaces around a heading, a time or a device. A time is whole milliseconds since 1970, or
+UTC like `2027-01-08T06:00:00.250Z`, with exactly three decimals and no offset. The T may be a
+space, and the Z may be left out.
 
-Whenever no scan names a device, the overview's line and the panel both say that all the scans were
-taken as one device's. That doesn't change the line's color.
+A file is refused if it has a missing heading, a bad time, an empty signal, or no or too many scans.
+So is one where a row has anything but blank cells beyond the heading row's last cell, even if that
+heading is blank. The page gives the reason and the first bad row, as a spreadsheet numbers it, and
+keeps the previous log.
 
-**A name** in the log means the signal of exactly that name, or else the first that reads alike. You
-assign each other name to a signal's name or to "No signal". An assignment lapses while no signal has
-that name. Unassigned and "No signal" scans play nothing and cut nothing.
+**A name** in the log means the signal of exactly that name, or else the first that reads like it.
+Other names are listed by their exact spelling, so `E17` and `e17` are two, and you assign each to a
+signal's name or to "No signal". An assignment lapses while no signal has exactly the name that you
+chose, and gives way to a signal that has the log's name. Unassigned and "No signal" scans play
+nothing and cut nothing.
 
-**Each device plays separately,** by the burst's rules, in order of time and then row. A played scan's
-*window* runs until the next signal starts on its device, without limit for the last. A scan with a
-signal gets the first result that fits, under the present muting:
+**Each device plays separately,** by the priorities above, in order of time and then row. Devices
+that differ in case are different, and the scans that name none share one. If no scan names a
+device, the panel and the log's line both say that all the scans were taken as one device's.
+
+A played scan's *window* runs until the next signal starts on its device, without limit for the
+last. A scan with a signal gets the first **result** that fits, under the present muting:
 
 | Result | When | The other signal |
 |-|-|-|
@@ -92,220 +170,142 @@ signal gets the first result that fits, under the present muting:
 | Close call | Against some other signal, its window has no unbroken 50 ms of difference | The first such in the list |
 | Clear | Otherwise | |
 
-The panel counts each result for each signal, and lists the scans that aren't Clear: highest priority
-first, then in that order, then by row. Choose one to draw and play its device's second before and
-after. **Download the list** has every page of it.
+So if a row is repeated, the first is Dropped for its own signal, since a log can't tell a repeat
+from a second scan.
 
-**The overview's line** is red if, under the present muting or any tile's, a scan is Confusable, or a
-High or Critical one is Dropped. Otherwise it's amber if any is Unnoticed, a Close call or unassigned.
-Otherwise it's green. Its **See why** sets the first muting that gives that color, trying the present
-one and then the tiles, and goes to the panel. Unassigned names alone leave the muting as it is.
+**The panel** counts each result for each signal, and lists all the scans that aren't Clear. They go
+by highest priority, then in the order of the results above, then by row. **Download the list** has
+every page of it, and both give each time as the log wrote it. Choose a scan to draw and play its
+device's second before and after. It stays drawn if an edit makes it Clear. Marks and slivers that
+are under 5 ms apart are drawn as one, though all are played.
 
-Results follow every edit and muting. They wait for the release of a drag, an arrow key on a pulse, or
-any key that's repeating, so that the editor keeps up. Each repeat is still saved, as a step of its own.
-With the largest log and the sample, the results followed a key's release in 0.3 s. With the largest
-profile too, an edit took about half a second. That profile's own pairs take about 55 ms a step, log or
-no log, so there a key that's held for two seconds ends over a second behind.
+**The log's line** is under the tiles. It's red if, under the present muting or any tile's, a scan
+is Confusable, or a High or Critical one is Dropped. Otherwise it's amber if any is Unnoticed, a
+Close call or unassigned, and otherwise it's green. Its **See why** goes to the panel, and sets the
+first muting whose results give that color, trying the present one and then the tiles. If the only
+fault is unassigned names, the muting stays as it is.
 
-The log and its assignments last until you close it, open another or reload. They're no part of the
-profile, Save or Undo, and change no headline, tile, pair, burst or export.
+The results follow every edit and muting. So that the editor keeps up, they wait for the release of
+a drag, an arrow key on a pulse, or any key that's repeating. Each repeat is saved as a step of its
+own.
+
+### Keeping your work
+
+The signals, the burst and the pace make up a *profile*. It's kept in the browser, each change to it
+can be undone, and **Save** and **Open** move it through a file. The time step and the log are no
+part of it. The step lasts until you reload, and a log and its assignments until you close it, open
+another or reload.
+
+A profile from a file or from the browser is checked as it's read. It's refused if pulses overlap or
+outlast their signal, two signals have exactly the same name, or a scan has no signal. It still
+opens if two names only read alike.
+
+Open and **Restore the sample** ask first, unless the present profile is the untouched sample or
+equals its replacement. Cancel or Escape changes nothing, and a bad file is refused without asking.
+
+If a browser tab finds that it has missed another's change, even one made while that question was
+open, it keeps and shows that change, and says that yours wasn't made.
 
 ## Limits
 
-- Lengths aren't rounded, since exported times have to add up exactly to the signal's length. So a
-  signal of 150 ms is refused at a step of 20. At that step, two of the sample's are.
-- A signal counts as noticed if it gives just 1 ms on an unmuted track before the next scan.
-- A log's numbers are always read as milliseconds, even if they were meant as seconds or microseconds.
+- A profile has up to 12 signals and 16 scans, and a signal has up to 30 pulses in 3 seconds. A log
+  has up to 50,000 scans.
+- The 50 ms that makes a difference Clear is a rule of thumb, and not a measurement.
+- Red against green counts as a difference, though the two look alike to some people.
+- A pulse may last just 1 ms, and that's enough for its signal to count as noticed. The drawn
+  handset may not show one that's shorter than a frame.
+- A page can't set the strength of a phone's motor, so there a soft buzz feels like a strong one.
+- Export doesn't round lengths, since the times have to add up to them exactly. So two of the
+  sample's signals are refused at a step of 20 ms.
+- A log's numbers are always read as milliseconds, even if they were meant as seconds or
+  microseconds.
 - In a log, two ditto marks (") quote the rows between them, so those aren't read as scans.
+- In a log, an unquoted comma gets through if it pushes no filled cell past the headings.
+- A held key lags with the largest profile, whose pairs take about 55 ms a step, log or no log. Two
+  seconds of it end over a second behind. With the largest log too, an edit takes about half a
+  second. With that log and the sample, the results follow a key's release in 0.3 s.
 - A long name without spaces can widen the page on a phone.
 - High contrast hides the pulses.
 
-## Where the brief is silent
+## What's proved
 
-- A scan cuts off a signal of the *same* priority, since the worker needs the latest answer. A signal
-  of a lower priority is dropped, and not queued, since a late beep would seem to answer another scan.
-- So any signal can be cut off by the very next scan, and every pair is judged on the time between
-  two scans, whether or not it's in the burst. Scans are evenly spaced, so set the fastest real pace.
-- Two pulses match only if they have the same color, pitch or strength. So red against green counts
-  as a difference, though the two look alike to some people.
-- A pair is "Clear" if it has an unbroken stretch of at least 50 ms before the next scan, in every
-  millisecond of which the two differ on some unmuted track. The track may change along the way. A
-  pair that differs before the next scan without such a stretch is a "close call", and its explanation
-  gives the longest stretch. The 50 ms is a rule of thumb, and not a measurement.
-- The headline is red if the present muting or any tile has a confusable pair. Otherwise it's amber if
-  one has an unnoticed signal, which gives nothing on an unmuted track before the next scan, or failing
-  that a close call. Otherwise it's green. For each of the three, it takes the present muting and then
-  the tiles in order, and names the first such signal in the list, or pair in the table's own order.
-  **See why** sets that muting, and goes to that note or pair.
-- Silence at the end of a signal counts toward its length, and holds off lower priorities.
-- A signal can be dropped if another of a higher priority is longer than the time between scans. The
-  overview lists every such signal in the list's order, whatever is in the burst or muted. With each
-  it names the longest signal that can hold it off, the first in the list on a tie. A long list
-  scrolls. This changes no tile, nor the headline.
-- A change of the pair, the muting, the pace, the playback speed or Sound drops the blind test's score
-  and any open question.
-- A log has to be UTF-8. A UTC time has exactly three decimals, and no offset. Spaces around a heading,
-  a time or a device don't count, and if a heading comes twice, the first is used.
-- Devices that differ in case are different devices, and the scans that name none share one.
-- A log's other names are listed and assigned by their exact spelling, so `E17` and `e17` are two. An
-  assignment needs a signal of exactly the name that was chosen, and gives way to one that has the log's.
-- If a row is repeated, the first is Dropped for its own signal, since it's replaced in that millisecond.
-  A log can't tell it from a second scan.
-- If the line is amber both for unassigned names and for a result, **See why** goes to the result.
-- The list has no filter. It and its download give each time as the log wrote it. A chosen scan stays
-  drawn once it's Clear. Marks and slivers that are under 5 ms apart are drawn as one, though all are
-  played.
-- A profile has up to 12 signals and 16 scans, and a signal has up to 30 pulses in 3 seconds.
-- A pulse may last just 1 ms, though the drawn handset may not show one that's shorter than a frame.
-- The exports are in no maker's format. Each row of a track has `state` (on or off), `cue`,
-  `start_ms` and `duration_ms`. Pulses that touch are two "on" rows, at any step. In the CSV, a name
-  that a spreadsheet could run as a formula is marked with a `'`, which a reader has to take off.
-- A name is taken if it differs from another only in case, extra spaces, hidden characters or how
-  an accent was typed. A profile that has two such names already still opens.
+The proofs cover the functions in site/src/rules, for the signals as they're drawn, at the pace
+that's set or a log's own times. They don't cover faster scanning, and of a rounded export's
+verdicts they cover just what gets worse. Working out the pairs, the tiles' counts and a track's
+rows is proved to finish without a panic. For the rest, what's proved is that any answer is right.
 
-## The rules that it keeps
+- **A lower-priority signal never cuts off a higher one.** In any burst, and on each of a log's
+  devices, signals play, stop and are dropped only by the rules above. In a burst, the handset is
+  always given the signal that's playing, and one that outranks all the rest plays in full. The list
+  of signals that can be dropped has exactly those that some burst would drop, in order and with the
+  right holder.
+- **Two signals that match until they're interrupted are always reported,** whatever the burst. Each
+  pair is listed once, worst first, and its verdict, "Distinct after", "Differs for" and longest
+  stretch are exact.
+- **The tiles and the headline hide no fault.** There's a tile for every mix of senses, and its
+  counts are exact. It always shows the count of any confusable pairs, and says "Clear" just when it
+  has no fault. If a pair is confusable, the headline is red and names one that is. It's green
+  exactly when there's no fault, and otherwise is about a muting with the worst kind.
+- **Exported on and off times add up exactly to each signal's length.** Read back, both files have
+  every signal in order, with its name, priority, length and rows. The rows are whole steps, and
+  give just what the rounded signal does. Each pulse has its own row and cue, is rounded as above,
+  and keeps its order. Two touch just if they were drawn touching.
+- **Export refuses and warns of just what it should.** A signal gets the first reason that fits, and
+  any pulse or silence that's named would really vanish. There's a download exactly when no signal
+  is refused. At 1 ms none is, and no time changes. The warning has exactly the pairs and signals
+  that are worse, with the right verdicts, tiles and order.
+- **Every scan that's read from a log is counted once, and judged rightly.** Its name means the
+  right signal, and it has the right result and other signal. So a played scan that matches another
+  signal throughout its window is always Confusable. The counts and the list are exact, and so is
+  the line's color. Its **See why** has a muting that gives that color, or the present one if only
+  names are at fault.
+- **An edit does just what was asked.** It's turned down, and changes nothing, just when it would
+  break a limit or a rule in "Signals", or its signal has gone. Otherwise it leaves the rest alone,
+  except as that section says, and no scan is left without its signal. A pulse that's dragged, drawn
+  from an empty spot or added by + stays clear of its neighbors, and + finds it a place if there is
+  one.
 
-The points under each rule below are proved, within these limits:
+## What's only tested
 
-- The proofs cover the functions in site/src/rules. What the page passes to them, and how it shows
-  their answers, is only tested.
-- Verdicts are proved for the signals as they're drawn, at the pace that's set or a log's own times.
-  They don't cover faster scanning. Of a rounded export, they cover just what the step makes worse.
-- Which names read alike is only tested, both in the editor and in a log.
-- Working out the pairs, the tiles' counts and a track's rows is proved to finish without a panic. For
-  the rest, what's proved is that any answer is right.
+What the page passes to the rules, and how it shows their answers, is only tested. Plain models
+check these:
 
-**A lower-priority signal never cuts off a higher one** (burst.stet, drops.stet, profile.stet).
+- the pairs, the tiles, the headline, the unnoticed and droppable signals, the marks on the tabs,
+  the burst and the speaker's notes, on generated profiles of up to six signals;
+- a log's counts, download, color and **See why**, on generated logs of up to ten scans;
+- the sentences of Export's warning, against the downloaded JSON of 24 random profiles.
 
-- Each scan calls for its own signal, and the priorities go Low, Normal, High, Critical.
-- In any burst, signals play one at a time. One stops early only where another of the same or a
-  higher priority starts, and one is dropped only while a higher one is playing. A signal that
-  outranks all the rest plays in full.
-- At every millisecond, the handset is given the signal that's playing then.
-- A signal is listed as droppable exactly when some burst at this pace would drop it. They're in the
-  list's order, and each is named with the longest signal that holds it off, the first on a tie.
+Other tests, mostly of examples such as the one above, check these:
 
-**Two signals that match on every unmuted track until they're interrupted are always reported**
-(compare.stet, report.stet, wording.stet).
+- which names read alike, and the sizes of a profile's limits and the time steps, which the claims
+  share with the code;
+- the order of pairs with the same verdict, which of two equally bad tiles heads the page, and what
+  an amber headline names;
+- "First difference", the reason that's given for turning something down, the files' spellings and
+  the rest of the wording;
+- that every row of a log is read, with the right time, and all else that its panel shows and plays;
+- that Export uses the chosen step, and names the signals that it refuses;
+- the controls, keys, drags, touches and entries, the timelines, the handset, the motor's patterns
+  and the blind test;
+- all of "Keeping your work".
 
-- The report has each pair once, with the worst verdicts first, and calls a pair confusable exactly
-  when the two match until the next scan. No burst at that pace can cut off a signal that still
-  matches another without that pair being called confusable.
-- In every pair, "Distinct after" is the first millisecond at which they differ, "Differs for" is
-  how long in all they differ before the next scan, and the longest stretch is the longest unbroken
-  part of that.
-- A pair is "Clear" exactly when it differs for 50 ms unbroken before the next scan. Any other pair
-  that differs by then is a close call.
-- There's a tile for every mix of senses, and its counts of confusable pairs, close calls and
-  unnoticed signals are exact. It always gives the count of any confusable pairs, and says "Clear"
-  just when all three counts are 0.
-- If any two signals match, under the present muting or any tile's, there's a warning for the
-  headline, and the pair that it names is confusable.
-- The headline is green exactly when every signal is noticed and every pair is "Clear", under the
-  present muting and every tile's. A signal counts as noticed if it gives even 1 ms on an unmuted track
-  before the next scan.
-- Otherwise the headline is about a muting with the worst fault: a confusable pair, then an unnoticed
-  signal, then a close call.
+No test checks how the notes really sound, how a phone really vibrates, or that work really outlasts
+a crash. Speed was measured by hand, with `stet profile site/src/largest.tests --only follows`.
 
-**Exported on and off times add up exactly to each signal's length** (pulse_table.stet, sheet.stet).
-
-- Each track's rows add up to the signal's length. At every millisecond, they give just what the
-  signal does once it's rounded to the time step.
-- Read back, the JSON and the CSV both have every signal in order, with its own name, priority and
-  length, and those rows under the right track. The CSV's reader has to take off any `'` that stops a
-  name from running as a formula.
-
-**Every exported time is a whole number of steps, and no pulse is lost** (rounding.stet, pulse_table.stet).
-
-- Every row starts at and lasts a whole number of steps, and a track's rows still add up to the length
-  of the signal as it was drawn.
-- Each pulse is one "on" row with its own cue. Its start and end are the nearest steps, the later on a
-  tie, and so within half a step of where they were drawn. Pulses keep their order on a track, and two
-  touch just if they were drawn touching.
-- A signal is refused exactly when one of the three reasons in "The time step" fits, and it's given the
-  first that does. The pulse or silence that's named is really in the signal, and would really vanish.
-- There's a download exactly when no signal is refused, and it has them all, in order. At 1 ms none is
-  refused, and no time changes.
-
-**The export dialog names exactly the pairs and signals that rounding makes worse** (setbacks.stet).
-
-- Given the signals as drawn and as exported, a pair or a signal is listed exactly when "The time step"
-  calls it worse. It's listed once, with that verdict and tile, and in that order.
-- If a tile calls a pair "Clear", and it isn't so once it's exported, the pair is listed.
-
-**In a log too, a lower-priority signal never cuts off a higher one** (replay.stet).
-
-- On each device, signals play one at a time, and a window ends just where the next one starts. If that
-  cuts a signal off, the next has the same or a higher priority.
-- A scan is dropped only for the signal that's playing on its device in that millisecond. That signal
-  has a higher priority, or else has the same priority and time and comes no earlier in the file.
-
-**A played scan that matches another signal throughout its window is always Confusable**
-(scan_result.stet, log_line.stet, log_report.stet).
-
-- Under any muting, each scan has the first result that fits, and names the right other signal.
-- The list has each scan that isn't Clear once, by priority, then result, then row.
-- The overview's line has the color that "The scan log" gives for those results. The muting for
-  **See why** gives that color too, or is the present one if the only fault is unassigned names.
-
-**Every scan is counted exactly once** (log_names.stet, replay.stet, log_report.stet).
-
-- Each name is matched to a signal as "The scan log" says.
-- Each scan that was read is replayed once, with its name's signal, or else is counted once as "No
-  signal" or as unassigned. That every row of the file is read, with the right time, is only tested.
-- Each signal's count of each result is exact, and they add up to the scans that were replayed.
-
-**An edit does just what was asked** (signal.stet, profile.stet, gesture.stet).
-
-- No edit can make pulses overlap on a track or outlast their signal, give two signals exactly the
-  same name, or leave a scan without its signal.
-- No edit gives a signal a name that reads like another's, though an opened file may have two.
-- An edit is refused just when it would break one of those rules or a limit, or its signal has gone,
-  and then nothing changes. Otherwise it leaves all else alone, except that a signal grows to hold a
-  pulse, a new signal gets a name that's free, and a deleted one takes its scans with it.
-- A pulse that's dragged, or drawn from an empty spot, stays clear of its neighbors. So does one
-  that's added by +, which finds it a place unless the track is full or the signal has 30 pulses.
-
-A profile from a file or from the browser is checked as it's read. It's refused if pulses overlap or
-outlast their signal, two signals have exactly the same name, or a scan has no signal.
-
-These are only tested:
-
-- What the page passes to the rules, and what it draws. The table of pairs and its tally, the tiles,
-  the headline, the droppable signals, the marks on the tabs, the notes on unnoticed signals and the
-  fate of each scan are compared with plain models, on generated profiles of up to six signals. The
-  handset, the timelines, the downloads, the controls, Undo and saving have examples.
-- What the page shows of a log. Its counts, its download, the line's color and which muting **See why**
-  sets are compared with a plain model, on generated logs of up to ten scans. Rows of any width are
-  generated too. The rest of reading the file, the note that no device is named, each other name's
-  count, the list's cells, the line's words and a chosen scan's drawing and playback have examples.
-  Speed was measured by hand, with `stet profile site/src/app.tests --only follows`.
-- That the pace that's shown is the one that's kept, however a touch on the slider goes or ends.
-- Which notes go to the speaker. On generated bursts, they're compared with the signal that's playing.
-  The patterns that go to a phone's motor have examples.
-- That the keyboard reaches each pulse's fields, that a touch loses no entry or drag, and that an entry
-  loses no click or tap.
-- The figures that the claims share with the code: a profile's limits, and the sizes of the time steps.
-- "First difference", the order of pairs that have the same verdict, which of two equally bad tiles
-  heads the page, what an amber headline names, the reason given for a refusal, and the rest of the
-  wording.
-- That the page asks before it replaces a profile, and that the blind test starts over.
-- How the files spell their headings and values.
-- That the dialog and both downloads use the chosen time step, which refused signals the dialog names
-  and in what words, and how long the step lasts. Its warning's sentences are compared with a plain
-  model's verdicts on the downloaded JSON, for 24 random profiles of four signals.
-- That a drag moves a pulse or draws one at all, and how far.
-
-No test checks how those notes really sound, how a phone really vibrates, or that work really outlasts
-a crash. A page can't set the strength of a phone's motor, so there a soft buzz feels like a strong one.
+## The code
 
     stet prove --thorough
     stet test --thorough --scripts    # needs Chromium
 
-## The code
+In site/src, rules/ has plain functions and their claims, a file for each subject, while state/ has
+the vars and views/ has the markup and its styles. The code calls the pace `gap`, as a saved profile
+does. What happens during a press is in three files of state/: pace.stet for the slider,
+entries.stet for a field that's being left, and held_keys.stet for a key.
 
-In site/src, rules/ has plain functions and their claims, state/ has the vars, and views/ has the
-markup and its styles.
+Each file's tests are beside it. The plain models of the report and the log are in models/, the
+largest inputs are in largest.tests, and a phone's layout is in phone.tests. Their helpers are in
+rules/helpers.tests and views/steps.tests. Never merge a plain model or a claim's spec function with
+the code that it checks, since one slip would then change both.
 
 The page uses Stet's look, data_table, sortable, undo, uploads, icons, dialog, toasts, tabs, menus,
 tooltips and shortcuts. It leaves out these:
@@ -316,4 +316,5 @@ tooltips and shortcuts. It leaves out these:
 - code_view and diff_view, which are for text, where the exports are shown as tables and pairs are
   compared over time
 
-The droppable signals are a list that wraps, and not a data_table, whose rows would take too much room.
+The droppable signals are a list that wraps, and not a data_table, whose rows would take too much
+room.
